@@ -1,0 +1,66 @@
+// The names of variables. Spellings that would look alike on the worksheet, such as x1 and x_1, or
+// theta and θ, are read as the same name.
+import unicode
+
+pub data Name { base: Text, subscript: Text = "" }
+
+Name is Shown {
+  fn text(self) -> Text {
+    if @subscript.is_empty() { @base } else { "{@base}_{@subscript}" }
+  }
+}
+
+const greek_words = """
+  alpha beta gamma delta epsilon zeta eta theta iota kappa lambda mu nu xi omicron pi rho sigma tau
+  upsilon phi chi psi omega
+  """
+const greek_letters = "αβγδεζηθικλμνξοπρστυφχψω"
+
+// Returns the Greek letter that a word spells, such as θ for theta and Θ for Theta, or else the
+// word.
+fn with_greek(word: Str) -> Text {
+  for index, spelling in greek_words.words().list() {
+    letter = "{greek_letters.char_list()[index]}"
+    if word == spelling { return letter }
+    if word == spelling[..1].upper_ascii() + spelling[1..] { return unicode.upper(letter) }
+  }
+
+  word
+}
+
+// A name is letters, which may be followed by primes, and then by a subscript: either digits, or _
+// and letters or digits.
+pub fn parse(word: Str) -> Name? {
+  composed = unicode.nfc(word)
+  (letters, after_letters) = unicode.split_prefix_where(composed, c => unicode.is_letter(c))
+  (primes, rest) = unicode.split_prefix_where(after_letters, c => c == '\'' or c == '′')
+  if letters.is_empty() { return none }
+
+  base = with_greek(letters) + "′".repeat(primes.char_count())
+  if rest.bytes.all(byte => byte.is_digit()) { return Name { base, subscript: rest } }
+
+  subscript = try rest.strip_prefix("_")
+  is_valid = subscript.char_list().all(c => unicode.is_letter(c) or c.is_digit())
+  if subscript.is_empty() or not is_valid { return none }
+  Name { base, subscript: with_greek(subscript) }
+}
+
+test "spellings that look alike are one name" {
+  expect parse("x1") == Name { base: "x", subscript: "1" }
+  expect parse("x_1") == parse("x1")
+  expect parse("theta") == Name { base: "θ" }
+  expect parse("Omega") == Name { base: "Ω" }
+  expect parse("v_phi") == Name { base: "v", subscript: "φ" }
+  expect parse("x'") == parse("x′")
+  expect parse("e\u{301}") == parse("é")
+}
+
+test "other spellings stay apart" {
+  expect parse("X") != parse("x")
+  expect parse("x'") != parse("x")
+  expect parse("thetas") == Name { base: "thetas" }
+}
+
+test "what isn't a name is refused" {
+  expect parse(each("", "2x", "x_", "_x", "x2y", "x_1_2", "f(x)", "x+y", "<b>", "'")) is none
+}

@@ -1,0 +1,77 @@
+// Reads one line of what the tutor writes.
+import unicode
+import ./names { Name }
+
+pub type Statement =
+  | depend(functions: List<Name>, inputs: List<Name>)
+  | find(function: Name, variable: Name)
+  | hold(List<Name>)
+  | title(Text)
+
+pub type Unreadable =
+  | unknown_form
+  | not_a_name(Text)
+  | not_a_derivative
+  | missing_names
+  | missing_title
+
+Unreadable is Shown {
+  fn text(self) -> Text {
+    match self {
+      :unknown_form => "expected a statement like 'z on x and y', 'find dz/dt' or 'hold y'"
+      :not_a_name(word) => "'{word}' can't be a variable's name; try one like x, x1, v_max or theta"
+      :not_a_derivative => "expected one derivative, as in 'find dz/dt'"
+      :missing_names => "a variable's name is missing"
+      :missing_title => "the title is missing"
+    }
+  }
+}
+
+const keywords: List<Text> = ["and", "depend", "depends", "find", "fixed", "hold", "on", "title"]
+
+fn parse_name(word: Str) -> Name {
+  if keywords.has(word) { fail Unreadable.not_a_name(word) }
+  names.parse(word) else fail Unreadable.not_a_name(word)
+}
+
+fn parse_names(words: [Str]) -> List<Name> {
+  listed = words.filter(word => word != "and").map(word => parse_name(word))
+  if listed.is_empty() { fail Unreadable.missing_names }
+  listed
+}
+
+// Reads the dz or ∂z of a derivative. The tutor needn't know which sign is right.
+fn parse_differential(text: Str) -> Name {
+  word = text.strip_prefix("d") else text.strip_prefix("∂") else fail Unreadable.not_a_derivative
+  if word.is_empty() { fail Unreadable.missing_names }
+  parse_name(unicode.trim(word))
+}
+
+fn parse_derivative(text: Str) -> Statement {
+  [above, below] = text.split('/').list() else fail Unreadable.not_a_derivative
+  :find(parse_differential(unicode.trim(above)), parse_differential(unicode.trim(below)))
+}
+
+fn parse_dependency(words: [Str]) -> Statement {
+  on = words.find("on") else fail Unreadable.unknown_form
+  has_verb = on > 0 and words[on - 1] is "depend" | "depends"
+  :depend(parse_names(words[..if has_verb { on - 1 } else { on }]), parse_names(words[on + 1..]))
+}
+
+// Returns none for a blank line or a comment.
+pub fn parse(line: Str) -> Statement? {
+  text = unicode.trim(line)
+  if text.is_empty() or text.starts_with("#") { return none }
+
+  (first, after_first) = unicode.split_prefix_where(text, c => not c.is_space())
+  rest = unicode.trim(after_first)
+  without_commas = text.replace(",", " ")
+  words = unicode.words(without_commas)
+  match first {
+    "title" if rest.is_empty() => fail Unreadable.missing_title
+    "title" => :title(unicode.words(rest).join(" "))
+    "find" => parse_derivative(rest)
+    "hold" => :hold(parse_names(words[1..].filter(word => word != "fixed")))
+    else => parse_dependency(words)
+  }
+}

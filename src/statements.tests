@@ -1,0 +1,34 @@
+fn named(base: Str) -> Name { Name { base } }
+
+test "a dependency may be written in several ways" {
+  line = each("z on x y", "z on x and y", " z depends on x,y ", "z\ton x, and y")
+  expect parse(line) == :depend([named("z")], [named("x"), named("y")])
+}
+
+test "functions may share their inputs" {
+  expect parse("x and y depend on t") == :depend([named("x"), named("y")], [named("t")])
+}
+
+test "a derivative may have either sign" {
+  expect parse(each("find dz/dt", "find ∂z/∂t", "find d z / d t")) == :find(named("z"), named("t"))
+  expect parse("find dd/dtheta") == :find(named("d"), named("θ"))
+}
+
+test "held variables, titles and comments" {
+  expect parse(each("hold x y", "hold x and y fixed")) == :hold([named("x"), named("y")])
+  expect parse("title Exercise #3,  on heat") == :title("Exercise #3, on heat")
+  expect parse(each("", "  ", "# z on x")) is none
+}
+
+test "a line that can't be read says why" {
+  expect parse(each("z = x + y", ",")) fails :unknown_form
+  expect parse(each("z on", "on x", "depends on x", "hold", "find d/dt")) fails :missing_names
+  expect parse("z on 2x") fails :not_a_name("2x")
+  expect parse("z on x on t") fails :not_a_name("on")
+  expect parse(each("find", "find z/t", "find dz", "find dz/dx/dt")) fails :not_a_derivative
+  expect parse("title ") fails :missing_title
+}
+
+test "no line causes a panic" (line: Text) {
+  _ = parse(line) catch _ {}
+}
