@@ -1,0 +1,119 @@
+// A question that makes sense: variables that depend on each other without a circle, and the
+// derivative that's wanted. A variable is known by its position in `Problem.variables`.
+import graph
+import ./names { Name }
+import ./statements { Statement }
+
+pub data Variable { name: Name, inputs: List<Int> = [], is_held: Bool = false }
+
+// The dependence of a function on one of its inputs.
+pub data Branch { function: Int, input: Int }
+
+// Asks for the derivative of `top` with respect to `wanted`.
+pub type Problem {
+  pub readonly title: Text?,
+  pub readonly variables: List<Variable>,
+  pub readonly top: Int,
+  pub readonly wanted: Int,
+}
+
+pub type Refusal =
+  | repeated_input(function: Name, input: Name)
+  | second_question
+  | second_title
+  | no_question
+  | unknown(Name)
+  | circle(List<Name>)
+  | by_itself(Name)
+  | unrelated(function: Name, variable: Name)
+  | held_in_question(Name)
+  | held_unrelated(function: Name, held: Name)
+
+Refusal is Shown {
+  fn text(self) -> Text {
+    match self {
+      :repeated_input(function, input) => "{function} is already listed as depending on {input}"
+      :second_question => "a worksheet has one derivative, and this is a second 'find'"
+      :second_title => "the worksheet already has a title"
+      :no_question => "name the derivative that you want, as in 'find dz/dt'"
+      :unknown(name) => "{name} isn't in any of the dependencies"
+      :circle(circle) => "the dependencies go in a circle: {circle.map(n => "{n}").join(" on ")}"
+      :by_itself(name) => "the derivative needs two different variables, but both are {name}"
+      :unrelated(function, variable) => "{function} doesn't depend on {variable} by any path"
+      :held_in_question(name) => "{name} is part of the derivative, so it can't be held fixed"
+      :held_unrelated(function, held) =>
+        "{function} doesn't depend on {held}, so there's no path through {held} to leave out"
+    }
+  }
+}
+
+// The statements that have been read so far. They may come in any order.
+pub type Draft {
+  title: Text? = none,
+  variables: List<Variable> = [],
+  positions: Map<Name, Int> = Map(),
+  question: (Name, Name)? = none,
+  held: List<Name> = [],
+}
+
+pub fn Draft.new() -> Draft { Draft {} }
+
+fn Draft.declare(edit self, name: Name) -> Int {
+  if @positions.get(name) is some(position) { return position }
+  @positions[name] = @variables.size
+  @variables.push(Variable { name })
+  @variables.size - 1
+}
+
+fn Draft.add_input(edit self, function: Name, input: Name) {
+  branch = Branch { function: @declare(function), input: @declare(input) }
+  edit inputs = @variables[branch.function].inputs
+  if inputs.has(branch.input) { fail Refusal.repeated_input(function, input) }
+  inputs.push(branch.input)
+}
+
+pub fn Draft.add(edit self, statement: Statement) {
+  match statement {
+    :depend(functions, inputs) => for function in functions {
+      for input in inputs { @add_input(function, input) }
+    }
+    :find(_, _) if @question is not none => fail Refusal.second_question
+    :find(function, variable) => @question = (function, variable)
+    :hold(held) => @held.extend(held)
+    :title(_) if @title is not none => fail Refusal.second_title
+    :title(title) => @title = title
+  }
+}
+
+fn Draft.position(self, name: Name) -> Int { @positions.get(name) else fail Refusal.unknown(name) }
+
+fn graph_of(variables: [Variable]) -> graph.Graph {
+  graph.Graph.of(variables, (edges, variable) => edges.add_all(variable.inputs))
+}
+
+pub fn Draft.finish(self) -> Problem {
+  dependencies = graph_of(@variables)
+  _ = dependencies.reverse_toposort() catch cycle {
+    circle = cycle.nodes.map(node => @variables[node].name)
+    fail Refusal.circle(circle + [circle[0]])
+  }
+
+  (function, variable) = @question else fail Refusal.no_question
+  top = @position(function)
+  wanted = @position(variable)
+  is_below_top = dependencies.reached([top])
+  if top == wanted { fail Refusal.by_itself(function) }
+  if not is_below_top[wanted] { fail Refusal.unrelated(function, variable) }
+
+  var variables = @variables
+  for name in @held {
+    held = @position(name)
+    if held == top or held == wanted { fail Refusal.held_in_question(name) }
+    if not is_below_top[held] { fail Refusal.held_unrelated(function, name) }
+    variables[held].is_held = true
+  }
+
+  Problem { title: @title, variables, top, wanted }
+}
+
+pub fn Problem.name(self, variable: Int) -> Name { @variables[variable].name }
