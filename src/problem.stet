@@ -4,7 +4,15 @@ import graph
 import ./names { Name }
 import ./statements { Statement }
 
-pub data Variable { name: Name, inputs: List<Int> = [], is_held: Bool = false }
+pub type Variable {
+  pub readonly name: Name,
+  pub readonly inputs: List<Int> = [],
+  pub readonly is_held: Bool = false,
+}
+  // No input is listed twice.
+  claim every i in 0..@inputs.size {
+    every j in 0..i { @inputs[j] != @inputs[i] }
+  }
 
 // The dependence of a function on one of its inputs.
 pub data Branch { function: Int, input: Int }

@@ -11,3 +11,50 @@ pub fn problem_of(text: Str) -> Problem {
 
   draft.finish()
 }
+
+// Two routes to u, and two more from there to t.
+pub const diamonds = "z on x, y; x, y on u; u on p, q; p, q on t; find dz/dt"
+
+// Up to eight variables, a to h, each of which may depend on any later ones. The question is da/dg.
+pub data Sample { input_bits: [u8; 7], held_bits: (u8, u8), lists_backward: Bool }
+
+pub const letters: List<Text> = ["a", "b", "c", "d", "e", "f", "g", "h"]
+pub const wanted = 6
+
+pub fn Sample.depends(self, function: Int, input: Int) -> Bool {
+  // Generated numbers tend to be small, so mix their bits to get tangled networks as often as not.
+  function < input and ((@input_bits[function] *% 171) >> input) & 1 == 1
+}
+
+pub fn Sample.holds(self, variable: Int) -> Bool {
+  is_chosen = ((@held_bits.0 & @held_bits.1) >> variable) & 1 == 1
+  is_chosen and variable != 0 and variable != wanted and @reaches(0, variable)
+}
+
+pub fn Sample.reaches(self, from: Int, to: Int) -> Bool {
+  for input in from + 1..=to {
+    if @depends(from, input) and @reaches(input, to) { return true }
+  }
+
+  from == to
+}
+
+// Returns none if a doesn't depend on g, which has to be refused.
+pub fn Sample.problem(self) -> Problem? {
+  var lines: List<Text> = ["find da/dg"]
+  for function, name in letters {
+    if @holds(function) { lines.push("hold {name}") }
+    for input in function + 1..letters.size {
+      if @depends(function, input) { lines.push("{name} on {letters[input]}") }
+    }
+  }
+
+  if @lists_backward { lines.reverse() }
+  parsed = problem_of(lines.join(";")) catch _ {
+    if @reaches(0, wanted) { panic("a fair question was refused") }
+    return none
+  }
+
+  if not @reaches(0, wanted) { panic("a question with no path was accepted") }
+  parsed
+}
