@@ -109,6 +109,8 @@ pub fn Draft.finish(self) -> Problem {
   (function, variable) = @question else fail Refusal.no_question
   top = @position(function)
   wanted = @position(variable)
+
+  // allow(slow-guard): the list has one item.
   is_below_top = dependencies.reached([top])
   if top == wanted { fail Refusal.by_itself(function) }
   if not is_below_top[wanted] { fail Refusal.unrelated(function, variable) }
@@ -125,3 +127,11 @@ pub fn Draft.finish(self) -> Problem {
 }
 
 pub fn Problem.name(self, variable: Int) -> Name { @variables[variable].name }
+
+// Has an edge from each function to each of its inputs.
+pub fn Problem.graph(self) -> graph.Graph { graph_of(@variables) }
+
+// Says of each variable whether it's the wanted one or depends on it, held or not.
+pub fn Problem.affected_by_wanted(self) -> List<Bool> {
+  @graph().ancestors(List.filled_by(@variables.size, variable => variable == @wanted))
+}
