@@ -1,0 +1,131 @@
+// Pulls common factors out of the chain rule's terms.
+//
+// The paths through a variable are every way to it followed by every way on from it, so their terms
+// are the product of two shorter sums. Doing that first for the variable with the most paths leaves
+// no factor that could still be pulled out of a sum.
+import ./paths { Term }
+import ./problem { Branch }
+
+part proofs/factoring
+
+pub type Formula = term(Term) | sum(Formula, Formula) | product(Formula, Formula)
+
+pub spec fn products(heads: [Term], tails: [Term]) -> [Term] {
+  heads.flat_map(head => tails.map(tail => head + tail))
+}
+
+// The terms that a formula multiplies out to.
+pub spec fn expansion(formula: Formula) -> [Term] {
+  match formula {
+    :term(term) => [term]
+    :sum(left, right) => expansion(left) + expansion(right)
+    :product(left, right) => products(expansion(left), expansion(right))
+  }
+}
+
+// Returns the variable that the most paths pass through, not counting their ends.
+fn busiest_variable(terms: [Term]) -> Int {
+  var traffic = Map<Int, Int>()
+  for term in terms {
+    for branch in term[1..] { traffic.increment(branch.function) }
+  }
+
+  busiest = traffic.entry_list().min_by(entry => -entry.value)
+    else panic("only one path can be a single branch")
+  busiest.key
+}
+
+fn passes_through(term: [Branch], variable: Int) -> Bool {
+  term.any(branch => branch.function == variable)
+}
+
+// Given the paths through a variable, returns the ways to it and the ways on from it.
+fn cut_at(terms: [Term], variable: Int) -> (List<Term>, List<Term>) {
+  var heads = Set<Term>(), tails = Set<Term>()
+  for term in terms {
+    at = term.find_where(branch => branch.function == variable) else panic("it passes through")
+    heads.add(copy term[..at])
+    tails.add(copy term[at..])
+  }
+
+  (heads.keys(), tails.keys())
+}
+
+fn factor_through(terms: [Term], variable: Int) -> Formula {
+  claim is_permutation(expansion(result), terms)
+
+  (heads, tails) = cut_at(terms, variable)
+  if heads.flat_map(head => tails.map(tail => head + tail)) != terms {
+    panic("every way to a variable goes on by every way from it")
+  }
+
+  left = factor(heads)
+  right = factor(tails)
+  proof products_of_permutations(expansion(left), heads, expansion(right), tails)
+  :product(left, right)
+}
+
+// `terms` have to be all the paths between two related variables, in the order of their tree.
+fn factor(terms: [Term]) -> Formula {
+  // The factored form expands to the same terms, each as often.
+  claim is_permutation(expansion(result), terms)
+
+  if terms is [only] { return :term(only) }
+
+  variable = busiest_variable(terms)
+  through = factor_through(terms.filter(term => passes_through(term, variable)), variable)
+  others = terms.filter(term => not passes_through(term, variable))
+  proof permutation_partition(
+    terms,
+    term => passes_through(term, variable),
+    term => not passes_through(term, variable),
+  )
+  if others.is_empty() { return through }
+
+  // The first term stays first, so that the two forms are easier to compare.
+  around = factor(others)
+  if passes_through(terms[0], variable) { :sum(through, around) } else { :sum(around, through) }
+}
+
+// How many derivatives it takes to write a formula.
+fn Formula.length(self) -> Int {
+  match self {
+    :term(term) => term.size
+    :sum(left, right) | :product(left, right) => left.length() + right.length()
+  }
+}
+
+// Returns the factored form, or none if the terms have no common factors.
+pub fn shorter_form(terms: [Term]) -> Formula? {
+  claim if result is some(formula) { is_permutation(expansion(formula), terms) }
+
+  if terms.is_empty() { return none }
+  formula = factor(terms)
+  if formula.length() < terms.sum(term => term.size) { formula } else { none }
+}
+
+// A piece of a formula as it's written. Pieces that stand side by side are multiplied.
+pub type Token = derivative(Branch) | plus | open | close
+
+fn Formula.write(self, edit tokens: List<Token>, is_factor: Bool) {
+  match self {
+    :term(term) => for branch in term { tokens.push(:derivative(branch)) }
+    :product(left, right) => {
+      left.write(edit tokens, is_factor: true)
+      right.write(edit tokens, is_factor: true)
+    }
+    :sum(left, right) => {
+      if is_factor { tokens.push(:open) }
+      left.write(edit tokens, is_factor: false)
+      tokens.push(:plus)
+      right.write(edit tokens, is_factor: false)
+      if is_factor { tokens.push(:close) }
+    }
+  }
+}
+
+pub fn Formula.tokens(self) -> List<Token> {
+  var tokens = List<Token>()
+  @write(edit tokens, is_factor: false)
+  tokens
+}
