@@ -1,0 +1,46 @@
+import ./plain_text
+import ./samples { Sample, problem_of }
+
+// All the text in a drawing, in the order that it's drawn. A fraction reads as "∂z∂x".
+fn reading(picture: Drawing) -> Text {
+  picture.marks
+    .filter_map(mark => if mark is :lettering(lettering) { lettering.text } else { none })
+    .join("")
+}
+
+test "paths and terms carry the same numbers" {
+  problem = problem_of("z on x, y; x, y on t; find dz/dt")
+  terms = paths.terms(problem)
+  expect reading(path_list(problem, terms)) == "1z→x→t∂z∂xdxdt2z→y→t∂z∂ydydt"
+  expect reading(expanded(problem, terms)) == "dzdt=∂z∂xdxdt1+∂z∂ydydt2"
+}
+
+test "with every path blocked, the sum is 0" {
+  expect reading(expanded(problem_of("z on x; x on t; hold x; find dz/dt"), [])) == "∂z∂tx=0"
+}
+
+test "a line breaks outside parentheses if it can, and always makes progress" {
+  stretches = [0, 1, 0, 1, 1].map(depth => Stretch { picture: Drawing { width: 93 }, depth })
+  expect line_length(stretches, room: 500) == 5
+  expect line_length(stretches, room: 400) == 2
+  expect line_length(stretches, room: 10) == 1
+}
+
+test "the drawn equations say what the printed ones do, within the line's width" (sample: Sample) {
+  problem = sample.problem() else return
+  terms = paths.terms(problem)
+  text = plain_text.chain_rule(problem)
+  printed = text.lines().map(line => without(line, ` ·/()_{}`))
+  long = expanded(problem, terms)
+  expect without(reading(long), "0123456789") == without(printed[0], "0")
+  expect long.width <= line_width
+  if factoring.shorter_form(terms) is some(formula) {
+    short = factored(problem, formula)
+    expect reading(short) == printed[1]
+    expect short.width <= line_width
+  }
+}
+
+fn without(text: Str, unwanted: Str) -> Text {
+  text.char_list().filter(c => not unwanted.char_list().has(c)).map(c => "{c}").join("")
+}
