@@ -5,16 +5,18 @@ import system
 import ./plain_text
 import ./problem { Draft, Problem }
 import ./statements
+import ./worksheet
 
-// Writes the chain rule, with one term for each path. For example:
+// Draws an SVG worksheet of the chain rule, with one term for each path. For example:
 //
-//   chainrule "z on x and y" "x and y on t" "find dz/dt"
+//   chainrule "z on x and y" "x and y on t" "find dz/dt" -o sheet.svg
 //
 // A statement is "NAMES on NAMES", "find dNAME/dNAME", "hold NAMES" or "title WORDS".
 data Options {
   statements: List<Text>,
   file: cli.FileOrDash?,  // read statements from FILE too, one on each line
   out: cli.File?,         // save to FILE instead of printing
+  text: Bool,             // give just the formulas, as plain text
 } where file is not none or statements.size > 0, "give some statements, or a file of them with -f"
 
 Options is cli.Cli {
@@ -70,9 +72,14 @@ fn write(options: Options, output: Str) {
   }
 }
 
+fn run(options: Options) {
+  asked = read_problem(options)
+  write(options, if options.text { plain_text.chain_rule(asked) } else { worksheet.as_svg(asked) })
+}
+
 fn main() -> u8 {
   options = cli.read<Options>("chainrule") catch e { return cli.report(e) }
-  write(options, plain_text.chain_rule(read_problem(options))) catch failure {
+  run(options) catch failure {
     return io.report(failure.exit_code, "chainrule: {system.unquoted_line(failure.message)}")
   }
 

@@ -15,20 +15,31 @@ fn failure(exit_code: Int, message: Str) -> CommandResult {
 test "statements come from arguments, a file or standard input" with scenarios {
   with_tool(() => {
     printed = CommandResult { stdout: answer }
-    expect run_command("'z on x y' 'x y on t' 'find dz/dt'") == printed
-    expect run_command("-f lesson 'find dz/dt'") == printed
-    expect run_command("-f -", input: "\u{feff}{lesson}find dz/dt") == printed
+    expect run_command("--text 'z on x y' 'x y on t' 'find dz/dt'") == printed
+    expect run_command("--text -f lesson 'find dz/dt'") == printed
+    expect run_command("--text -f -", input: "\u{feff}{lesson}find dz/dt") == printed
   })
 }
 
 test "--out saves the result, but never over the statements or after a refusal" with scenarios {
   with_tool(() => {
-    expect run_command("-f lesson 'find dz/dt' -o sheet") == CommandResult {}
+    expect run_command("--text -f lesson 'find dz/dt' -o sheet") == CommandResult {}
     expect run_command("-f lesson -o sheet").exit_code == 1
     expect read_file("sheet") == answer
     expect run_command("-f lesson 'find dz/dt' -o ./lesson")
       == failure(2, "--out would replace the file of statements")
     expect read_file("lesson") == lesson
+  })
+}
+
+test "the worksheet is an SVG with the tutor's title, printed or saved" with scenarios {
+  with_tool(() => {
+    arguments = "-f lesson 'find dz/dt' 'title Heat & light'"
+    printed = run_command(arguments).stdout
+    expect printed.starts_with("<svg ") and printed.ends_with("</svg>\n")
+    expect printed.contains(">Heat &amp; light</text>")
+    expect run_command("{arguments} -o sheet.svg") == CommandResult {}
+    expect read_file("sheet.svg") == printed
   })
 }
 

@@ -3,7 +3,7 @@
 set -eu
 
 printf 'z on x and y\nx and y on t\n' > lesson
-"$PROGRAM" -f lesson 'find dz/dt' > out
+"$PROGRAM" --text -f lesson 'find dz/dt' > out
 echo 'dz/dt = ∂z/∂x · dx/dt + ∂z/∂y · dy/dt' | diff - out
 
 code=0

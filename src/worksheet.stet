@@ -1,0 +1,72 @@
+// Puts the page together.
+import ./drawing { Drawing }
+import ./equations
+import ./factoring
+import ./palette
+import ./paths { Term }
+import ./problem { Problem }
+import ./svg
+import ./typeset
+
+const margin = 36
+
+fn title(problem: Problem) -> Text { problem.title else "The chain rule, path by path" }
+
+fn remark(text: Str) -> Drawing { typeset.words(text, 16, palette.muted, :italic) }
+
+fn section(heading: Str, note: Str, take body: Drawing) -> Drawing {
+  header = drawing.column([typeset.words(heading, 20, palette.ink), remark(note)], gap: 0)
+  drawing.column([header, body], gap: 12)
+}
+
+fn counted(terms: [Term]) -> Text { terms.size.with_noun("path", "paths") }
+
+fn steps(problem: Problem, terms: [Term]) -> Drawing {
+  if terms.is_empty() {
+    note = "Each one goes through a variable that is held fixed, so there is nothing to add."
+    return section("No path is left", note, equations.expanded(problem, terms))
+  }
+
+  is_any_held = problem.variables.any(variable => variable.is_held)
+  found = if is_any_held {
+    "Leave out any through a variable that is held fixed. That leaves {counted(terms)}."
+  } else if terms.size == 1 {
+    "There is just one."
+  } else {
+    "There are {counted(terms)}."
+  }
+
+  multiply = section("1. Multiply along each path", found, equations.path_list(problem, terms))
+  add = section(
+    "2. Add the paths",
+    "Each path gives exactly one term.",
+    equations.expanded(problem, terms),
+  )
+  heading = "3. Pull out common factors"
+  shorten = if factoring.shorter_form(terms) is some(formula) {
+    section(
+      heading,
+      "Multiply this out, and you get the same {terms.size} terms.",
+      equations.factored(problem, formula),
+    )
+  } else {
+    section(
+      heading,
+      "No two terms share a factor, so the sum above is already the short form.",
+      Drawing {},
+    )
+  }
+
+  drawing.column([multiply, add, shorten], gap: 30)
+}
+
+fn page(problem: Problem) -> Drawing {
+  terms = paths.terms(problem)
+  content =
+    drawing.column([typeset.words(title(problem), 28, palette.ink), steps(problem, terms)], gap: 20)
+  var whole = Drawing { width: content.width + 2 * margin, height: content.height + 2 * margin }
+  whole.place(content, margin, margin)
+  whole
+}
+
+pub fn as_svg(problem: Problem) -> Text { svg.document(page(problem), title(problem)) }
