@@ -1,12 +1,6 @@
+import ./legibility { reading }
 import ./plain_text
 import ./samples { Sample, problem_of }
-
-// All the text in a drawing, in the order that it's drawn. A fraction reads as "∂z∂x".
-fn reading(picture: Drawing) -> Text {
-  picture.marks
-    .filter_map(mark => if mark is :lettering(lettering) { lettering.text } else { none })
-    .join("")
-}
 
 test "paths and terms carry the same numbers" {
   problem = problem_of("z on x, y; x, y on t; find dz/dt")

@@ -23,6 +23,8 @@ Derivative is Shown {
 fn constants(problem: Problem) -> List<Name> {
   dependencies = problem.graph()
   is_affected = problem.affected_by_wanted()
+
+  // allow(slow-guard): the list has one item.
   is_met = dependencies.reached_along([problem.top], (function, _) => {
     function != problem.wanted and is_affected[function] and not problem.variables[function].is_held
   })

@@ -15,6 +15,12 @@ pub fn problem_of(text: Str) -> Problem {
 // Two routes to u, and two more from there to t.
 pub const diamonds = "z on x, y; x, y on u; u on p, q; p, q on t; find dz/dt"
 
+// Labels of very different widths, one of which has a subscript.
+pub const long_names = """
+  profit on i, revenue_forecast, price, x1; revenue_forecast on price, 温度, i; i on WWWWWWWWWWWW;
+  x1 on price, theta_max; find dprofit/dprice
+  """
+
 // Up to eight variables, a to h, each of which may depend on any later ones. The question is da/dg.
 pub data Sample { input_bits: [u8; 7], held_bits: (u8, u8), lists_backward: Bool }
 

@@ -13,7 +13,7 @@ pub const fraction_height = 56
 pub fn words(text: Str, size: Int, color: Color, slant: Slant = :upright) -> Drawing {
   width = font.width(text, size, slant)
   height = size * 14 / 10
-  start = Point { x: 0, y: height / 2 + size / 3 }
+  start = Point { x: 0, y: (height + size * 2 / 3 + 1) / 2 }
   Drawing {
     width,
     height,
@@ -31,7 +31,7 @@ fn name_at_size(name: Name, size: Int, color: Color) -> Drawing {
 
     // It hangs in the room that a line has below its letters, so the axis doesn't move.
     height = whole.height
-    whole.place(subscript, whole.width + 1, size * 2 / 5)
+    whole.place(subscript, whole.width + 1, size * 11 / 20)
     whole.height = height
   }
 
@@ -95,6 +95,12 @@ pub fn derivative(written: Derivative, color: Color) -> Drawing {
 pub fn circled(take content: Drawing, diameter: Int, fill: Color, border: Color) -> Drawing {
   width = max(diameter, content.width + diameter / 3)
   drawing.on_plate(content, Plate { width, height: diameter, radius: diameter / 2, fill, border })
+}
+
+// Like `circled`, but with corners.
+pub fn boxed(take content: Drawing, side: Int, fill: Color, border: Color) -> Drawing {
+  width = max(side, content.width + side / 3)
+  drawing.on_plate(content, Plate { width, height: side, radius: 3, fill, border })
 }
 
 // The number that ties a path in the tree to its term.

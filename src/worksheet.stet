@@ -1,22 +1,28 @@
 // Puts the page together.
-import ./drawing { Drawing }
+import ./diagram
+import ./drawing { Drawing, Plate }
 import ./equations
 import ./factoring
 import ./palette
 import ./paths { Term }
 import ./problem { Problem }
 import ./svg
+import ./tree
 import ./typeset
 
 const margin = 36
+const padding = 22
 
 fn title(problem: Problem) -> Text { problem.title else "The chain rule, path by path" }
 
 fn remark(text: Str) -> Drawing { typeset.words(text, 16, palette.muted, :italic) }
 
+fn header(heading: Str, note: Str) -> Drawing {
+  drawing.column([typeset.words(heading, 20, palette.ink), remark(note)], gap: 0)
+}
+
 fn section(heading: Str, note: Str, take body: Drawing) -> Drawing {
-  header = drawing.column([typeset.words(heading, 20, palette.ink), remark(note)], gap: 0)
-  drawing.column([header, body], gap: 12)
+  drawing.column([header(heading, note), body], gap: 12)
 }
 
 fn counted(terms: [Term]) -> Text { terms.size.with_noun("path", "paths") }
@@ -60,10 +66,33 @@ fn steps(problem: Problem, terms: [Term]) -> Drawing {
   drawing.column([multiply, add, shorten], gap: 30)
 }
 
+// Sets a picture on a panel, below its heading. `width` is the room inside, which has to be enough.
+fn panel(take heading: Drawing, take picture: Drawing, width: Int) -> Drawing {
+  var content = heading
+  content.place(picture, (width - picture.width) / 2, content.height + 14)
+  content.width = width
+  plate = Plate {
+    width: width + 2 * padding,
+    height: content.height + 2 * padding,
+    radius: 10,
+    fill: palette.panel,
+    border: palette.border,
+  }
+
+  drawing.on_plate(content, plate)
+}
+
+fn pictures(problem: Problem, terms: [Term]) -> Drawing {
+  heading = header("The tree", "Each route gets branches of its own.")
+  picture = diagram.draw(tree.layout(problem, terms))
+  panel(heading, picture, max(heading.width, picture.width))
+}
+
 fn page(problem: Problem) -> Drawing {
   terms = paths.terms(problem)
-  content =
-    drawing.column([typeset.words(title(problem), 28, palette.ink), steps(problem, terms)], gap: 20)
+  var body = pictures(problem, terms)
+  body.place(steps(problem, terms), body.width + margin, padding)
+  content = drawing.column([typeset.words(title(problem), 28, palette.ink), body], gap: 20)
   var whole = Drawing { width: content.width + 2 * margin, height: content.height + 2 * margin }
   whole.place(content, margin, margin)
   whole

@@ -1,0 +1,87 @@
+// Looks at a finished drawing as a reader would, and knows nothing of how it was laid out.
+import ./drawing { Drawing, Lettering, Point }
+
+data Ink { text: Text, left: Int, top: Int, right: Int, bottom: Int }
+
+fn ink_of(lettering: Lettering) -> Ink {
+  Lettering { text, start, width, size, .. } = lettering
+  Ink {
+    text,
+    left: start.x,
+    top: start.y - size * 7 / 10,
+    right: start.x + width,
+    bottom: start.y + size / 5,
+  }
+}
+
+fn Ink.overlaps(self, other: Ink) -> Bool {
+  @left < other.right and other.left < @right and @top < other.bottom and other.top < @bottom
+}
+
+const steps = 32
+
+fn point_along(points: [Point; 4], step: Int) -> Point {
+  [a, b, c, d] = points
+  (t, u) = (step, steps - step)
+  Point {
+    x: (u * u * u * a.x + 3 * u * u * t * b.x + 3 * u * t * t * c.x + t * t * t * d.x)
+      / steps.pow(3),
+    y: (u * u * u * a.y + 3 * u * u * t * b.y + 3 * u * t * t * c.y + t * t * t * d.y)
+      / steps.pow(3),
+  }
+}
+
+// Returns the first text that's off the drawing, on other text, or under a line.
+pub fn flaw(picture: Drawing) -> Text? {
+  inks =
+    picture.marks.filter_map(mark => if mark is :lettering(each) { ink_of(each) } else { none })
+  for at, ink in inks {
+    if ink.left < 0 or ink.top < 0 or ink.right > picture.width or ink.bottom > picture.height {
+      return "{ink} is off the drawing"
+    }
+
+    if inks[..at].first_where(other => other.overlaps(ink)) is some(other) {
+      return "{ink} is on {other}"
+    }
+  }
+
+  for mark in picture.marks {
+    :curve(points, _) = mark else continue
+    near = inks.filter(
+      ink => ink.top < points[3].y and points[0].y < ink.bottom or points[0].y >= points[3].y
+    )
+    for step in 0..=steps {
+      Point { x, y } = point_along(points, step)
+      if near.first_where(ink => ink.left < x < ink.right and ink.top < y < ink.bottom)
+          is some(ink) {
+        return "a line crosses {ink}"
+      }
+    }
+  }
+
+  none
+}
+
+// All the text in a drawing, in the order that it's drawn. A fraction reads as "∂z∂x".
+pub fn reading(picture: Drawing) -> Text {
+  picture.marks
+    .filter_map(mark => if mark is :lettering(lettering) { lettering.text } else { none })
+    .join("")
+}
+
+test "each kind of flaw is noticed" {
+  start = Point { x: 0, y: 20 }
+  word = drawing.Mark.lettering(Lettering {
+    text: "x",
+    start,
+    width: 30,
+    size: 20,
+    slant: :italic,
+    color: "",
+  })
+
+  slash = drawing.line(Point { x: 9, y: 0 }, Point { x: 20, y: 40 }, drawing.Pen { color: "" })
+  expect flaw(Drawing { width: 40, height: 40, marks: [word] }) is none
+  expect flaw(Drawing { width: 20, height: 40, marks: [word] }) is not none
+  expect flaw(Drawing { width: 40, height: 40, marks: [word, each(word, slash)] }) is not none
+}
