@@ -8,7 +8,7 @@ pub data Area { left: Int, top: Int, width: Int, height: Int }
 pub fn Area.center(self) -> Int { @left + @width / 2 }
 
 // The least room between neighbors in a row.
-pub const spacing = 18
+pub const spacing = 26
 
 // Returns the left edge of each slot. Slots that would crowd each other move apart, and keep their
 // order.
@@ -66,6 +66,6 @@ fn slot_at(center: Int) -> Slot { Slot { width: 20, height: 10, center } }
 test "slots stay where they'd like to be, unless they're crowded" {
   expect spread([]).is_empty()
   expect spread([slot_at(-50), slot_at(100)]) == [-60, 90]
-  expect spread([slot_at(0), slot_at(0), slot_at(0)]) == [-48, -10, 28]
-  expect spread([slot_at(100), slot_at(0)]) == [21, 59]
+  expect spread([slot_at(0), slot_at(0), slot_at(0)]) == [-56, -10, 36]
+  expect spread([slot_at(100), slot_at(0)]) == [17, 63]
 }

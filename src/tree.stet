@@ -24,7 +24,7 @@ fn Subtree.new(
 ) -> Subtree {
   own = max(max(node.picture.width, node.footer.width), label?.picture.width else 0)
     + rows.spacing
-    + 8
+    + 2
   below = children.sum(child => child.width)
   width = max(own, below)
   var center = width / 2

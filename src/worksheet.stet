@@ -3,6 +3,7 @@ import ./diagram
 import ./drawing { Drawing, Plate }
 import ./equations
 import ./factoring
+import ./network
 import ./palette
 import ./paths { Term }
 import ./problem { Problem }
@@ -12,6 +13,7 @@ import ./typeset
 
 const margin = 36
 const padding = 22
+const widest_pair = 900  // the most that the two pictures may take side by side
 
 fn title(problem: Problem) -> Text { problem.title else "The chain rule, path by path" }
 
@@ -66,13 +68,15 @@ fn steps(problem: Problem, terms: [Term]) -> Drawing {
   drawing.column([multiply, add, shorten], gap: 30)
 }
 
-// Sets a picture on a panel, below its heading. `width` is the room inside, which has to be enough.
-fn panel(take heading: Drawing, take picture: Drawing, width: Int) -> Drawing {
+// Sets a picture below its heading, on a panel that has at least this much room for it.
+fn panel(take heading: Drawing, take picture: Drawing, width: Int, height: Int) -> Drawing {
   var content = heading
-  content.place(picture, (width - picture.width) / 2, content.height + 14)
-  content.width = width
+  top = content.height + 14
+  content.width = max(content.width, max(picture.width, width))
+  content.height = top + height
+  content.place(picture, (content.width - picture.width) / 2, top)
   plate = Plate {
-    width: width + 2 * padding,
+    width: content.width + 2 * padding,
     height: content.height + 2 * padding,
     radius: 10,
     fill: palette.panel,
@@ -82,10 +86,17 @@ fn panel(take heading: Drawing, take picture: Drawing, width: Int) -> Drawing {
   drawing.on_plate(content, plate)
 }
 
+// The two pictures are side by side if they're narrow, and otherwise one above the other.
 fn pictures(problem: Problem, terms: [Term]) -> Drawing {
-  heading = header("The tree", "Each route gets branches of its own.")
-  picture = diagram.draw(tree.layout(problem, terms))
-  panel(heading, picture, max(heading.width, picture.width))
+  linked = diagram.draw(network.layout(problem, terms))
+  unfolded = diagram.draw(tree.layout(problem, terms))
+  is_stacked = linked.width + unfolded.width > widest_pair
+  width = if is_stacked { max(linked.width, unfolded.width) } else { 0 }
+  height = if is_stacked { 0 } else { max(linked.height, unfolded.height) }
+  var panels = List<Drawing>()
+  panels.push(panel(header("The network", "Each variable appears once."), linked, width, height))
+  panels.push(panel(header("The tree", "Each route is drawn in full."), unfolded, width, height))
+  if is_stacked { drawing.column(panels, gap: padding) } else { drawing.row(panels, gap: padding) }
 }
 
 fn page(problem: Problem) -> Drawing {
