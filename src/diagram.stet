@@ -35,16 +35,20 @@ pub fn Role.pen(self) -> Pen {
 
 pub fn label(problem: Problem, branch: Branch, its_role: Role) -> Drawing {
   color: Color = if its_role == :aside { palette.muted } else { its_role.pen().color }
-  typeset.derivative(notation.of_branch(problem, branch), color)
+  typeset.centered_derivative(notation.of_branch(problem, branch), color)
 }
 
 const node_size = 38
+
+pub fn held_shape(take content: Drawing, side: Int) -> Drawing {
+  typeset.boxed(content, side, palette.border, palette.ink)
+}
 
 // A held variable is a square, and the others are circles, which are filled at the ends of a term.
 pub fn node(problem: Problem, variable: Int, is_in_a_term: Bool) -> Drawing {
   name = problem.name(variable)
   if problem.variables[variable].is_held {
-    return typeset.boxed(typeset.name(name, palette.ink), node_size, palette.border, palette.ink)
+    return held_shape(typeset.name(name, palette.ink), node_size)
   }
 
   (text, fill, border) = if not is_in_a_term {
@@ -59,7 +63,7 @@ pub fn node(problem: Problem, variable: Int, is_in_a_term: Bool) -> Drawing {
 }
 
 // A line that comes down to a cell from the one at position `from` in the row above.
-pub data Link { from: Int, pen: Pen }
+pub data Link { from: Int, role: Role }
 
 pub type Content =
   | variable(Int)
@@ -134,9 +138,11 @@ pub fn draw(cells: Diagram) -> Drawing {
       for link in cell.links {
         from = Point { x: areas[at - 1][link.from].center() + shift, y: bottoms[at - 1] }
         from_variable = cells[at - 1][link.from].content is :variable(_)
-        whole.marks.push(curve(from, top, link.pen, from_variable, cell.content is :variable(_)))
+        whole.marks.push(
+          curve(from, top, link.role.pen(), from_variable, cell.content is :variable(_))
+        )
         if cell.content == :passing {
-          whole.marks.push(drawing.line(top, Point { x: top.x, y: bottoms[at] }, link.pen))
+          whole.marks.push(drawing.line(top, Point { x: top.x, y: bottoms[at] }, link.role.pen()))
         }
       }
 

@@ -64,7 +64,7 @@ pub fn layout(problem: Problem, terms: [Term]) -> Diagram {
         is_on_the_way: is_below_top[function] and is_affected[input],
       )
       label = Cell { content: :label(branch), picture: diagram.label(problem, branch, role) }
-      var link = Link { from: position_of[function], pen: role.pen() }
+      var link = Link { from: position_of[function], role }
       link = extend_line(edit cells[row_of[function] + 1], link, label)
       for row in row_of[function] + 2..row_of[input] {
         link = extend_line(edit cells[row], link, Cell { content: :passing })

@@ -34,7 +34,7 @@ test "a long branch runs straight down" {
 test "a branch is dashed when every path that it's on is blocked" {
   problem = problem_of("z on x, y; x, y on u; u on s, t; hold y; find dz/dt")
   cells = network_of(problem).flat_map(row => row)
-  dashed = cells.filter(cell => cell.content is :label(_) and cell.links[0].pen.is_dashed)
+  dashed = cells.filter(cell => cell.content is :label(_) and cell.links[0].role.pen().is_dashed)
   expect dashed.map(cell => reading(cell.picture)) == ["∂z∂y", "dydu"]
 }
 

@@ -79,13 +79,9 @@ fn add_subtree(edit cells: Diagram, take subtree: Subtree, depth: Int, left: Int
   Subtree { label, node, role, children, width, center } = take subtree
   var links = List<Link>()
   if take label is some(cell) {
-    labeled = Cell {
-      ..cell,
-      center: left + center,
-      links: [Link { from: parent, pen: role.pen() }],
-    }
+    labeled = Cell { ..cell, center: left + center, links: [Link { from: parent, role }] }
 
-    links.push(Link { from: add_cell(edit cells, 2 * depth - 1, labeled), pen: role.pen() })
+    links.push(Link { from: add_cell(edit cells, 2 * depth - 1, labeled), role })
   }
 
   position = add_cell(edit cells, 2 * depth, Cell { ..node, center: left + center, links })

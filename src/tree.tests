@@ -15,7 +15,7 @@ test "shared variables are repeated, and the leaves of the terms are numbered" {
 test "a blocked path is drawn dashed, and has no number" {
   cells = tree_of(problem_of("z on x, y; x on t; y on s, t; hold y; find dz/dt"))
   expect row_readings(cells)[4] == "t1 s t"
-  expect cells[4].map(cell => cell.links[0].pen.is_dashed) == [false, false, true]
+  expect cells[4].map(cell => cell.links[0].role.pen().is_dashed) == [false, false, true]
 }
 
 test "the tree stops at the wanted variable" {

@@ -91,6 +91,14 @@ pub fn derivative(written: Derivative, color: Color) -> Drawing {
   whole
 }
 
+// Leaves as much room on the left as a subscript takes on the right, so that a line through the
+// middle meets the fraction.
+pub fn centered_derivative(written: Derivative, color: Color) -> Drawing {
+  var whole = Drawing {}
+  whole.place(derivative(written, color), name_list(written.constants, color).width, 0)
+  whole
+}
+
 // Puts `content` in a circle, which stretches into a pill if it's too wide.
 pub fn circled(take content: Drawing, diameter: Int, fill: Color, border: Color) -> Drawing {
   width = max(diameter, content.width + diameter / 3)

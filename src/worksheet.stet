@@ -3,7 +3,9 @@ import ./diagram
 import ./drawing { Drawing, Plate }
 import ./equations
 import ./factoring
+import ./legend
 import ./network
+import ./notation
 import ./palette
 import ./paths { Term }
 import ./problem { Problem }
@@ -37,7 +39,7 @@ fn steps(problem: Problem, terms: [Term]) -> Drawing {
 
   is_any_held = problem.variables.any(variable => variable.is_held)
   found = if is_any_held {
-    "Leave out any through a variable that is held fixed. That leaves {counted(terms)}."
+    "Skip those that go through a held variable. That leaves {counted(terms)}."
   } else if terms.size == 1 {
     "There is just one."
   } else {
@@ -47,7 +49,11 @@ fn steps(problem: Problem, terms: [Term]) -> Drawing {
   multiply = section("1. Multiply along each path", found, equations.path_list(problem, terms))
   add = section(
     "2. Add the paths",
-    "Each path gives exactly one term.",
+    if notation.of_question(problem).constants.is_empty() {
+      "Each path gives exactly one term."
+    } else {
+      "Each path gives exactly one term. A subscript names what stays constant."
+    },
     equations.expanded(problem, terms),
   )
   heading = "3. Pull out common factors"
@@ -88,15 +94,22 @@ fn panel(take heading: Drawing, take picture: Drawing, width: Int, height: Int) 
 
 // The two pictures are side by side if they're narrow, and otherwise one above the other.
 fn pictures(problem: Problem, terms: [Term]) -> Drawing {
-  linked = diagram.draw(network.layout(problem, terms))
-  unfolded = diagram.draw(tree.layout(problem, terms))
+  layouts = [network.layout(problem, terms), tree.layout(problem, terms)]
+  linked = diagram.draw(layouts[0])
+  unfolded = diagram.draw(layouts[1])
   is_stacked = linked.width + unfolded.width > widest_pair
   width = if is_stacked { max(linked.width, unfolded.width) } else { 0 }
   height = if is_stacked { 0 } else { max(linked.height, unfolded.height) }
   var panels = List<Drawing>()
   panels.push(panel(header("The network", "Each variable appears once."), linked, width, height))
   panels.push(panel(header("The tree", "Each route is drawn in full."), unfolded, width, height))
-  if is_stacked { drawing.column(panels, gap: padding) } else { drawing.row(panels, gap: padding) }
+  both = if is_stacked {
+    drawing.column(panels, gap: padding)
+  } else {
+    drawing.row(panels, gap: padding)
+  }
+
+  drawing.column([both, legend.draw(problem, layouts)], gap: 14)
 }
 
 fn page(problem: Problem) -> Drawing {
