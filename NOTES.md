@@ -21,3 +21,16 @@
 
 ## Other rules
 - A held input still counts as an input, so holding it doesn't turn a branch's ∂ into d.
+- The wanted derivative gets a subscript of what stays constant when a variable is held, or when it
+  would otherwise be written just like one of its own terms. With z on x and t, and x on s and t,
+  the whole is (∂z/∂t)ₛ, and the direct branch is (∂z/∂t)ₓ.
+- The wanted variable may have inputs of its own. Paths and the tree stop at it. The network shows
+  every dependency that was listed, whether or not the derivative uses it.
+- Terms and the tree's branches are in the order that the inputs were listed. The network may reorder
+  them to avoid crossings.
+- If no two terms share a factor, the worksheet says so, and `--text` prints only one line.
+- Several statements about one function add up, but listing the same input twice is refused.
+- Neither variable of the wanted derivative may be held, and a worksheet has only one `find`.
+- `x1` and `x_1` are one variable, as are `theta` and `θ`. Upper and lower case differ. The words of
+  the statements (and, depend, depends, find, fixed, hold, on, title) can't be names.
+- `-o` replaces an existing file, but never the one that `-f` names, and not after a refusal.
