@@ -59,6 +59,9 @@ fn factor_through(terms: [Term], variable: Int) -> Formula {
     panic("every way to a variable goes on by every way from it")
   }
 
+  // That check is what lets the proof treat the terms as a product.
+  prove identical(products(heads, tails), terms)
+
   left = factor(heads)
   right = factor(tails)
   proof products_of_permutations(expansion(left), heads, expansion(right), tails)

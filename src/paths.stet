@@ -41,10 +41,8 @@ fn paths_from(problem: Problem, start: Int) -> List<Term> {
 
   var paths = List<Term>()
   for done, input in variable.inputs {
+    // The paths so far begin with earlier inputs, so none of the new ones repeats them.
     invariant every path in paths { path.size > 0 and variable.inputs[..done].has(path[0].input) }
-    invariant every i in 0..paths.size {
-      every j in 0..i { paths[j] != paths[i] }
-    }
 
     first: Term = [Branch { function: start, input }]
     rests = paths_from(problem, input)

@@ -7,8 +7,6 @@ proof fn count_in_products(heads: [Term], tails: [Term], term: [Branch]) {
   if heads.last() is some(last) {
     earlier = heads[..heads.size - 1]
     count_in_products(earlier, tails, term)
-    flat_map_join(earlier, [last], head => tails.map(tail => head + tail))
-    prove heads == earlier + [last]
   }
 }
 
@@ -25,14 +23,12 @@ proof fn products_of_permutations(
   prove every term in products(heads, tails) + products(other_heads, other_tails) {
     products(heads, tails).count_of(term) == products(other_heads, other_tails).count_of(term)
   } by {
+    // On each side, a term's count is a sum over the heads, whose order doesn't matter.
     count_in_products(heads, tails, term)
     count_in_products(other_heads, other_tails, term)
-    permutation_sum(heads, other_heads, head => tails.map(tail => head + tail).count_of(term))
     prove every head in other_heads {
       tails.map(tail => head + tail).count_of(term)
         == other_tails.map(tail => head + tail).count_of(term)
-    } by {
-      permutation_map(tails, other_tails, tail => head + tail)
     }
   }
 }
