@@ -1,4 +1,5 @@
 import ./legibility { reading }
+import ./onlooker { lines_of }
 import ./plain_text
 import ./samples { Sample, problem_of }
 
@@ -11,6 +12,13 @@ test "paths and terms carry the same numbers" {
 
 test "with every path blocked, the sum is 0" {
   expect reading(expanded(problem_of("z on x; x on t; hold x; find dz/dt"), [])) == "∂z∂tx=0"
+}
+
+test "a sum that's a factor is drawn in parentheses" {
+  problem = problem_of("z on x1, y; x1, y on u; u on p, t; p on t; find dz/dt")
+  formula = factoring.shorter_form(paths.terms(problem)) else panic("the terms share factors")
+  expect lines_of(factored(problem, formula))
+    == ["dz/dt=(∂z/∂x_1dx_1/du+∂z/∂ydy/du)(∂u/∂pdp/dt+∂u/∂t)"]
 }
 
 test "a line breaks outside parentheses if it can, and always makes progress" {

@@ -1,4 +1,6 @@
 import ./legibility { flaw, reading }
+import ./onlooker { as_drawn, lines_of, step_of }
+import ./plain_text
 import ./samples { Sample, problem_of }
 
 fn page_reading(text: Str) -> Text { reading(page(problem_of(text))) }
@@ -14,6 +16,30 @@ test "the page says when there's nothing to factor, or nothing to add" {
   expect page_reading(samples.diamonds).contains("you get the same 4 terms")
   blocked = page_reading("{samples.diamonds}; hold u")
   expect blocked.contains("No path is left") and blocked.ends_with("∂z∂tu=0")
+}
+
+// Expects steps 2 and 3 to show the printed formulas, with every parenthesis and subscript.
+fn expect_printed_formulas(problem: Problem) {
+  text = plain_text.chain_rule(problem)
+  if text.ends_with("= 0\n") { return }
+
+  sheet = page(problem)
+  drawn = [2, 3].map(step => lines_of(step_of(sheet, step)).join(""))
+  expect drawn.filter(formula => not formula.is_empty()) == text.lines().map(line => as_drawn(line))
+}
+
+test "the page's formulas read just as the printed ones do" (sample: Sample) {
+  expect_printed_formulas(sample.problem() else return)
+}
+
+test "so they do with subscripts, long names, and parentheses that span lines" {
+  text = each(
+    samples.diamonds,
+    samples.long_names,
+    "a on b c d e f g; b on c d e f g; c on d e f g; d on e f g; e on f g; f on g; find da/dg",
+    "z on x1, y', t; x1 on y', s_2, t; y' on t; find dz/dt",
+  )
+  expect_printed_formulas(problem_of(text))
 }
 
 test "nothing on a page is covered or cut off" (sample: Sample) {
