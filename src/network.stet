@@ -6,9 +6,8 @@ import ./untangle
 
 // Returns the row of each variable. Those are the even rows, and labels go in the odd ones.
 fn variable_rows(problem: Problem) -> List<Int> {
-  inputs_first = problem.graph().reverse_toposort() catch _ { panic("a problem has no circle") }
   var row_of = List.filled(problem.variables.size, 0)
-  for function in reverse inputs_first {
+  for function in reverse problem.inputs_first {
     for input in problem.variables[function].inputs {
       row_of[input] = max(row_of[input], row_of[function] + 2)
     }

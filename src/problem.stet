@@ -17,12 +17,49 @@ pub type Variable {
 // The dependence of a function on one of its inputs.
 pub data Branch { function: Int, input: Int }
 
+// Whether every variable is in `order`, and comes after all of its inputs.
+pub spec fn has_inputs_first(variables: [Variable], order: [Int]) -> Bool {
+  every function, variable in variables {
+    order.find(function) is some(at) and every input in variable.inputs {
+      0 <= input < variables.size and order.find(input) is some(earlier) and earlier < at
+    }
+  }
+}
+
 // Asks for the derivative of `top` with respect to `wanted`.
 pub type Problem {
   pub readonly title: Text?,
   pub readonly variables: List<Variable>,
   pub readonly top: Int,
   pub readonly wanted: Int,
+  pub readonly inputs_first: List<Int>,
+}
+  claim 0 <= @top < @variables.size and 0 <= @wanted < @variables.size and @top != @wanted
+  claim has_inputs_first(@variables, @inputs_first)
+
+// Whether each of the `stops` is listed as depending on the next.
+pub spec fn is_walk(problem: Problem, stops: [Int]) -> Bool {
+  every i in 1..stops.size {
+    problem.variables.get(stops[i - 1]) is some(variable) and variable.inputs.has(stops[i])
+  }
+}
+
+// A variable's rank is higher than any of its inputs'.
+pub spec fn Problem.rank(self, variable: Int) -> Int { @inputs_first.find(variable) else 0 }
+
+// No variable depends on itself, directly or by way of others.
+pub proof fn has_no_circle(problem: Problem, stops: [Int]) {
+  require is_walk(problem, stops), stops.size > 1
+  claim stops[stops.size - 1] != stops[0]
+
+  ranks_fall(problem, stops, stops.size - 1)
+}
+
+proof fn ranks_fall(problem: Problem, stops: [Int], at: Int) {
+  require is_walk(problem, stops), 0 <= at < stops.size
+  claim problem.rank(stops[at]) + at <= problem.rank(stops[0])
+
+  if at > 0 { ranks_fall(problem, stops, at - 1) }
 }
 
 pub type Refusal =
@@ -63,6 +100,12 @@ pub type Draft {
   question: (Name, Name)? = none,
   held: List<Name> = [],
 }
+  claim every variable in @variables {
+    every input in variable.inputs { 0 <= input < @variables.size }
+  }
+  // `positions` finds each variable by its name, and finds nothing else.
+  claim every at, variable in @variables { @positions.get(variable.name) == at }
+  claim every name, at in @positions { 0 <= at < @variables.size and @variables[at].name == name }
 
 pub fn Draft.new() -> Draft { Draft {} }
 
@@ -99,19 +142,40 @@ fn graph_of(variables: [Variable]) -> graph.Graph {
   graph.Graph.of(variables, (edges, variable) => edges.add_all(variable.inputs))
 }
 
-pub fn Draft.finish(self) -> Problem {
-  dependencies = graph_of(@variables)
-  _ = dependencies.reverse_toposort() catch cycle {
-    circle = cycle.nodes.map(node => @variables[node].name)
+fn sort_inputs_first(variables: [Variable]) -> List<Int> {
+  proved require every variable in variables {
+    every input in variable.inputs { 0 <= input < variables.size }
+  }
+
+  claim if succeeds { has_inputs_first(variables, result) }
+
+  var edges = List<(Int, Int)>()
+  for function, variable in variables {
+    invariant every f in 0..function {
+      every input in variables[f].inputs { edges.has((f, input)) }
+    }
+
+    edges.append(variable.inputs.map(input => (function, input)))
+  }
+
+  dependencies =
+    graph.Graph.from_edges(variables.size, edges) else panic("a graph holds 2^30 edges")
+  order = dependencies.reverse_toposort() catch cycle {
+    circle = cycle.nodes.map(node => variables[node].name)
     fail Refusal.circle(circle + [circle[0]])
   }
 
+  order.map(node => Int(node))
+}
+
+pub fn Draft.finish(self) -> Problem {
+  inputs_first = sort_inputs_first(@variables)
   (function, variable) = @question else fail Refusal.no_question
   top = @position(function)
   wanted = @position(variable)
 
   // allow(slow-guard): the list has one item.
-  is_below_top = dependencies.reached([top])
+  is_below_top = graph_of(@variables).reached([top])
   if top == wanted { fail Refusal.by_itself(function) }
   if not is_below_top[wanted] { fail Refusal.unrelated(function, variable) }
 
@@ -123,7 +187,7 @@ pub fn Draft.finish(self) -> Problem {
     variables[held].is_held = true
   }
 
-  Problem { title: @title, variables, top, wanted }
+  Problem { title: @title, variables, top, wanted, inputs_first }
 }
 
 pub fn Problem.name(self, variable: Int) -> Name { @variables[variable].name }
