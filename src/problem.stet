@@ -36,6 +36,26 @@ pub type Problem {
 }
   claim 0 <= @top < @variables.size and 0 <= @wanted < @variables.size and @top != @wanted
   claim has_inputs_first(@variables, @inputs_first)
+  claim not @variables[@top].is_held and not @variables[@wanted].is_held
+  // A name stands for just one variable.
+  claim every i in 0..@variables.size {
+    every j in 0..i { @variables[j].name != @variables[i].name }
+  }
+
+// Whether the variable called `function` has the one called `input` among its inputs.
+pub spec fn Problem.lists(self, function: Name, input: Name) -> Bool {
+  any variable in @variables {
+    variable.name == function and any at in variable.inputs { @variables.get(at)?.name == input }
+  }
+}
+
+pub spec fn Problem.holds(self, name: Name) -> Bool {
+  any variable in @variables { variable.name == name and variable.is_held }
+}
+
+pub spec fn Problem.question(self) -> (Name, Name) {
+  (@variables[@top].name, @variables[@wanted].name)
+}
 
 // Whether each of the `stops` is listed as depending on the next.
 pub spec fn is_walk(problem: Problem, stops: [Int]) -> Bool {
@@ -97,9 +117,11 @@ pub type Draft {
   title: Text? = none,
   variables: List<Variable> = [],
   positions: Map<Name, Int> = Map(),
-  question: (Name, Name)? = none,
-  held: List<Name> = [],
+  pub readonly question: (Name, Name)? = none,
+  pub readonly held: List<Name> = [],
 }
+  // Nothing is marked as held until `finish`, since a `hold` may come before its variable.
+  claim every variable in @variables { not variable.is_held }
   claim every variable in @variables {
     every input in variable.inputs { 0 <= input < @variables.size }
   }
@@ -107,7 +129,20 @@ pub type Draft {
   claim every at, variable in @variables { @positions.get(variable.name) == at }
   claim every name, at in @positions { 0 <= at < @variables.size and @variables[at].name == name }
 
-pub fn Draft.new() -> Draft { Draft {} }
+pub spec fn Draft.lists(self, function: Name, input: Name) -> Bool {
+  @positions.get(function) is some(from)
+    and @positions.get(input) is some(to)
+    and @variables[from].inputs.has(to)
+}
+
+pub fn Draft.new() -> Draft {
+  claim result.question is none and result.held.is_empty()
+  claim every function: Name {
+    every input: Name { not result.lists(function, input) }
+  }
+
+  Draft {}
+}
 
 fn Draft.declare(edit self, name: Name) -> Int {
   if @positions.get(name) is some(position) { return position }
@@ -117,6 +152,15 @@ fn Draft.declare(edit self, name: Name) -> Int {
 }
 
 fn Draft.add_input(edit self, function: Name, input: Name) {
+  claim fails == (old self).lists(function, input)
+  claim if succeeds {
+    every f: Name {
+      every x: Name {
+        @lists(f, x) == ((old self).lists(f, x) or (f == function and x == input))
+      }
+    }
+  }
+
   branch = Branch { function: @declare(function), input: @declare(input) }
   edit inputs = @variables[branch.function].inputs
   if inputs.has(branch.input) { fail Refusal.repeated_input(function, input) }
@@ -124,9 +168,45 @@ fn Draft.add_input(edit self, function: Name, input: Name) {
 }
 
 pub fn Draft.add(edit self, statement: Statement) {
+  // The draft gains what the statement says and nothing else, and loses nothing.
+  claim if succeeds {
+    every f: Name {
+      every x: Name {
+        @lists(f, x) == ((old self).lists(f, x) or statement.lists(f, x))
+      }
+    }
+  }
+
+  claim every name: Name {
+    @held.has(name) == ((old @held).has(name) or statement.holds(name))
+  }
+
+  claim if succeeds {
+    if statement is :find(function, variable) {
+      old @question is none and @question == (function, variable)
+    } else {
+      @question == old @question
+    }
+  }
+
   match statement {
-    :depend(functions, inputs) => for function in functions {
-      for input in inputs { @add_input(function, input) }
+    :depend(functions, inputs) => for row, function in functions {
+      invariant every f: Name {
+        every x: Name {
+          @lists(f, x) == ((old self).lists(f, x) or (functions[..row].has(f) and inputs.has(x)))
+        }
+      }
+
+      spec before = self
+      for column, input in inputs {
+        invariant every f: Name {
+          every x: Name {
+            @lists(f, x) == (before.lists(f, x) or (f == function and inputs[..column].has(x)))
+          }
+        }
+
+        @add_input(function, input)
+      }
     }
     :find(_, _) if @question is not none => fail Refusal.second_question
     :find(function, variable) => @question = (function, variable)
@@ -169,6 +249,19 @@ fn sort_inputs_first(variables: [Variable]) -> List<Int> {
 }
 
 pub fn Draft.finish(self) -> Problem {
+  // The problem has just the draft's dependencies, held variables and question.
+  claim if succeeds {
+    every f: Name {
+      every x: Name { result.lists(f, x) == @lists(f, x) }
+    }
+  }
+
+  claim if succeeds {
+    every name: Name { result.holds(name) == @held.has(name) }
+  }
+
+  claim if succeeds { @question == result.question() }
+
   inputs_first = sort_inputs_first(@variables)
   (function, variable) = @question else fail Refusal.no_question
   top = @position(function)
@@ -180,7 +273,17 @@ pub fn Draft.finish(self) -> Problem {
   if not is_below_top[wanted] { fail Refusal.unrelated(function, variable) }
 
   var variables = @variables
-  for name in @held {
+  for done, name in @held {
+    invariant variables.size == @variables.size
+    invariant every at, each in variables {
+      each.name == @variables[at].name
+        and each.inputs == @variables[at].inputs
+        and each.is_held == @held[..done].has(each.name)
+    }
+
+    invariant every earlier in @held[..done] { @positions.has(earlier) }
+    invariant not variables[top].is_held and not variables[wanted].is_held
+
     held = @position(name)
     if held == top or held == wanted { fail Refusal.held_in_question(name) }
     if not is_below_top[held] { fail Refusal.held_unrelated(function, name) }

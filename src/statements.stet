@@ -8,6 +8,12 @@ pub type Statement =
   | hold(List<Name>)
   | title(Text)
 
+pub spec fn Statement.lists(self, function: Name, input: Name) -> Bool {
+  self is :depend(functions, inputs) and functions.has(function) and inputs.has(input)
+}
+
+pub spec fn Statement.holds(self, name: Name) -> Bool { self is :hold(held) and held.has(name) }
+
 pub type Unreadable =
   | unknown_form
   | not_a_name(Text)
