@@ -2,9 +2,9 @@
 import cli
 import io
 import system
+import ./lesson { Line }
 import ./plain_text
-import ./problem { Draft, Problem }
-import ./statements
+import ./problem { Problem }
 import ./worksheet
 
 // Draws an SVG worksheet of the chain rule, with one term for each path. For example:
@@ -30,14 +30,6 @@ const refused: u8 = 1
 const bad_file: u8 = 2
 const output_lost: u8 = 3
 
-fn add_line(edit draft: Draft, line: Str, place: Str) {
-  {
-    if statements.parse(line) is some(statement) { draft.add(statement) }
-  } catch e {
-    fail Failure { exit_code: refused, message: "{place}: {e}" }
-  }
-}
-
 fn read_statements(file: cli.FileOrDash) -> Text {
   bytes = io.reader_or_stdin(file.path()).read_all() catch e {
     fail Failure { exit_code: bad_file, message: "{e}" }
@@ -47,15 +39,20 @@ fn read_statements(file: cli.FileOrDash) -> Text {
 }
 
 fn read_problem(options: Options) -> Problem {
-  var draft = Draft.new()
+  var lines = List<Line>()
   if options.file is some(file) {
-    for index, line in read_statements(file).lines() {
-      add_line(edit draft, line, "line {index + 1}")
+    for index, text in read_statements(file).lines() {
+      lines.push(Line { text, place: "line {index + 1}" })
     }
   }
 
-  for index, line in options.statements { add_line(edit draft, line, "statement {index + 1}") }
-  draft.finish() catch e { fail Failure { exit_code: refused, message: "{e}" } }
+  for index, text in options.statements {
+    lines.push(Line { text, place: "statement {index + 1}" })
+  }
+
+  lesson.read(lines) catch mistake {
+    fail Failure { exit_code: refused, message: mistake.message }
+  }
 }
 
 fn write(options: Options, output: Str) {

@@ -1,11 +1,11 @@
 // These tests run the real main on a simulated machine.
 import server/scenarios { CommandResult, read_file, run_command, write_file }
 
-const lesson = "# A curve on a surface\r\nz depends on x and y\r\n\r\nx and y depend on t\r\n"
+const lesson_file = "# A curve on a surface\r\nz depends on x and y\r\n\r\nx and y depend on t\r\n"
 const answer = "dz/dt = ∂z/∂x · dx/dt + ∂z/∂y · dy/dt\n"
 
 fn with_tool(scene: fn()) {
-  scenarios.run(main, autostart: false, files: [("lesson", lesson)], scene)
+  scenarios.run(main, autostart: false, files: [("lesson", lesson_file)], scene)
 }
 
 fn failure(exit_code: Int, message: Str) -> CommandResult {
@@ -17,7 +17,7 @@ test "statements come from arguments, a file or standard input" with scenarios {
     printed = CommandResult { stdout: answer }
     expect run_command("--text 'z on x y' 'x y on t' 'find dz/dt'") == printed
     expect run_command("--text -f lesson 'find dz/dt'") == printed
-    expect run_command("--text -f -", input: "\u{feff}{lesson}find dz/dt") == printed
+    expect run_command("--text -f -", input: "\u{feff}{lesson_file}find dz/dt") == printed
   })
 }
 
@@ -28,7 +28,7 @@ test "--out saves the result, but never over the statements or after a refusal" 
     expect read_file("sheet") == answer
     expect run_command("-f lesson 'find dz/dt' -o ./lesson")
       == failure(2, "--out would replace the file of statements")
-    expect read_file("lesson") == lesson
+    expect read_file("lesson") == lesson_file
   })
 }
 

@@ -1,0 +1,73 @@
+// Reads all that the tutor wrote as one problem.
+import ./names { Name }
+import ./problem { Draft, Problem }
+import ./statements
+
+// `place` says where the line came from, as in "line 3".
+pub data Line { text: Text, place: Text }
+
+// Why a lesson was refused, in words for the user.
+pub data Mistake { message: Text }
+
+pub spec fn any_lists(lines: [Line], function: Name, input: Name) -> Bool {
+  any line in lines {
+    statements.parse(line.text) returns some(said) and said.lists(function, input)
+  }
+}
+
+pub spec fn any_holds(lines: [Line], name: Name) -> Bool {
+  any line in lines {
+    statements.parse(line.text) returns some(said) and said.holds(name)
+  }
+}
+
+pub spec fn any_finds(lines: [Line], question: (Name, Name)) -> Bool {
+  any line in lines {
+    statements.parse(line.text) returns some(:find(function, variable))
+      and question == (function, variable)
+  }
+}
+
+pub fn read(lines: [Line]) -> Problem {
+  // The problem has just the dependencies, the held variables and the question that were listed.
+  claim if succeeds {
+    every f: Name {
+      every x: Name { result.lists(f, x) == any_lists(lines, f, x) }
+    }
+  }
+
+  claim if succeeds {
+    every name: Name { result.holds(name) == any_holds(lines, name) }
+  }
+
+  claim if succeeds {
+    every asked: (Name, Name) { (result.question() == asked) == any_finds(lines, asked) }
+  }
+
+  // A line that can't be read is never skipped.
+  claim if succeeds {
+    every line in lines { statements.parse(line.text) returns _ }
+  }
+
+  var draft = Draft.new()
+  for done, line in lines {
+    invariant every f: Name {
+      every x: Name { draft.lists(f, x) == any_lists(lines[..done], f, x) }
+    }
+
+    invariant every name: Name { draft.held.has(name) == any_holds(lines[..done], name) }
+    invariant every asked: (Name, Name) {
+      (draft.question == asked) == any_finds(lines[..done], asked)
+    }
+
+    invariant every earlier in lines[..done] { statements.parse(earlier.text) returns _ }
+
+    {
+      if statements.parse(line.text) is some(statement) { draft.add(statement) }
+    } catch e {
+      fail Mistake { message: "{line.place}: {e}" }
+    }
+  }
+
+  draft.finish() catch e { fail Mistake { message: "{e}" } }
+}
