@@ -1,6 +1,8 @@
 // The paths from the function to the wanted variable. Each is one term of the chain rule.
 import ./problem { Branch, Problem }
 
+part proofs/paths
+
 // The branches of a path, in order. As a term, it's the product of their derivatives.
 pub type Term = List<Branch>
 
@@ -22,14 +24,44 @@ pub spec fn avoids_held(problem: Problem, path: [Branch]) -> Bool {
   }
 }
 
-proof fn path_avoids_held(problem: Problem, start: Int, path: [Branch]) {
-  require is_path(problem, start, path)
-  claim avoids_held(problem, path)
+// Whether each branch goes on from the one before it, and no variable is left twice.
+pub spec fn is_chain(term: [Branch]) -> Bool {
+  term.size > 0
+    and (every i in 1..term.size { term[i - 1].input == term[i].function })
+    and every i in 0..term.size {
+      every j in 0..i { term[j].function != term[i].function }
+    }
+}
 
-  if path.first() is some(first) { path_avoids_held(problem, first.input, path[1..]) }
+pub spec fn have_same_ends(a: [Branch], b: [Branch]) -> Bool {
+  a.size > 0
+    and b.size > 0
+    and a[0].function == b[0].function
+    and a[a.size - 1].input == b[b.size - 1].input
+}
+
+// Whether you can change from `a` to `b` wherever they meet, and still be on one of the terms.
+pub spec fn can_cross_over(terms: [Term], a: [Branch], b: [Branch]) -> Bool {
+  opaque
+  every i in 0..a.size {
+    every j in 0..b.size {
+      if a[i].function == b[j].function { terms.has(a[..i] + b[j..]) }
+    }
+  }
+}
+
+// A bundle is all the paths between two variables that their branches allow, each once.
+pub spec fn is_bundle(terms: [Term]) -> Bool {
+  terms.all_distinct(term => term)
+    and (every term in terms { is_chain(term) and have_same_ends(term, terms[0]) })
+    and every a in terms {
+      every b in terms { can_cross_over(terms, a, b) }
+    }
 }
 
 fn paths_from(problem: Problem, start: Int) -> List<Term> {
+  proved require 0 <= start < problem.variables.size
+  decreases problem.rank(start)
   claim every path: Term { result.has(path) == is_path(problem, start, path) }
   claim every i in 0..result.size {
     every j in 0..i { result[j] != result[i] }
@@ -67,5 +99,12 @@ pub fn terms(problem: Problem) -> List<Term> {
     path_avoids_held(problem, problem.top, term)
   }
 
-  paths_from(problem, problem.top)
+  // No term goes through a variable twice, and the terms are fit for factoring.
+  claim is_bundle(result)
+  claim terminates
+  claim never panics except ["deep recursion"]
+
+  found = paths_from(problem, problem.top)
+  proof paths_are_a_bundle(problem, found)
+  found
 }

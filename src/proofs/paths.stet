@@ -1,0 +1,87 @@
+part of paths
+
+proof fn path_avoids_held(problem: Problem, start: Int, path: [Branch]) {
+  require is_path(problem, start, path)
+  claim avoids_held(problem, path)
+
+  if path.first() is some(first) { path_avoids_held(problem, first.input, path[1..]) }
+}
+
+// Ranks fall along a path, so it can't come back to a variable.
+proof fn path_descends(problem: Problem, start: Int, path: [Branch]) {
+  require is_path(problem, start, path)
+  claim path.size <= problem.rank(start)
+  claim every i in 0..path.size { problem.rank(path[i].function) + i <= problem.rank(start) }
+  claim if path.size > 0 {
+    is_chain(path) and path[0].function == start and path[path.size - 1].input == problem.wanted
+  }
+
+  if path.first() is some(first) {
+    path_descends(problem, first.input, path[1..])
+    prove problem.rank(first.input) < problem.rank(start)
+  }
+}
+
+proof fn rest_is_a_path(problem: Problem, start: Int, path: [Branch], at: Int) {
+  require is_path(problem, start, path), 0 <= at < path.size
+  claim is_path(problem, path[at].function, path[at..])
+
+  if at > 0 { rest_is_a_path(problem, path[0].input, path[1..], at - 1) }
+}
+
+proof fn crossover_is_a_path(
+  problem: Problem,
+  start: Int,
+  path: [Branch],
+  at: Int,
+  rest: [Branch],
+) {
+  require is_path(problem, start, path), 0 <= at < path.size
+  require is_path(problem, path[at].function, rest)
+  claim is_path(problem, start, path[..at] + rest)
+
+  if at > 0 {
+    crossover_is_a_path(problem, path[0].input, path[1..], at - 1, rest)
+    prove (path[..at] + rest)[1..] == path[1..][..at - 1] + rest
+  }
+}
+
+proof fn paths_are_a_bundle(problem: Problem, found: [Term]) {
+  require every term in found { is_path(problem, problem.top, term) }
+  require every path: Term { found.has(path) == is_path(problem, problem.top, path) }
+  require every i in 0..found.size {
+    every j in 0..i { found[j] != found[i] }
+  }
+
+  claim is_bundle(found)
+
+  prove every term in found {
+    is_chain(term)
+      and term[0].function == problem.top
+      and term[term.size - 1].input == problem.wanted
+  } by {
+    path_descends(problem, problem.top, term)
+  }
+
+  prove every a in found {
+    every b in found { can_cross_over(found, a, b) }
+  } by {
+    paths_cross_over(problem, found, a, b)
+  }
+}
+
+proof fn paths_cross_over(problem: Problem, found: [Term], a: [Branch], b: [Branch]) {
+  require every path: Term { found.has(path) == is_path(problem, problem.top, path) }
+  require is_path(problem, problem.top, a), is_path(problem, problem.top, b)
+  claim can_cross_over(found, a, b)
+
+  prove every i in 0..a.size {
+    every j in 0..b.size {
+      if a[i].function == b[j].function { found.has(a[..i] + b[j..]) }
+    }
+  } by {
+    rest_is_a_path(problem, problem.top, b, j)
+    crossover_is_a_path(problem, problem.top, a, i, b[j..])
+    path_descends(problem, problem.top, a[..i] + b[j..])
+  }
+}
