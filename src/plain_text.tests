@@ -48,6 +48,13 @@ test "there's no second line if nothing can be pulled out" {
   expect factored("z on x; x on t; hold x; find dz/dt") is none
 }
 
+test "there's a short form whenever two terms share a factor" (sample: Sample) {
+  problem = sample.problem() else return
+  branches = paths.terms(problem).flat_map(term => term)
+  is_any_shared = Set.of(branches).size < branches.size
+  expect chain_rule(problem).lines().size == if is_any_shared { 2 } else { 1 }
+}
+
 // Reads a printed sum as a student would, and multiplies it out. It also checks that no factor
 // stands in two of a sum's parts, where it could have been pulled out.
 fn read_sum(edit input: scan.Scanner, is_factored: Bool) -> List<List<Text>> {

@@ -32,6 +32,8 @@ fn section(heading: Str, note: Str, take body: Drawing) -> Drawing {
 fn counted(terms: [Term]) -> Text { terms.size.with_noun("path", "paths") }
 
 fn steps(problem: Problem, terms: [Term]) -> Drawing {
+  proved require paths.is_bundle(terms)
+
   if terms.is_empty() {
     note = "Each one goes through a variable that is held fixed, so there is nothing to add."
     return section("No path is left", note, equations.expanded(problem, terms))
