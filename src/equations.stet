@@ -1,10 +1,11 @@
 // Draws the chain rule: each path with its product, then their sum, and then the factored form.
 import ./drawing { Color, Drawing }
-import ./factoring { Formula, Token }
+import ./factoring { Formula }
 import ./notation
 import ./palette
 import ./paths { Term }
 import ./problem { Branch, Problem }
+import ./tokens { Token }
 import ./typeset
 
 // An equation goes on to another line before it passes this width, if it has a + to break at.
@@ -122,7 +123,7 @@ fn token_picture(problem: Problem, token: Token) -> Drawing {
 
 pub fn factored(problem: Problem, formula: Formula) -> Drawing {
   var stretches: List<Stretch> = [Stretch { picture: operator("="), depth: 0 }], depth = 0
-  for token in formula.tokens() {
+  for token in tokens.of(formula) {
     if token == :open { depth += 1 }
     if token == :close { depth -= 1 }
     if token == :plus {

@@ -152,29 +152,3 @@ pub fn shorter_form(terms: [Term]) -> Formula? {
   formula = factor(terms)
   if formula.length() < terms.sum(term => term.size) { formula } else { none }
 }
-
-// A piece of a formula as it's written. Pieces that stand side by side are multiplied.
-pub type Token = derivative(Branch) | plus | open | close
-
-fn Formula.write(self, edit tokens: List<Token>, is_factor: Bool) {
-  match self {
-    :term(term) => for branch in term { tokens.push(:derivative(branch)) }
-    :product(left, right) => {
-      left.write(edit tokens, is_factor: true)
-      right.write(edit tokens, is_factor: true)
-    }
-    :sum(left, right) => {
-      if is_factor { tokens.push(:open) }
-      left.write(edit tokens, is_factor: false)
-      tokens.push(:plus)
-      right.write(edit tokens, is_factor: false)
-      if is_factor { tokens.push(:close) }
-    }
-  }
-}
-
-pub fn Formula.tokens(self) -> List<Token> {
-  var tokens = List<Token>()
-  @write(edit tokens, is_factor: false)
-  tokens
-}

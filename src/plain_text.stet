@@ -3,10 +3,11 @@ import ./factoring { Formula }
 import ./notation
 import ./paths
 import ./problem { Problem }
+import ./tokens
 
 fn formula_text(problem: Problem, formula: Formula) -> Text {
   var text = "", follows_factor = false
-  for token in formula.tokens() {
+  for token in tokens.of(formula) {
     if follows_factor and token is :derivative(_) | :open { text.add(" · ") }
     follows_factor = token is :derivative(_) | :close
     text.add(match token {
