@@ -40,8 +40,24 @@ pub fn line(from: Point, to: Point, pen: Pen) -> Mark { :curve([from, from, to, 
 // Later marks are painted over earlier ones.
 pub data Drawing { width: Int = 0, height: Int = 0, marks: List<Mark> = [] }
 
+// What a mark looks like, wherever it's placed.
+pub spec type Glyph = text(Text) | left_parenthesis | right_parenthesis | other
+
+pub spec fn Mark.glyph(self) -> Glyph {
+  match self {
+    :lettering(lettering) => :text(lettering.text)
+    :curve([a, b, c, d], _) if a.x == d.x and max(b.x, c.x) < a.x => :left_parenthesis
+    :curve([a, b, c, d], _) if a.x == d.x and min(b.x, c.x) > a.x => :right_parenthesis
+    else => :other
+  }
+}
+
+pub spec fn Drawing.glyphs(self) -> [Glyph] { @marks.map(mark => mark.glyph()) }
+
 // Adds `part` with its top left corner at (x, y), and grows to hold it.
 pub fn Drawing.place(edit self, take part: Drawing, x: Int, y: Int) {
+  claim @glyphs() == (old self).glyphs() + (old part).glyphs()
+
   @width = max(@width, x + part.width)
   @height = max(@height, y + part.height)
   for mark in take part.marks { @marks.push(mark.moved(Point { x, y })) }
@@ -49,6 +65,8 @@ pub fn Drawing.place(edit self, take part: Drawing, x: Int, y: Int) {
 
 // Sets drawings side by side, with their middles level.
 pub fn row(take parts: List<Drawing>, gap: Int) -> Drawing {
+  claim result.glyphs() == (old parts).flat_map(part => part.glyphs())
+
   var whole = Drawing { height: parts.map(part => part.height).max() else 0 }, x = 0
   for part in take parts {
     y = (whole.height - part.height) / 2

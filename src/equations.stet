@@ -1,5 +1,5 @@
 // Draws the chain rule: each path with its product, then their sum, and then the factored form.
-import ./drawing { Color, Drawing }
+import ./drawing { Color, Drawing, Glyph }
 import ./factoring { Formula }
 import ./notation
 import ./palette
@@ -55,6 +55,10 @@ pub fn path_list(problem: Problem, terms: [Term]) -> Drawing {
 // inside `depth` parentheses.
 data Stretch { picture: Drawing, depth: Int }
 
+spec fn glyphs_of(stretches: [Stretch]) -> [Glyph] {
+  stretches.flat_map(stretch => stretch.picture.glyphs())
+}
+
 // Returns how many of the stretches go on the next line. It breaks inside as few parentheses as it
 // can, and then as late as it can.
 fn line_length(stretches: [Stretch], room: Int) -> Int {
@@ -68,15 +72,27 @@ fn line_length(stretches: [Stretch], room: Int) -> Int {
   stretches.size
 }
 
+fn left_side(problem: Problem) -> Drawing {
+  typeset.derivative(notation.of_question(problem), palette.ink)
+}
+
 fn equation(problem: Problem, stretches: [Stretch]) -> Drawing {
-  question = typeset.derivative(notation.of_question(problem), palette.ink)
+  // Breaking it into lines loses nothing.
+  claim result.glyphs() == left_side(problem).glyphs() + glyphs_of(stretches)
+
+  question = left_side(problem)
   margin = question.width + gap + 4
   var whole = question, done = 0, y = 0
   while done < stretches.size {
+    invariant 0 <= done <= stretches.size
+    invariant whole.glyphs() == left_side(problem).glyphs() + glyphs_of(stretches[..done])
+
     x = margin + stretches[done].depth * indent_per_parenthesis
     count = line_length(stretches[done..], line_width - x)
     var line = Drawing {}
-    for stretch in stretches[done..done + count] {
+    for at, stretch in stretches[done..done + count] {
+      invariant line.glyphs() == glyphs_of(stretches[done..done + at])
+
       line.place(stretch.picture, if line.width == 0 { 0 } else { line.width + gap }, 0)
     }
 
@@ -90,6 +106,8 @@ fn equation(problem: Problem, stretches: [Stretch]) -> Drawing {
 
 // The = or + that begins a stretch, with some room around it. It's as tall as a fraction.
 fn operator(text: Str) -> Drawing {
+  claim result.glyphs() == [:text(text)]
+
   strut = Drawing { height: typeset.fraction_height }
   drawing.row([strut, typeset.symbol(text, palette.ink), strut], gap: 3)
 }
@@ -113,6 +131,14 @@ pub fn expanded(problem: Problem, terms: [Term]) -> Drawing {
 }
 
 fn token_picture(problem: Problem, token: Token) -> Drawing {
+  claim match token {
+    :derivative(branch) => result.glyphs()
+      == typeset.derivative(notation.of_branch(problem, branch), palette.ink).glyphs()
+    :plus => result.glyphs() == [:text("+")]
+    :open => result.glyphs() == [:left_parenthesis]
+    :close => result.glyphs() == [:right_parenthesis]
+  }
+
   match token {
     :derivative(branch) => derivative(problem, branch, palette.ink)
     :plus => operator("+")
@@ -122,8 +148,19 @@ fn token_picture(problem: Problem, token: Token) -> Drawing {
 }
 
 pub fn factored(problem: Problem, formula: Formula) -> Drawing {
+  // Every token is drawn, once and in order, and nothing else is.
+  claim result.glyphs()
+    == left_side(problem).glyphs()
+      + [:text("=")]
+      + tokens.of(formula).flat_map(token => token_picture(problem, token).glyphs())
+
+  written = tokens.of(formula)
   var stretches: List<Stretch> = [Stretch { picture: operator("="), depth: 0 }], depth = 0
-  for token in tokens.of(formula) {
+  for at, token in written {
+    invariant stretches.size > 0
+    invariant glyphs_of(stretches)
+      == [:text("=")] + written[..at].flat_map(each => token_picture(problem, each).glyphs())
+
     if token == :open { depth += 1 }
     if token == :close { depth -= 1 }
     if token == :plus {
