@@ -3,19 +3,39 @@ import ./factoring { Formula }
 import ./notation
 import ./paths
 import ./problem { Problem }
-import ./tokens
+import ./tokens { Token }
+
+fn token_text(problem: Problem, token: Token) -> Text {
+  match token {
+    :derivative(branch) => "{notation.of_branch(problem, branch)}"
+    :plus => " + "
+    :open => "("
+    :close => ")"
+  }
+}
+
+// There's a dot wherever one factor ends and another begins.
+spec fn dot_before(written: [Token], at: Int) -> [u8] {
+  ends = written.get(at - 1) is some(:derivative(_) | :close)
+  begins = written.get(at) is some(:derivative(_) | :open)
+  if ends and begins { " · " } else { "" }
+}
 
 fn formula_text(problem: Problem, formula: Formula) -> Text {
+  // Every token is printed, once and in order, with only dots between.
+  spec all = tokens.of(formula)
+  claim result.bytes == range_list(0, all.size)
+    .flat_map(at => dot_before(all, at) + token_text(problem, all[at]).bytes)
+
   var text = "", follows_factor = false
-  for token in tokens.of(formula) {
+  for done, token in tokens.of(formula) {
+    invariant follows_factor == (all.get(done - 1) is some(:derivative(_) | :close))
+    invariant text.bytes == range_list(0, done)
+      .flat_map(at => dot_before(all, at) + token_text(problem, all[at]).bytes)
+
     if follows_factor and token is :derivative(_) | :open { text.add(" · ") }
     follows_factor = token is :derivative(_) | :close
-    text.add(match token {
-      :derivative(branch) => "{notation.of_branch(problem, branch)}"
-      :plus => " + "
-      :open => "("
-      :close => ")"
-    })
+    text.add(token_text(problem, token))
   }
 
   text
