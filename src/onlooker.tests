@@ -1,6 +1,6 @@
-// Reads the mathematics in a finished drawing back, from where its marks are and what they look
-// like. It knows nothing of tokens, or of the order in which the marks were drawn.
-import ./drawing { Drawing, Lettering, Mark, Point }
+// Reads a finished drawing's formulas and pictures back, from where its marks are and what they
+// look like. It knows nothing of tokens or cells, or of the order in which the marks were drawn.
+import ./drawing { Color, Drawing, Lettering, Mark, Pen, Plate, Point }
 
 // How far a fraction reaches above and below its bar.
 const reach = 28
@@ -92,4 +92,87 @@ pub fn step_of(page: Drawing, number: Int) -> Drawing {
   })
 
   Drawing { ..page, marks }
+}
+
+fn plates(picture: Drawing) -> List<Plate> {
+  picture.marks.filter_map(mark => if mark is :plate(plate) { plate } else { none })
+}
+
+fn covers(plate: Plate, point: Point) -> Bool {
+  0 < point.x - plate.corner.x < plate.width and 0 < point.y - plate.corner.y < plate.height
+}
+
+// What's on the panel that has this heading.
+pub fn panel_of(page: Drawing, heading: Str) -> Drawing {
+  title = letterings(page).first_where(text => text.text == heading) else panic("it has a heading")
+  panel = plates(page).first_where(plate => covers(plate, title.start)) else panic("it has a panel")
+  Drawing { ..page, marks: page.marks.filter(mark => covers(panel, start_of(mark))) }
+}
+
+// A circle or a square with some text in it: a variable, or a path's number.
+pub data Shape { text: Text, is_square: Bool, fill: Color, top: Point, bottom: Point }
+
+// Returns them from the top down, and then from left to right.
+pub fn shapes_of(picture: Drawing) -> List<Shape> {
+  texts = letterings(picture)
+  shapes = plates(picture).map(plate => {
+    top = Point { x: plate.corner.x + plate.width / 2, y: plate.corner.y }
+    Shape {
+      text: left_to_right(texts.filter(text => covers(plate, text.start))).trim_prefix("_"),
+      is_square: plate.radius < plate.height / 4,
+      fill: plate.fill,
+      top,
+      bottom: Point { ..top, y: top.y + plate.height },
+    }
+  })
+
+  shapes.sorted_by(shape => (shape.top.y, shape.top.x))
+}
+
+// The number that hangs below a variable, if it has one.
+pub fn number_below(shapes: [Shape], variable: Shape) -> Shape? {
+  try shapes.first_where(shape => {
+    shape.top.x == variable.bottom.x and 0 < shape.top.y - variable.bottom.y < 10
+  })
+}
+
+// An unbroken line down from a variable, with the labels that it runs through.
+pub data Line { labels: Text, end: Shape, pen: Pen }
+
+fn strokes_from(picture: Drawing, start: Point) -> List<(Point, Pen)> {
+  picture.marks.filter_map(mark => {
+    if mark is :curve(points, pen) and points[0] == start { (points[3], pen) } else { none }
+  })
+}
+
+// Returns them in the order of their ends, from left to right.
+pub fn lines_from(picture: Drawing, shapes: [Shape], variable: Shape) -> List<Line> {
+  bars = picture.marks.filter_map(mark => bar_of(mark))
+  texts = letterings(picture)
+  var lines = List<Line>()
+  for (first_end, pen) in strokes_from(picture, variable.bottom) {
+    var at = copy first_end, labels = ""
+    while not shapes.any(shape => shape.top == at) {
+      if bars.first_where(bar => bar.y == at.y + reach and bar.left < at.x < bar.right)
+          is some(bar) {
+        labels.add(bar.fraction(texts))
+        at.y += 2 * reach
+      }
+
+      [(next, next_pen)] = strokes_from(picture, at) else panic("a line breaks off or forks")
+      if next_pen != pen { panic("a line changes its pen") }
+      at = copy next
+    }
+
+    lines.append(shapes.filter(shape => shape.top == at).map(end => Line { labels, end, pen }))
+  }
+
+  lines.sorted_by(line => line.end.top.x)
+}
+
+// The color of the fraction that's nearest above a path's number.
+pub fn color_above(picture: Drawing, number: Shape) -> Color {
+  above = letterings(picture).filter(text => 0 < number.top.y - text.start.y < 2 * reach)
+  nearest = above.min_by(text => (text.start.x - number.top.x).abs()) else panic("it has a term")
+  nearest.color
 }

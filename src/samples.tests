@@ -45,6 +45,33 @@ pub fn Sample.reaches(self, from: Int, to: Int) -> Bool {
   from == to
 }
 
+// A function's inputs, in the order that they're listed.
+pub fn Sample.inputs(self, function: Int) -> List<Int> {
+  listed = [1, 2, 3, 4, 5, 6, 7].filter(input => @depends(function, input))
+  if @lists_backward { listed.reversed() } else { listed }
+}
+
+pub fn Sample.label(self, function: Int, input: Int) -> Text {
+  sign = if @inputs(function).size > 1 { "∂" } else { "d" }
+  "{sign}{letters[function]}/{sign}{letters[input]}"
+}
+
+// Every way down from a variable, as far as g or a variable with no inputs.
+pub fn Sample.routes(self, from: Int = 0) -> List<List<Int>> {
+  if from == wanted or @inputs(from).is_empty() { return [[from]] }
+  var routes = List<List<Int>>()
+  for input in @inputs(from) {
+    for rest in @routes(input) { routes.push([from] + rest) }
+  }
+
+  routes
+}
+
+// The routes that should be terms.
+pub fn Sample.paths(self) -> List<List<Int>> {
+  @routes().filter(route => route.has(wanted) and not route.any(stop => @holds(stop)))
+}
+
 // Returns none if a doesn't depend on g, which has to be refused.
 pub fn Sample.problem(self) -> Problem? {
   var lines: List<Text> = ["find da/dg"]

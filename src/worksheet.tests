@@ -1,7 +1,7 @@
 import ./legibility { flaw, reading }
-import ./onlooker { as_drawn, lines_of, step_of }
+import ./onlooker { Shape, as_drawn, lines_from, lines_of, panel_of, shapes_of, step_of }
 import ./plain_text
-import ./samples { Sample, problem_of }
+import ./samples { Sample, letters, problem_of }
 
 fn page_reading(text: Str) -> Text { reading(page(problem_of(text))) }
 
@@ -40,6 +40,87 @@ test "so they do with subscripts, long names, and parentheses that span lines" {
     "z on x1, y', t; x1 on y', s_2, t; y' on t; find dz/dt",
   )
   expect_printed_formulas(problem_of(text))
+}
+
+test "each path is listed with its own product, and is numbered in the sum" (sample: Sample) {
+  problem = sample.problem() else return
+  if sample.paths().is_empty() { return }
+
+  sheet = page(problem)
+  text = plain_text.chain_rule(problem)
+  products = text.lines()[0].cut_text(" = ").1?.split_text(" + ").list() else panic("it has an =")
+  routes = sample.paths().map(path => path.map(stop => letters[stop]).join("→"))
+  expect lines_of(step_of(sheet, 1))
+    == List.filled_by(routes.size, at => "_{at + 1}{routes[at]}{as_drawn(products[at])}")
+  expect routes.size == 1 or reading(step_of(sheet, 1)).contains(" {routes.size} paths.")
+
+  sum = step_of(sheet, 2)
+  numbers = shapes_of(sum)
+  expect numbers.map(number => number.text) == List.filled_by(routes.size, at => "{at + 1}")
+  for at, number in numbers {
+    expect number.fill == palette.of_path(at) and onlooker.color_above(sum, number) == number.fill
+  }
+}
+
+fn takes(route: [Int], function: Int, input: Int) -> Bool {
+  route.find(function) is some(at) and route.get(at + 1) == input
+}
+
+test "the drawn network has a labeled line for each dependency, and no other" (sample: Sample) {
+  picture = panel_of(page(sample.problem() else return), "The network")
+  shapes = shapes_of(picture)
+  all = List.filled_by(letters.size, variable => variable)
+  listed = all.filter(a => all.any(b => sample.depends(a, b) or sample.depends(b, a)))
+  expect shapes.map(shape => shape.text).sorted() == listed.map(variable => letters[variable])
+  for shape in shapes {
+    function = letters.find(shape.text) else panic("it's a variable")
+    expect shape.is_square == sample.holds(function)
+    lines = lines_from(picture, shapes, shape).sorted_by(line => line.end.text[..])
+    inputs = sample.inputs(function).sorted()
+    expect lines.map(line => line.end.text) == inputs.map(input => letters[input])
+    for at, input in inputs {
+      is_used = sample.paths().any(path => takes(path, function, input))
+      is_on_the_way =
+        sample.routes().any(route => route.has(samples.wanted) and takes(route, function, input))
+      expect lines[at].labels == sample.label(function, input)
+      expect lines[at].pen.is_dashed == (is_on_the_way and not is_used)
+      expect (lines[at].pen.weight > 2.0) == is_used
+    }
+  }
+}
+
+// Each way down a drawn tree, as in "a da/db b db/dg g", with any number and its color.
+fn drawn_routes(picture: Drawing, shapes: [Shape], from: Shape) -> List<Text> {
+  var routes = List<Text>()
+  for line in lines_from(picture, shapes, from) {
+    if onlooker.number_below(shapes, line.end) is some(number) {
+      expect line.pen.color == number.fill
+    }
+
+    for rest in drawn_routes(picture, shapes, line.end) {
+      routes.push("{from.text} {line.labels} {rest}")
+    }
+  }
+
+  if not routes.is_empty() { return routes }
+  number = onlooker.number_below(shapes, from) else return [from.text]
+  ["{from.text} #{number.text} {number.fill}"]
+}
+
+test "the drawn tree has each route in full, and numbers those that are terms" (sample: Sample) {
+  picture = panel_of(page(sample.problem() else return), "The tree")
+  shapes = shapes_of(picture)
+  expected = sample.routes().map(route => {
+    var text = "a"
+    for at in 1..route.size {
+      text.add(" {sample.label(route[at - 1], route[at])} {letters[route[at]]}")
+    }
+
+    if sample.paths().find(route) is some(path) { text.add(" #{path + 1} {palette.of_path(path)}") }
+    text
+  })
+
+  expect drawn_routes(picture, shapes, shapes[0]) == expected
 }
 
 test "nothing on a page is covered or cut off" (sample: Sample) {
