@@ -21,9 +21,17 @@ test "held variables are a subscript, and still count as inputs" {
   expect expanded("z on x; x on t; hold x; find dz/dt") == `(∂z/∂t)_{x} = 0`
 }
 
+test "what's behind a constant isn't named too" {
+  expect expanded("z on x, y; x on t; y on s, t; hold y; find dz/dt")
+    == `(∂z/∂t)_{y} = ∂z/∂x · dx/dt`
+  expect expanded("z on x, y, w; x, y on t; w on s; hold y; find dz/dt")
+    == `(∂z/∂t)_{y,w} = ∂z/∂x · dx/dt`
+}
+
 test "a direct branch is never written like the whole derivative, unless it's all of it" {
   expect expanded("z on x, t; x on t; find dz/dt") == "dz/dt = ∂z/∂x · dx/dt + ∂z/∂t"
   expect expanded("z on x, t; x on s, t; find dz/dt") == `(∂z/∂t)_{s} = ∂z/∂x · ∂x/∂t + (∂z/∂t)_{x}`
+  expect expanded("z on x, t; x on t; hold x; find dz/dt") == `(∂z/∂t)_{x} = ∂z/∂t`
   expect expanded("z on x, t; find dz/dt") == "∂z/∂t = ∂z/∂t"
 }
 
