@@ -23,3 +23,31 @@ test "each kind of mark becomes an element, and text can't become markup" {
     `</svg>`,
   ]
 }
+
+test "a curve keeps its bends and isn't filled, and italic text keeps its letters" {
+  points = [
+    Point { x: 9, y: 3 },
+    Point { x: -1, y: 16 },
+    Point { x: 0, y: 40 },
+    Point { x: 8, y: 53 },
+  ]
+  marks: List<Mark> = [
+    :curve(points, Pen { color: "red", weight: 1.3 }),
+    :lettering(Lettering {
+      text: "∂<",
+      start: points[0],
+      width: 9,
+      size: 7,
+      slant: :italic,
+      color: "red",
+    }),
+  ]
+  file = document(Drawing { width: 20, height: 60, marks }, "")
+  expect file.lines()[0].contains(` viewBox="0 0 20 60" `)
+    and file.lines()[0].contains(` fill="none" `)
+  expect file.lines()[3..] == [
+    `<path d="M9 3C-1 16 0 40 8 53" stroke="red" stroke-width="1.3" stroke-dasharray="none"/>`,
+    `<text x="9" y="3" font-size="7" fill="red" textLength="9" lengthAdjust="spacingAndGlyphs"><tspan font-style='italic'>∂&lt;</tspan></text>`,
+    `</svg>`,
+  ]
+}

@@ -2,7 +2,8 @@
 """Runs the built program, $PROGRAM, on networks much larger than a worksheet's.
 
 Each branch gets a random number as its derivative. Both printed formulas then have to give the
-number that differentiating one variable at a time gives, and the SVG has to be well-formed XML.
+number that differentiating one variable at a time gives. The SVG has to be well-formed XML, and
+to show the same factored form.
 """
 import functools
 import os
@@ -38,6 +39,18 @@ def evaluate(formula, slopes):
     return total + product
 
 
+def drawn_short_form(sheet):
+    """What follows step 3's heading and its note, with each curve as a / or a parenthesis."""
+    marks = []
+    for element in sheet:
+        if element.tag.endswith("text"):
+            marks.append("".join(element.itertext()))
+        elif element.tag.endswith("path"):
+            x0, y0, x1, _, _, _, _, y3 = map(int, re.findall(r"-?\d+", element.get("d")))
+            marks.append("/" if y0 == y3 else "(" if x1 < x0 else ")" if x1 > x0 else "|")
+    return "".join(marks[marks.index("3. Pull out common factors") + 2:])
+
+
 def check(inputs, held=()):
     """`inputs` maps each variable's number to its inputs' numbers. 0 is the top, and -1 is wanted."""
     def name(variable):
@@ -57,9 +70,13 @@ def check(inputs, held=()):
 
     lines = [f"{name(f)} on {', '.join(map(name, inputs[f]))}" for f in inputs]
     lines += [f"hold {name(variable)}" for variable in held] + ["find dx_0/dt"]
-    formulas = [line.split(" = ")[1] for line in run(lines, "--text").splitlines()]
+    equations = run(lines, "--text").splitlines()
+    formulas = [equation.split(" = ")[1] for equation in equations]
     assert formulas and all(evaluate(each, slopes) == derivative(0) for each in formulas), lines
-    assert xml.fromstring(run(lines)).tag == "{http://www.w3.org/2000/svg}svg"
+    sheet = xml.fromstring(run(lines))
+    assert sheet.tag == "{http://www.w3.org/2000/svg}svg"
+    if len(equations) == 2:
+        assert drawn_short_form(sheet) == re.sub(r"[ ·_{}]", "", equations[1]), lines
     return formulas
 
 
