@@ -54,6 +54,30 @@ test "a mistake in the statements exits with 1, and says where it is" with scena
   })
 }
 
+test "each other kind of mistake has its reason too, and gets no formula" with scenarios {
+  (arguments, reason) = each(
+    ("'z = x'", "statement 1: expected a statement like 'z on x and y', 'find dz/dt' or 'hold y'"),
+    (
+      "'z on 2x'",
+      "statement 1: '2x' can't be a variable's name; try one like x, x1, v_max or theta",
+    ),
+    ("'find z'", "statement 1: expected one derivative, as in 'find dz/dt'"),
+    ("title", "statement 1: the title is missing"),
+    ("'title A' 'title B'", "statement 2: the worksheet already has a title"),
+    (
+      "'find dz/dt' 'find dz/dx'",
+      "statement 2: a worksheet has one derivative, and this is a second 'find'",
+    ),
+    ("'title A'", "name the derivative that you want, as in 'find dz/dt'"),
+    ("'find dz/dz'", "the derivative needs two different variables, but both are z"),
+    ("'find dz/dt' 'hold t'", "t is part of the derivative, so it can't be held fixed"),
+    ("'find dx/dt' 'hold y'", "x doesn't depend on y, so there's no path through y to leave out"),
+  )
+  with_tool(() => {
+    expect run_command("-f lesson {arguments}") == failure(1, reason)
+  })
+}
+
 test "trouble with the command line or a file exits with 2 or 3" with scenarios {
   with_tool(() => {
     expect run_command("").exit_code == 2

@@ -32,3 +32,53 @@ test "a line that can't be read says why" {
 test "no line causes a panic" (line: Text) {
   _ = parse(line) catch _ {}
 }
+
+test "the statements' own words can't be names" {
+  word = each("and", "depend", "depends", "find", "fixed", "hold", "on", "title")
+  expect parse("find dz/d{word}") fails :not_a_name(_)
+  if word != "and" { expect parse("z on x {word}") fails :not_a_name(_) }
+}
+
+// Some of these begin or end like a word of the statements.
+table Spelling | written: Str | base: Str | subscript: Str {
+  letter       | "x"          | "x"       | ""
+  d            | "d"          | "d"       | ""
+  capital      | "Hold"       | "Hold"    | ""
+  holder       | "holder"     | "holder"  | ""
+  onset        | "onset"      | "onset"   | ""
+  band         | "band"       | "band"    | ""
+  numbered     | "x12"        | "x"       | "12"
+  greek        | "rho'_max"   | "ρ′"      | "max"
+}
+
+table Separator | written: Str {
+  space         | " "
+  tab           | "\t"
+  comma         | ","
+  joined        | " and "
+  both          | ", and "
+}
+
+data Listing { first: Spelling, rest: List<(Separator, Spelling)> }
+
+fn Spelling.meaning(self) -> Name { Name { base: @base, subscript: @subscript } }
+
+fn Listing.written(self) -> Text {
+  "{@first.written}" + @rest.map(((gap, name)) => "{gap.written}{name.written}").join("")
+}
+
+fn Listing.meaning(self) -> List<Name> {
+  [@first.meaning()] + @rest.map(((_, name)) => name.meaning())
+}
+
+test "every name that's written is read, on its own side" (left: Listing, right: Listing) {
+  for verb in ["on", "depend on", "depends on"] {
+    expect parse("{left.written()} {verb} {right.written()}")
+      == :depend(left.meaning(), right.meaning())
+  }
+
+  expect parse("hold {left.written()}") == :hold(left.meaning())
+  expect parse("hold {left.written()} fixed") == :hold(left.meaning())
+  expect parse("find d{left.first.written}/∂{right.first.written}")
+    == :find(left.first.meaning(), right.first.meaning())
+}
