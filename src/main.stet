@@ -26,6 +26,10 @@ Options is cli.Cli {
 // Why a run stopped, in words for the user.
 data Failure { exit_code: u8, message: Text }
 
+// No file is written until the statements have been accepted.
+claim before io.save_or_print(_, _) { lesson.read returned _ }
+claim never uses files except [files.read, io.is_same_file, io.save_or_print]
+
 const refused: u8 = 1
 const bad_file: u8 = 2
 const output_lost: u8 = 3
