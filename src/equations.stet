@@ -84,7 +84,6 @@ fn equation(problem: Problem, stretches: [Stretch]) -> Drawing {
   margin = question.width + gap + 4
   var whole = question, done = 0, y = 0
   while done < stretches.size {
-    invariant 0 <= done <= stretches.size
     invariant whole.glyphs() == left_side(problem).glyphs() + glyphs_of(stretches[..done])
 
     x = margin + stretches[done].depth * indent_per_parenthesis

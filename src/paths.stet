@@ -79,6 +79,8 @@ fn paths_from(problem: Problem, start: Int) -> List<Term> {
     first: Term = [Branch { function: start, input }]
     rests = paths_from(problem, input)
     added = rests.map(rest => first + rest)
+
+    // The new paths differ from each other because their rests do.
     prove every i in 0..added.size { added[i][1..] == rests[i] and added[i][0].input == input }
     paths.append(added)
   }

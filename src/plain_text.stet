@@ -30,8 +30,6 @@ fn formula_text(problem: Problem, formula: Formula) -> Text {
   var text = "", follows_factor = false
   for done, token in tokens.of(formula) {
     invariant follows_factor == (all.get(done - 1) is some(:derivative(_) | :close))
-    invariant text.bytes == range_list(0, done)
-      .flat_map(at => dot_before(all, at) + token_text(problem, all[at]).bytes)
 
     if follows_factor and token is :derivative(_) | :open { text.add(" · ") }
     follows_factor = token is :derivative(_) | :close

@@ -69,18 +69,8 @@ proof fn crossover_keeps_variable(
   require place_of(a, variable) < a.size, place_of(b, variable) < b.size
   claim any branch in a[..i] + b[j..] { branch.function == variable }
 
-  p = place_of(a, variable)
-  q = place_of(b, variable)
-  if p < i {
-    prove (a[..i] + b[j..])[p].function == variable
-  } else if q >= j {
-    prove (a[..i] + b[j..])[i + q - j].function == variable
-  } else {
-    // Otherwise there would be a term that passes through it twice.
-    cross_over(terms, b, j, a, i)
-    prove (b[..j] + a[i..])[q].function == variable
-    prove (b[..j] + a[i..])[j + p - i].function == variable
-  }
+  // Otherwise, crossing over the other way would give a term that passes through it twice.
+  cross_over(terms, b, j, a, i)
 }
 
 proof fn split_into_bundles(terms: [Term], variable: Int) {
@@ -132,20 +122,12 @@ proof fn heads_cross_over(terms: [Term], variable: Int, heads: [Term], a: [Branc
   } by {
     cross_over(terms, a, i, b, j)
     place_in_chain(a[..i] + b[j..], i + y.size - j)
-    prove head_of(a[..i] + b[j..], variable) == x[..i] + y[j..]
   }
 }
 
 proof fn heads_are_a_bundle(terms: [Term], variable: Int, heads: [Term]) {
   require is_bundle_through(terms, variable), are_heads(heads, terms, variable)
   claim is_bundle(heads) and heads.size > 0 and longest(heads) < longest(terms)
-
-  prove every head in heads {
-    is_chain(head)
-      and head.size < longest(terms)
-      and head[0].function == terms[0][0].function
-      and head[head.size - 1].input == variable
-  }
 
   prove every a in terms {
     every b in terms {
@@ -171,21 +153,12 @@ proof fn tails_cross_over(terms: [Term], variable: Int, tails: [Term], a: [Branc
     }
   } by {
     cross_over(terms, a, p + i, b, q + j)
-    place_in_chain(a[..p + i] + b[q + j..], p)
-    prove tail_of(a[..p + i] + b[q + j..], variable) == x[..i] + y[j..]
   }
 }
 
 proof fn tails_are_a_bundle(terms: [Term], variable: Int, tails: [Term]) {
   require is_bundle_through(terms, variable), are_tails(tails, terms, variable)
   claim is_bundle(tails) and tails.size > 0 and longest(tails) < longest(terms)
-
-  prove every tail in tails {
-    is_chain(tail)
-      and tail.size < longest(terms)
-      and tail[0].function == variable
-      and tail[tail.size - 1].input == terms[0][terms[0].size - 1].input
-  }
 
   prove every a in terms {
     every b in terms {
@@ -202,8 +175,8 @@ proof fn halves_join(terms: [Term], variable: Int, a: [Branch], b: [Branch]) {
   spec joined = head_of(a, variable) + tail_of(b, variable)
   claim terms.has(joined) and head_of(joined, variable) == head_of(a, variable)
 
+  // The two terms meet at the variable itself.
   cross_over(terms, a, place_of(a, variable), b, place_of(b, variable))
-  place_in_chain(joined, place_of(a, variable))
 }
 
 // No term comes twice in a product, if each one shows which head it came from.
@@ -219,7 +192,6 @@ proof fn products_are_distinct(heads: [Term], tails: [Term], variable: Int) {
     earlier = heads[..heads.size - 1]
     products_are_distinct(earlier, tails, variable)
     added = tails.map(tail => last + tail)
-    prove products(heads, tails) == products(earlier, tails) + added
     prove every i in 0..added.size {
       added[i][last.size..] == tails[i] and head_of(added[i], variable) == last
     }
@@ -237,8 +209,6 @@ proof fn same_members_once(a: [Term], b: [Term]) {
   require a.all_distinct(term => term), b.all_distinct(term => term)
   require (every term in a { b.has(term) }), every term in b { a.has(term) }
   claim is_permutation(a, b)
-
-  prove every term in a + b { a.count_of(term) == 1 and b.count_of(term) == 1 }
 }
 
 // Every way to a variable goes on by every way from it.
@@ -263,7 +233,6 @@ proof fn halves_multiply_back(terms: [Term], variable: Int, heads: [Term], tails
   }
 
   prove every term in terms { products(heads, tails).has(term) } by {
-    prove term == head_of(term, variable) + tail_of(term, variable)
     is_in_products(heads, tails, head_of(term, variable), tail_of(term, variable))
   }
 

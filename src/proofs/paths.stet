@@ -16,10 +16,7 @@ proof fn path_descends(problem: Problem, start: Int, path: [Branch]) {
     is_chain(path) and path[0].function == start and path[path.size - 1].input == problem.wanted
   }
 
-  if path.first() is some(first) {
-    path_descends(problem, first.input, path[1..])
-    prove problem.rank(first.input) < problem.rank(start)
-  }
+  if path.first() is some(first) { path_descends(problem, first.input, path[1..]) }
 }
 
 proof fn rest_is_a_path(problem: Problem, start: Int, path: [Branch], at: Int) {
@@ -42,7 +39,6 @@ proof fn crossover_is_a_path(
 
   if at > 0 {
     crossover_is_a_path(problem, path[0].input, path[1..], at - 1, rest)
-    prove (path[..at] + rest)[1..] == path[1..][..at - 1] + rest
   }
 }
 

@@ -20,10 +20,6 @@ proof fn one_is_neutral(terms: [Term]) {
   claim products([[]], terms) == terms and products(terms, [[]]) == terms
 }
 
-proof fn products_distribute(a: [Term], b: [Term], c: [Term]) {
-  claim products(a + b, c) == products(a, c) + products(b, c)
-}
-
 proof fn prefix_associates(head: Term, b: [Term], c: [Term]) {
   claim products(products([head], b), c) == products([head], products(b, c))
 
@@ -31,8 +27,6 @@ proof fn prefix_associates(head: Term, b: [Term], c: [Term]) {
     earlier = b[..b.size - 1]
     prefix_associates(head, earlier, c)
     prove products([head], b) == products([head], earlier) + [head + last]
-    products_distribute(products([head], earlier), [head + last], c)
-    products_distribute(earlier, [last], c)
     prove products([head + last], c) == products([head], products([last], c))
   }
 }
@@ -44,8 +38,5 @@ proof fn products_associate(a: [Term], b: [Term], c: [Term]) {
     earlier = a[..a.size - 1]
     products_associate(earlier, b, c)
     prefix_associates(last, b, c)
-    products_distribute(earlier, [last], b)
-    products_distribute(earlier, [last], products(b, c))
-    products_distribute(products(earlier, b), products([last], b), c)
   }
 }
