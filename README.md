@@ -37,26 +37,44 @@ and 3 if the result can't be written.
 
 There's no limit on size, but every path is written out, and each fork that rejoins can double their
 number. 8,192 paths of 26 branches took 6 seconds and 2.7 GB of memory, and made a 540 MB SVG. A
-chain of 10,000 variables can be drawn, but one of 100,000 runs out of stack.
+chain of 10,000 variables can be drawn, but one of 100,000 runs out of stack. Routes that never reach
+the wanted variable take time too, even with `--text`.
 
 ## How sure it is
 
-**Proved,** from the dependencies as they were read:
-- The list of terms has each path exactly once and nothing else, and no term passes through a held
-  variable.
-- A branch's derivative names its own function and input, and has ∂ exactly when that function has
-  several inputs.
-- When a row of a picture is laid out, each label and variable in it is given a space of the size
-  that it asks for, which overlaps no other. Measuring them and drawing them there is only tested.
+**Proved,** one stage after another. Each item also says where its proof stops.
+- **The list.** If it's accepted, the problem has just the dependencies, held variables and question
+  that its lines state, and no line that can't be read was skipped. No variable depends on itself,
+  directly or through others. No file is written until a list has been accepted. What a single line
+  states is only tested, and so is gathering the lines from the file and the arguments.
+- **The terms.** Each path gives exactly one term, and there are no others. No term passes through a
+  held variable, or through any variable twice.
+- **The signs.** A branch's derivative names its own function and input, and is partial exactly when
+  that function has several inputs. Spelling it out, as text or as a fraction, is only tested.
+- **The factored form.** It expands to the same terms, each as often. That it's offered whenever two
+  terms share a factor, and leaves no common factor, is only tested.
+- **Its parentheses.** Written from left to right, a formula's parentheses match, and multiplying
+  them out gives its terms. A printed formula has each of those pieces once and in order. So has the
+  drawing of the factored form, where each + is a + and each parenthesis is a curve that bends the
+  right way. Where the marks go on the page, and how each piece is spelled in print, is only tested.
+- **No crash in the mathematics.** Finding the terms and factoring them always end, and never panic,
+  unless the stack or the memory runs out, or a count of derivatives passes 2^63. That isn't proved
+  of reading, choosing subscripts or drawing.
+- **Room in a picture.** When a row is laid out, each label and variable in it is given a space of
+  the size that it asks for, which overlaps no other. Measuring them and drawing them there is only
+  tested.
 
-**Checked on every run:** each time a sum is turned into a product, the product is multiplied out
-again and compared with the sum. Given that check, it's proved that the whole factored form expands
-to the same terms, each as often.
+None of these relies on a check at run time. The proof that there's no circle takes Stet's graph
+library's claims as given, and those about lines, printing and drawing suppose that the functions
+which they name return.
 
-**Only tested:**
-- Reading statements, and refusing those that make no sense.
-- The sign and subscripts of the wanted derivative.
-- That the printed and drawn formulas show those terms, and that no common factor is left. The
-  printed ones are also evaluated on random networks, and compared with a separate calculation.
-- That each picture has the right branches and labels, and that no text on the page is covered by
-  other text, crossed by a line or cut off.
+**Only tested,** besides what's named above:
+- That a list which makes sense is accepted, and that any other is refused with the right reason.
+  Every set of dependencies between four different variables is tried.
+- The sign of the wanted derivative, and all subscripts, against a separate model.
+- That the output is put together from those stages, with every term in its sum. The printed
+  formulas are evaluated on large and random networks, and compared with a separate calculation.
+- That the finished page shows the same formulas, that both pictures have a labeled line for each
+  branch, and that a path keeps its number and color. These are read back from where the marks are.
+- That no text on the page is covered by other text or a shape, crossed by a line or cut off.
+- That the SVG file has those marks, and that `-o` never replaces the file of statements.
