@@ -64,9 +64,10 @@ the wanted variable take time too, even with `--text`.
   the size that it asks for, which overlaps no other. Measuring them and drawing them there is only
   tested.
 
-None of these relies on a check at run time. The proof that there's no circle takes Stet's graph
-library's claims as given, and those about lines, printing and drawing suppose that the functions
-which they name return.
+Apart from the one about crashes, these cover the runs that don't panic. None of them holds because
+the program checks its own answer. The proof that there's no circle takes the claims of Stet's graph
+library as given, and those about lines, printing and drawing suppose that the functions which they
+name return.
 
 **Only tested,** besides what's named above:
 - That a list which makes sense is accepted, and that any other is refused with the right reason.
