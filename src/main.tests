@@ -88,3 +88,13 @@ test "trouble with the command line or a file exits with 2 or 3" with scenarios 
     expect run_command("-f lesson 'find dz/dt' -o missing/sheet").exit_code == 3
   })
 }
+
+test "a second -f is refused, so that no file is ignored or replaced" with scenarios {
+  with_tool(() => {
+    write_file("held", "hold y\n")
+    refusal = failure(2, "--file was given twice (see --help)")
+    expect run_command("--text -f held -f lesson 'find dz/dt'") == refusal
+    expect run_command("--text -f held -f lesson 'find dz/dt' -o held") == refusal
+    expect read_file("held") == "hold y\n"
+  })
+}
