@@ -34,3 +34,4 @@
 - `x1` and `x_1` are one variable, as are `theta` and `θ`. Upper and lower case differ. The words of
   the statements (and, depend, depends, find, fixed, hold, on, title) can't be names.
 - `-o` replaces an existing file, but never the one that `-f` names, and not after a refusal.
+- An option can't be given twice, so there's just one `-f`.

@@ -79,7 +79,7 @@ fn run(options: Options) {
 }
 
 fn main() -> u8 {
-  options = cli.read<Options>("chainrule") catch e { return cli.report(e) }
+  options = cli.read<Options>("chainrule", reject_repeats: true) catch e { return cli.report(e) }
   run(options) catch failure {
     return io.report(failure.exit_code, "chainrule: {system.unquoted_line(failure.message)}")
   }
