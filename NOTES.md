@@ -33,5 +33,6 @@
 - Neither variable of the wanted derivative may be held, and a worksheet has only one `find`.
 - `x1` and `x_1` are one variable, as are `theta` and `θ`. Upper and lower case differ. The words of
   the statements (and, depend, depends, find, fixed, hold, on, title) can't be names.
-- `-o` replaces an existing file, but never the one that `-f` names, and not after a refusal.
+- `-o` replaces an existing file, but not after a refusal, and never the one that `-f` names or that
+  `-f - < FILE` reads. With a pipe, as in `cat FILE |`, the program can't tell which file that was.
 - An option can't be given twice, so there's just one `-f`.

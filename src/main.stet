@@ -28,42 +28,47 @@ data Failure { exit_code: u8, message: Text }
 
 // No file is written until the statements have been accepted.
 claim before io.save_or_print(_, _) { lesson.read returned _ }
-claim never uses files except [files.read, io.is_same_file, io.save_or_print]
+claim never uses files except [files.read, io.save_or_print]
 
 const refused: u8 = 1
 const bad_file: u8 = 2
 const output_lost: u8 = 3
 
-fn read_statements(file: cli.FileOrDash) -> Text {
-  bytes = io.reader_or_stdin(file.path()).read_all() catch e {
+// What -f gave. `origin` is the file that it came from, if that's known.
+data Source { text: Text = "", origin: io.Stat? = none }
+
+fn read_with_origin(path: Path?) -> (List<u8>, io.Stat?) {
+  if path is some(named) { return (io.reader(named).read_all(), io.stat(named)) }
+  redirected = io.open_stdin() else return (io.read_stdin(), none)
+  (redirected.read_all(), redirected.stat())
+}
+
+fn read_source(file: cli.FileOrDash) -> Source {
+  (bytes, origin) = read_with_origin(file.path()) catch e {
     fail Failure { exit_code: bad_file, message: "{e}" }
   }
 
-  bytes.into_text() else fail Failure { exit_code: bad_file, message: "{file.text()} isn't UTF-8" }
+  text = bytes.into_text()
+    else fail Failure { exit_code: bad_file, message: "{file.text()} isn't UTF-8" }
+  Source { text, origin }
 }
 
-fn read_problem(options: Options) -> Problem {
+fn read_problem(source: Source, arguments: [Text]) -> Problem {
   var lines = List<Line>()
-  if options.file is some(file) {
-    for index, text in read_statements(file).lines() {
-      lines.push(Line { text, place: "line {index + 1}" })
-    }
-  }
-
-  for index, text in options.statements {
-    lines.push(Line { text, place: "statement {index + 1}" })
-  }
+  for index, text in source.text.lines() { lines.push(Line { text, place: "line {index + 1}" }) }
+  for index, text in arguments { lines.push(Line { text, place: "statement {index + 1}" }) }
 
   lesson.read(lines) catch mistake {
     fail Failure { exit_code: refused, message: mistake.message }
   }
 }
 
-fn write(options: Options, output: Str) {
+fn write(options: Options, source: Source, output: Str) {
   {
     if options.out is some(out)
-        and options.file?.path() is some(input)
-        and io.is_same_file(input, out.path()) {
+        and source.origin is some(origin)
+        and io.stat(out.path()) is some(existing)
+        and existing.is_same_file(origin) {
       fail Failure { exit_code: bad_file, message: "--out would replace the file of statements" }
     }
 
@@ -74,8 +79,10 @@ fn write(options: Options, output: Str) {
 }
 
 fn run(options: Options) {
-  asked = read_problem(options)
-  write(options, if options.text { plain_text.chain_rule(asked) } else { worksheet.as_svg(asked) })
+  source = if options.file is some(file) { read_source(file) } else { Source {} }
+  asked = read_problem(source, options.statements)
+  output = if options.text { plain_text.chain_rule(asked) } else { worksheet.as_svg(asked) }
+  write(options, source, output)
 }
 
 fn main() -> u8 {
