@@ -98,3 +98,15 @@ test "a second -f is refused, so that no file is ignored or replaced" with scena
     expect read_file("held") == "hold y\n"
   })
 }
+
+test "a comment or a title doesn't swallow the line after it" with scenarios {
+  with_tool(() => {
+    held = CommandResult { stdout: "(∂z/∂t)_\{y} = ∂z/∂x · dx/dt\n" }
+    expect run_command("--text -f lesson 'find dz/dt' '# Part b\nhold y'") == held
+    expect run_command("--text -f lesson 'find dz/dt' 'title Part b\nhold y'") == held
+    expect run_command(
+      "--text -f - 'z on x y' 'x y on t' 'find dz/dt'",
+      input: "# Part b\rhold y\r",
+    ) == held
+  })
+}
