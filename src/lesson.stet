@@ -3,8 +3,14 @@ import ./names { Name }
 import ./problem { Draft, Problem }
 import ./statements
 
-// `place` says where the line came from, as in "line 3".
-pub data Line { text: Text, place: Text }
+// The characters at which Unicode has to start a new line.
+fn is_line_break(c: Char) -> Bool {
+  c is '\n' | '\r' | '\u{b}' | '\u{c}' | '\u{85}' | '\u{2028}' | '\u{2029}'
+}
+
+// `place` says where the line came from, as in "line 3". It has to be just one line, since a
+// comment or a title would swallow any others.
+pub data Line { text: Text, place: Text } where not text.char_list().any(c => is_line_break(c))
 
 // Why a lesson was refused, in words for the user.
 pub data Mistake { message: Text }

@@ -110,3 +110,16 @@ test "a comment or a title doesn't swallow the line after it" with scenarios {
     ) == held
   })
 }
+
+test "every line counts, however it ends and wherever it's given" with scenarios {
+  ending = each("\n", "\r\n", "\r", "\u{b}", "\u{c}", "\u{85}", "\u{2028}", "\u{2029}")
+  lines: List<Text> = ["# Part b", "z on x y", "title Heat", "x y on t", "", "find dz/dt"]
+  first = each(0..6)
+  text = (lines[first..] + lines[..first]).join(ending)
+  with_tool(() => {
+    expect run_command("--text '{text}'") == CommandResult { stdout: answer }
+    expect run_command("--text -f -", input: text) == CommandResult { stdout: answer }
+    expect run_command("-f -", input: "{text}{ending}x on")
+      == failure(1, "line 7: a variable's name is missing")
+  })
+}
