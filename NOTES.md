@@ -35,4 +35,6 @@
   the statements (and, depend, depends, find, fixed, hold, on, title) can't be names.
 - `-o` replaces an existing file, but not after a refusal, and never the one that `-f` names or that
   `-f - < FILE` reads. With a pipe, as in `cat FILE |`, the program can't tell which file that was.
+- An argument with several lines is several statements. A line ends at LF, CR, CR LF or any other of
+  Unicode's line breaks.
 - An option can't be given twice, so there's just one `-f`.

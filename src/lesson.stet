@@ -1,4 +1,5 @@
 // Reads all that the tutor wrote as one problem.
+import unicode
 import ./names { Name }
 import ./problem { Draft, Problem }
 import ./statements
@@ -11,6 +12,14 @@ fn is_line_break(c: Char) -> Bool {
 // `place` says where the line came from, as in "line 3". It has to be just one line, since a
 // comment or a title would swallow any others.
 pub data Line { text: Text, place: Text } where not text.char_list().any(c => is_line_break(c))
+
+// `place` is given each line's number, counting from 1.
+pub fn split_lines(text: Str, place: fn(Int) -> Text) -> List<Line> {
+  pieces = text.lines().flat_map(line => unicode.split_where(line, c => is_line_break(c)))
+
+  // allow(slow-guard): it's one more pass over the text.
+  List.filled_by(pieces.size, at => Line { text: pieces[at], place: place(at + 1) })
+}
 
 // Why a lesson was refused, in words for the user.
 pub data Mistake { message: Text }

@@ -2,7 +2,7 @@
 import cli
 import io
 import system
-import ./lesson { Line }
+import ./lesson
 import ./plain_text
 import ./problem { Problem }
 import ./worksheet
@@ -54,9 +54,13 @@ fn read_source(file: cli.FileOrDash) -> Source {
 }
 
 fn read_problem(source: Source, arguments: [Text]) -> Problem {
-  var lines = List<Line>()
-  for index, text in source.text.lines() { lines.push(Line { text, place: "line {index + 1}" }) }
-  for index, text in arguments { lines.push(Line { text, place: "statement {index + 1}" }) }
+  var lines = lesson.split_lines(source.text, number => "line {number}")
+  for index, argument in arguments {
+    place = "statement {index + 1}"
+    lines.append(lesson.split_lines(argument, number => {
+      if number == 1 { place } else { "{place}, line {number}" }
+    }))
+  }
 
   lesson.read(lines) catch mistake {
     fail Failure { exit_code: refused, message: mistake.message }

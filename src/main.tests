@@ -121,5 +121,7 @@ test "every line counts, however it ends and wherever it's given" with scenarios
     expect run_command("--text -f -", input: text) == CommandResult { stdout: answer }
     expect run_command("-f -", input: "{text}{ending}x on")
       == failure(1, "line 7: a variable's name is missing")
+    expect run_command("'' '{text}{ending}x on'")
+      == failure(1, "statement 2, line 7: a variable's name is missing")
   })
 }
