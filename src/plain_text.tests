@@ -142,3 +142,9 @@ test "the most tangled sample has all of its 32 terms in both forms" {
   expect read_terms(long, is_factored: false).size == 32
   expect read_terms(long, is_factored: false).sorted() == read_terms(short, true).sorted()
 }
+
+test "no term is lost when a letter is typed in two ways" {
+  expect expanded("z on x, \u{b5}; x, mu on t; find dz/dt")
+    == "dz/dt = ∂z/∂x · dx/dt + ∂z/∂μ · dμ/dt"
+  expect expanded("z on x, 𝑦; x, y on t; find dz/dt") == "dz/dt = ∂z/∂x · dx/dt + ∂z/∂y · dy/dt"
+}
