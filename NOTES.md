@@ -31,8 +31,10 @@
 - If no two terms share a factor, the worksheet says so, and `--text` prints only one line.
 - Several statements about one function add up, but listing the same input twice is refused.
 - Neither variable of the wanted derivative may be held, and a worksheet has only one `find`.
-- `x1` and `x_1` are one variable, as are `theta` and `θ`. Upper and lower case differ. The words of
-  the statements (and, depend, depends, find, fixed, hold, on, title) can't be names.
+- `x1` and `x_1` are one variable, as are `theta` and `θ`, `mu` and a keyboard's `µ`, and `x` and an
+  equation editor's italic `𝑥`. Upper and lower case differ, and so do `φ` and `ϕ`. A name can't have
+  an invisible letter, or be a word of the statements (and, depend, depends, find, fixed, hold, on,
+  title).
 - `-o` replaces an existing file, but not after a refusal, and never the one that `-f` names or that
   `-f - < FILE` reads. With a pipe, as in `cat FILE |`, the program can't tell which file that was.
 - An argument with several lines is several statements. A line ends at LF, CR, CR LF or any other of

@@ -1,5 +1,5 @@
-// The names of variables. Spellings that would look alike on the worksheet, such as x1 and x_1, or
-// theta and θ, are read as the same name.
+// The names of variables. Two spellings of the same letters, such as x1 and x_1, or theta and θ,
+// are read as one name. Letters of different alphabets stay apart, even if they look alike.
 import unicode
 
 pub data Name { base: Text, subscript: Text = "" }
@@ -28,11 +28,26 @@ fn with_greek(word: Str) -> Text {
   word
 }
 
+// Unicode has some letters twice: an equation editor writes italics, and a keyboard's µ is the
+// micro sign. NFKC can't be used on the whole name, since it would also merge ϕ with φ, or ℓ with
+// l.
+fn plain_letter(c: Char) -> Text {
+  match c {
+    '\u{b5}' | 'ℎ' | '𝐴'..='𝑧' | '𝛢'..='𝜔' => unicode.nfkc("{c}")
+    '𝜖'..='𝜛' => "{"ϵϑϰϕϱϖ".char_list()[Int(c) - Int('𝜖')]}"
+    else => "{c}"
+  }
+}
+
+fn is_visible_letter(c: Char) -> Bool {
+  unicode.is_letter(c) and not unicode.is_default_ignorable(c)
+}
+
 // A name is letters, which may be followed by primes, and then by a subscript: either digits, or _
 // and letters or digits.
 pub fn parse(word: Str) -> Name? {
-  composed = unicode.nfc(word)
-  (letters, after_letters) = unicode.split_prefix_where(composed, c => unicode.is_letter(c))
+  composed = unicode.nfc(word.char_list().map(c => plain_letter(c)).join(""))
+  (letters, after_letters) = unicode.split_prefix_where(composed, c => is_visible_letter(c))
   (primes, rest) = unicode.split_prefix_where(after_letters, c => c == '\'' or c == '′')
   if letters.is_empty() { return none }
 
@@ -40,7 +55,7 @@ pub fn parse(word: Str) -> Name? {
   if rest.bytes.all(byte => byte.is_digit()) { return Name { base, subscript: rest } }
 
   subscript = try rest.strip_prefix("_")
-  is_valid = subscript.char_list().all(c => unicode.is_letter(c) or c.is_digit())
+  is_valid = subscript.char_list().all(c => is_visible_letter(c) or c.is_digit())
   if subscript.is_empty() or not is_valid { return none }
   Name { base, subscript: with_greek(subscript) }
 }
