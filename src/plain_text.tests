@@ -148,3 +148,13 @@ test "no term is lost when a letter is typed in two ways" {
     == "dz/dt = ∂z/∂x · dx/dt + ∂z/∂μ · dμ/dt"
   expect expanded("z on x, 𝑦; x, y on t; find dz/dt") == "dz/dt = ∂z/∂x · dx/dt + ∂z/∂y · dy/dt"
 }
+
+test "routes that give no term don't hold up the answer" {
+  var forks = "z on t, a0; find dz/dt"
+  for at in 0..40 {
+    forks.add("; a{at} on b{at}, c{at}; b{at}, c{at} on a{at + 1}")
+  }
+
+  expect expanded(forks) == "∂z/∂t = ∂z/∂t"
+  expect expanded("{forks}; a40 on t; hold a40") == `(∂z/∂t)_{a_40} = ∂z/∂t`
+}
