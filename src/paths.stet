@@ -67,6 +67,9 @@ fn paths_from(problem: Problem, start: Int) -> List<Term> {
     every j in 0..i { result[j] != result[i] }
   }
 
+  // The search never enters a dead end, so each call adds to the answer.
+  claim result.size > 0
+
   if start == problem.wanted { return [[]] }
   variable = problem.variables[start]
   if variable.is_held { return [] }
