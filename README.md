@@ -37,8 +37,8 @@ and 3 if the result can't be written.
 
 There's no limit on size, but every path is written out, and each fork that rejoins can double their
 number. 8,192 paths of 26 branches took 6 seconds and 2.7 GB of memory, and made a 540 MB SVG. A
-chain of 10,000 variables can be drawn, but one of 100,000 runs out of stack. Routes that never reach
-the wanted variable take time too, even with `--text`.
+chain of 30,000 variables can be drawn, but one of 100,000 runs out of stack. The tree also draws the
+routes that give no term, so they count toward a worksheet's size, though not with `--text`.
 
 ## How sure it is
 
@@ -48,7 +48,7 @@ the wanted variable take time too, even with `--text`.
   directly or through others. No file is written until a list has been accepted. What a single line
   states is only tested, and so is gathering the lines from the file and the arguments.
 - **The terms.** Each path gives exactly one term, and there are no others. No term passes through a
-  held variable, or through any variable twice.
+  held variable, or through any variable twice. The search for them never enters a dead end.
 - **The signs.** A branch's derivative names its own function and input, and is partial exactly when
   that function has several inputs. Spelling it out, as text or as a fraction, is only tested.
 - **The factored form.** It expands to the same terms, each as often. That it's offered whenever two

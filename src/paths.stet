@@ -59,8 +59,40 @@ pub spec fn is_bundle(terms: [Term]) -> Bool {
     }
 }
 
-fn paths_from(problem: Problem, start: Int) -> List<Term> {
-  proved require 0 <= start < problem.variables.size
+// Whether `at` is the wanted variable, or isn't held and has an input that's marked in `has_path`.
+spec fn leads_on(problem: Problem, has_path: [Bool], at: Int) -> Bool {
+  variable = problem.variables[at]
+  at == problem.wanted
+    or (not variable.is_held and any input in variable.inputs { has_path[input] })
+}
+
+spec fn marks_paths(problem: Problem, has_path: [Bool]) -> Bool {
+  has_path.size == problem.variables.size
+    and every at in 0..has_path.size { has_path[at] == leads_on(problem, has_path, at) }
+}
+
+// Says of each variable whether any path leads from it.
+fn mark_paths(problem: Problem) -> List<Bool> {
+  claim marks_paths(problem, result)
+
+  var has_path = List.filled(problem.variables.size, false)
+  for done, at in problem.inputs_first {
+    invariant has_path.size == problem.variables.size
+    invariant every each in 0..has_path.size {
+      if problem.rank(each) < done { has_path[each] == leads_on(problem, has_path, each) }
+    }
+
+    variable = problem.variables[at]
+    has_path[at] = at == problem.wanted
+      or (not variable.is_held and variable.inputs.any(input => has_path[input]))
+  }
+
+  has_path
+}
+
+fn paths_from(problem: Problem, has_path: [Bool], start: Int) -> List<Term> {
+  proved require marks_paths(problem, has_path)
+  proved require 0 <= start < problem.variables.size and has_path[start]
   decreases problem.rank(start)
   claim every path: Term { result.has(path) == is_path(problem, start, path) }
   claim every i in 0..result.size {
@@ -72,15 +104,19 @@ fn paths_from(problem: Problem, start: Int) -> List<Term> {
 
   if start == problem.wanted { return [[]] }
   variable = problem.variables[start]
-  if variable.is_held { return [] }
-
   var paths = List<Term>()
   for done, input in variable.inputs {
     // The paths so far begin with earlier inputs, so none of the new ones repeats them.
     invariant every path in paths { path.size > 0 and variable.inputs[..done].has(path[0].input) }
+    invariant paths.size > 0 or every earlier in variable.inputs[..done] { not has_path[earlier] }
+
+    if not has_path[input] {
+      proof dead_end_has_no_path(problem, has_path, input)
+      continue
+    }
 
     first: Term = [Branch { function: start, input }]
-    rests = paths_from(problem, input)
+    rests = paths_from(problem, has_path, input)
     added = rests.map(rest => first + rest)
 
     // The new paths differ from each other because their rests do.
@@ -109,7 +145,13 @@ pub fn terms(problem: Problem) -> List<Term> {
   claim terminates
   claim never panics except ["deep recursion"]
 
-  found = paths_from(problem, problem.top)
+  has_path = mark_paths(problem)
+  if not has_path[problem.top] {
+    proof dead_end_has_no_path(problem, has_path, problem.top)
+    return []
+  }
+
+  found = paths_from(problem, has_path, problem.top)
   proof paths_are_a_bundle(problem, found)
   found
 }

@@ -156,5 +156,5 @@ test "routes that give no term don't hold up the answer" {
   }
 
   expect expanded(forks) == "∂z/∂t = ∂z/∂t"
-  expect expanded("{forks}; a40 on t; hold a40") == `(∂z/∂t)_{a_40} = ∂z/∂t`
+  expect expanded("{forks}; a40 on t; hold a40") == `(∂z/∂t)_{a_40} = (∂z/∂t)_{a_0}`
 }

@@ -17,9 +17,9 @@ pub type Variable {
 // The dependence of a function on one of its inputs.
 pub data Branch { function: Int, input: Int }
 
-// Whether every variable is in `order`, and comes after all of its inputs.
+// Whether `order` has just the variables, and each comes after all of its inputs.
 pub spec fn has_inputs_first(variables: [Variable], order: [Int]) -> Bool {
-  every function, variable in variables {
+  (every each in order { 0 <= each < variables.size }) and every function, variable in variables {
     order.find(function) is some(at) and every input in variable.inputs {
       0 <= input < variables.size and order.find(input) is some(earlier) and earlier < at
     }

@@ -7,6 +7,20 @@ proof fn path_avoids_held(problem: Problem, start: Int, path: [Branch]) {
   if path.first() is some(first) { path_avoids_held(problem, first.input, path[1..]) }
 }
 
+proof fn path_is_marked(problem: Problem, has_path: [Bool], start: Int, path: [Branch]) {
+  require marks_paths(problem, has_path)
+  claim if is_path(problem, start, path) { has_path[start] }
+
+  if path.first() is some(first) { path_is_marked(problem, has_path, first.input, path[1..]) }
+}
+
+proof fn dead_end_has_no_path(problem: Problem, has_path: [Bool], start: Int) {
+  require marks_paths(problem, has_path), 0 <= start < has_path.size, not has_path[start]
+  claim every path: Term { not is_path(problem, start, path) } by {
+    path_is_marked(problem, has_path, start, path)
+  }
+}
+
 // Ranks fall along a path, so it can't come back to a variable.
 proof fn path_descends(problem: Problem, start: Int, path: [Branch]) {
   require is_path(problem, start, path)
