@@ -44,9 +44,9 @@ routes that give no term, so they count toward a worksheet's size, though not wi
 
 **Proved,** one stage after another. Each item also says where its proof stops.
 - **The list.** If it's accepted, the problem has just the dependencies, held variables and question
-  that its lines state, and no line that can't be read was skipped. No variable depends on itself,
-  directly or through others. No file is written until a list has been accepted. What a single line
-  states is only tested, and so is gathering the lines from the file and the arguments.
+  that its lines state, and only blank lines and comments were skipped. No variable depends on
+  itself, directly or through others. No file is written until a list has been accepted. What a
+  single line states is only tested, and so is gathering the lines from the file and the arguments.
 - **The terms.** Each path gives exactly one term, and there are no others. No term passes through a
   held variable, or through any variable twice. The search for them never enters a dead end.
 - **The signs.** A branch's derivative names its own function and input, and is partial exactly when
@@ -61,8 +61,8 @@ routes that give no term, so they count toward a worksheet's size, though not wi
   unless the stack or the memory runs out, or a count of derivatives passes 2^63. That isn't proved
   of reading, choosing subscripts or drawing.
 - **Room in a picture.** When a row is laid out, each label and variable in it is given a space of
-  the size that it asks for, which overlaps no other. Measuring them and drawing them there is only
-  tested.
+  the size that it asks for, which overlaps no other in that row. Keeping the rows apart is only
+  tested, and so is measuring labels and variables and drawing them there.
 
 Apart from the one about crashes, these cover the runs that don't panic. None of them holds because
 the program checks its own answer. The proof that there's no circle takes the claims of Stet's graph

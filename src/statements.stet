@@ -64,8 +64,12 @@ fn parse_dependency(words: [Str]) -> Statement {
   :depend(parse_names(words[..if has_verb { on - 1 } else { on }]), parse_names(words[on + 1..]))
 }
 
-// Returns none for a blank line or a comment.
 pub fn parse(line: Str) -> Statement? {
+  // Only a blank line or a comment is passed over.
+  claim if succeeds and result is none {
+    unicode.trim(line).is_empty() or unicode.trim(line).starts_with("#")
+  }
+
   text = unicode.trim(line)
   if text.is_empty() or text.starts_with("#") { return none }
 
