@@ -9,6 +9,19 @@
   would be a constraint, which leaving out paths can't express.
 - **How short is the "shorter form"?** No two parts of a sum start or end with the same factor, but
   it may not be the shortest form that exists.
+- **What if a held variable is one that the wanted variable depends on?** With z on x, x on t and t
+  held, x can't move, yet the answer is (∂z/∂x)ₜ = dz/dx, since paths stop at x. It could be refused
+  instead, but that would also refuse the usual (∂z/∂x)ₜ for z on x and t.
+- **Should the tree draw routes that give no term?** It draws them all, so that a student sees what's
+  left out. But 14 forks in a dead end make a 100 MB worksheet for one term, and each further fork
+  doubles that. It could stop at a held variable, or at one that doesn't lead to the wanted one.
+- **What about letters of different alphabets that look alike?** `Rho` and `P`, or a Cyrillic `х` and
+  a Latin `x`, are two variables that a reader can't tell apart, and mixing them up loses a term. A
+  list that has both could be refused.
+- **Is every other word a variable?** Yes, so `y depends on x only` gives y a second input called
+  `only`, and a ∂. The pictures show that, and `--text` doesn't. More words could be reserved.
+- **May a name have a mark that Unicode doesn't join to its letter?** No, so `ẋ` is a name, while
+  `θ̇`, `q̇` and most Hindi words are refused. Allowing them would need room above the letters.
 
 ## Rules that must always hold
 1. Every path from my function to my variable gives exactly one term, and there are no other terms.
