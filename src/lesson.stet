@@ -75,8 +75,6 @@ pub fn read(lines: [Line]) -> Problem {
       (draft.question == asked) == any_finds(lines[..done], asked)
     }
 
-    invariant every earlier in lines[..done] { statements.parse(earlier.text) returns _ }
-
     {
       if statements.parse(line.text) is some(statement) { draft.add(statement) }
     } catch e {

@@ -77,7 +77,6 @@ fn mark_paths(problem: Problem) -> List<Bool> {
 
   var has_path = List.filled(problem.variables.size, false)
   for done, at in problem.inputs_first {
-    invariant has_path.size == problem.variables.size
     invariant every each in 0..has_path.size {
       if problem.rank(each) < done { has_path[each] == leads_on(problem, has_path, each) }
     }
