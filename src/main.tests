@@ -125,3 +125,22 @@ test "every line counts, however it ends and wherever it's given" with scenarios
       == failure(1, "statement 2, line 7: a variable's name is missing")
   })
 }
+
+test "a stray word is refused, and doesn't become a variable" with scenarios {
+  with_tool(() => {
+    advice = "have no comma between them; add one if they're two variables"
+    expect run_command("--text 'z on x, y' 'x on t only' 'y on t' 'find dz/dt'")
+      == failure(1, "statement 2: 't' and 'only' {advice}")
+    expect run_command("-f - -o sheet", input: "find dcost/dvolume\ncost on unit price, volume")
+      == failure(1, "line 2: 'unit' and 'price' {advice}")
+    expect read_file("sheet") is none
+  })
+}
+
+test "a variable may be held constant" with scenarios {
+  with_tool(() => {
+    expect run_command(
+      "--text 'z on x, y, and u' 'x and y, u depend on t' 'hold u and y constant' 'find dz/dt'"
+    ) == CommandResult { stdout: "(∂z/∂t)_\{y,u} = ∂z/∂x · dx/dt\n" }
+  })
+}
