@@ -52,9 +52,8 @@ table Spelling | written: Str | base: Str | subscript: Str {
 }
 
 table Separator | written: Str {
-  space         | " "
-  tab           | "\t"
   comma         | ","
+  spaced_comma  | "\t, "
   joined        | " and "
   both          | ", and "
 }
@@ -79,6 +78,33 @@ test "every name that's written is read, on its own side" (left: Listing, right:
 
   expect parse("hold {left.written()}") == :hold(left.meaning())
   expect parse("hold {left.written()} fixed") == :hold(left.meaning())
+  expect parse("hold {left.written()} constant") == :hold(left.meaning())
   expect parse("find d{left.first.written}/∂{right.first.written}")
     == :find(left.first.meaning(), right.first.meaning())
+}
+
+fn refusal_of(line: Str) -> Text {
+  _ = parse(line) catch e { return "{e}" }
+  "accepted"
+}
+
+test "space alone never parts two names, wherever they are" (before: Listing, after: Listing) {
+  last = before.rest.last().map(((_, name)) => name) else before.first
+  for space in [" ", "   ", "\t", "\u{a0}", "\u{2009}", "\u{3000}"] {
+    listed = "{before.written()}{space}{after.written()}"
+    for line in ["{listed} on t", "{listed} depend on t", "z on {listed}", "hold {listed} fixed"] {
+      expect refusal_of(line).starts_with("'{last.written}' and '{after.first.written}' have no")
+    }
+  }
+}
+
+test "held names need a comma or an 'and' between them, whatever else is there" {
+  filler = ["", ",", "and", "fixed", "constant"]
+  between = [each(0..5), each(0..5)].map(at => filler[at])
+  line = "hold {filler[each(0..5)]} x {between.join(" ")} y {filler[each(0..5)]}"
+  if between.has(",") or between.has("and") {
+    expect parse(line) == :hold([named("x"), named("y")])
+  } else {
+    expect refusal_of(line).starts_with("'x' and 'y' have no comma")
+  }
 }
