@@ -18,8 +18,6 @@
 - **What about letters of different alphabets that look alike?** `Rho` and `P`, or a Cyrillic `х` and
   a Latin `x`, are two variables that a reader can't tell apart, and mixing them up loses a term. A
   list that has both could be refused.
-- **Is every other word a variable?** Yes, so `y depends on x only` gives y a second input called
-  `only`, and a ∂. The pictures show that, and `--text` doesn't. More words could be reserved.
 - **May a name have a mark that Unicode doesn't join to its letter?** No, so `ẋ` is a name, while
   `θ̇`, `q̇` and most Hindi words are refused. Allowing them would need room above the letters.
 
@@ -31,6 +29,7 @@
 5. Every branch of both pictures has its label, and no label is covered by another label, a variable
    or a line.
 6. A list that makes no sense, such as a circular one, is refused with a reason, and gets no formula.
+7. Two words with only space between them never become two variables.
 
 ## Other rules
 - A held input still counts as an input, so holding it doesn't turn a branch's ∂ into d.
@@ -46,8 +45,9 @@
 - Neither variable of the wanted derivative may be held, and a worksheet has only one `find`.
 - `x1` and `x_1` are one variable, as are `theta` and `θ`, `mu` and a keyboard's `µ`, and `x` and an
   equation editor's italic `𝑥`. Upper and lower case differ, and so do `φ` and `ϕ`. A name can't have
-  an invisible letter, or be a word of the statements (and, depend, depends, find, fixed, hold, on,
-  title).
+  an invisible letter.
+- `fixed` and `constant` may stand anywhere after `hold`, but don't part two names, so
+  `hold x fixed y` is refused. A spare comma or `and` is passed over.
 - `-o` replaces an existing file, but not after a refusal, and never the one that `-f` names or that
   `-f - < FILE` reads. With a pipe, as in `cat FILE |`, the program can't tell which file that was.
 - An argument with several lines is several statements. A line ends at LF, CR, CR LF or any other of

@@ -26,8 +26,13 @@ input). They may come in any order. A line that starts with `#` is a comment.
 |-|-|
 | `z on x and y`, `x, y depend on t` | Each variable on the left is a function of those on the right. |
 | `find dz/dt`, `find ∂z/∂t` | The derivative that you want. The program works out the right sign. |
-| `hold y`, `hold x and y fixed` | Leave out the paths through these. |
+| `hold y`, `hold x and y fixed`, `hold y constant` | Leave out the paths through these. |
 | `title Exercise 3` | The worksheet's heading. |
+
+The names in a list need a comma, `and` or both between them, so "x on t only" is refused. Any word
+that's set apart like a name is a variable, unless it's one of the statements' own: `and`,
+`constant`, `depend`, `depends`, `find`, `fixed`, `hold`, `on` and `title`. So "x on t, only" gives x
+an input called `only`.
 
 A name is letters, with primes or a subscript if you like: `x`, `cost`, `u'`, `x1`, `v_max`. Greek
 letters may be spelled out, as in `theta` and `Omega`.

@@ -15,7 +15,7 @@ fn failure(exit_code: Int, message: Str) -> CommandResult {
 test "statements come from arguments, a file or standard input" with scenarios {
   with_tool(() => {
     printed = CommandResult { stdout: answer }
-    expect run_command("--text 'z on x y' 'x y on t' 'find dz/dt'") == printed
+    expect run_command("--text 'z on x, y' 'x, y on t' 'find dz/dt'") == printed
     expect run_command("--text -f lesson 'find dz/dt'") == printed
     expect run_command("--text -f -", input: "\u{feff}{lesson_file}find dz/dt") == printed
   })
@@ -105,7 +105,7 @@ test "a comment or a title doesn't swallow the line after it" with scenarios {
     expect run_command("--text -f lesson 'find dz/dt' '# Part b\nhold y'") == held
     expect run_command("--text -f lesson 'find dz/dt' 'title Part b\nhold y'") == held
     expect run_command(
-      "--text -f - 'z on x y' 'x y on t' 'find dz/dt'",
+      "--text -f - 'z on x, y' 'x, y on t' 'find dz/dt'",
       input: "# Part b\rhold y\r",
     ) == held
   })
@@ -113,7 +113,7 @@ test "a comment or a title doesn't swallow the line after it" with scenarios {
 
 test "every line counts, however it ends and wherever it's given" with scenarios {
   ending = each("\n", "\r\n", "\r", "\u{b}", "\u{c}", "\u{85}", "\u{2028}", "\u{2029}")
-  lines: List<Text> = ["# Part b", "z on x y", "title Heat", "x y on t", "", "find dz/dt"]
+  lines: List<Text> = ["# Part b", "z on x, y", "title Heat", "x, y on t", "", "find dz/dt"]
   first = each(0..6)
   text = (lines[first..] + lines[..first]).join(ending)
   with_tool(() => {

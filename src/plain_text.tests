@@ -135,7 +135,7 @@ test "each printed term is a chain from a to g, with the right signs" (sample: S
 
 test "the most tangled sample has all of its 32 terms in both forms" {
   problem = problem_of(
-    "a on b c d e f g; b on c d e f g; c on d e f g; d on e f g; e on f g; f on g; find da/dg"
+    "a on b,c,d,e,f,g; b on c,d,e,f,g; c on d,e,f,g; d on e,f,g; e on f,g; f on g; find da/dg"
   )
   text = chain_rule(problem)
   [long, short] = text.lines() else panic("there are two forms")

@@ -17,6 +17,7 @@ pub spec fn Statement.holds(self, name: Name) -> Bool { self is :hold(held) and 
 pub type Unreadable =
   | unknown_form
   | not_a_name(Text)
+  | missing_comma(first: Text, second: Text)
   | not_a_derivative
   | missing_names
   | missing_title
@@ -26,6 +27,8 @@ Unreadable is Shown {
     match self {
       :unknown_form => "expected a statement like 'z on x and y', 'find dz/dt' or 'hold y'"
       :not_a_name(word) => "'{word}' can't be a variable's name; try one like x, x1, v_max or theta"
+      :missing_comma(first, second) =>
+        "'{first}' and '{second}' have no comma between them; add one if they're two variables"
       :not_a_derivative => "expected one derivative, as in 'find dz/dt'"
       :missing_names => "a variable's name is missing"
       :missing_title => "the title is missing"
@@ -33,7 +36,9 @@ Unreadable is Shown {
   }
 }
 
-const keywords: List<Text> = ["and", "depend", "depends", "find", "fixed", "hold", "on", "title"]
+const keywords: List<Text> = [
+  "and", "constant", "depend", "depends", "find", "fixed", "hold", "on", "title",
+]
 
 fn parse_name(word: Str) -> Name {
   if keywords.has(word) { fail Unreadable.not_a_name(word) }
@@ -41,8 +46,13 @@ fn parse_name(word: Str) -> Name {
 }
 
 fn parse_names(words: [Str]) -> List<Name> {
-  listed = words.filter(word => word != "and").map(word => parse_name(word))
+  entries = words.split_where(word => word is "," | "and")
+  listed = entries.flat_map(entry => entry.map(word => parse_name(word)))
   if listed.is_empty() { fail Unreadable.missing_names }
+  for entry in entries {
+    if entry is [first, second, ..] { fail Unreadable.missing_comma(first, second) }
+  }
+
   listed
 }
 
@@ -60,8 +70,9 @@ fn parse_derivative(text: Str) -> Statement {
 
 fn parse_dependency(words: [Str]) -> Statement {
   on = words.find("on") else fail Unreadable.unknown_form
-  has_verb = on > 0 and words[on - 1] is "depend" | "depends"
-  :depend(parse_names(words[..if has_verb { on - 1 } else { on }]), parse_names(words[on + 1..]))
+  last = words[..on].find_last_where(word => word != ",") else fail Unreadable.missing_names
+  has_verb = words[last] is "depend" | "depends"
+  :depend(parse_names(words[..if has_verb { last } else { on }]), parse_names(words[on + 1..]))
 }
 
 pub fn parse(line: Str) -> Statement? {
@@ -75,13 +86,13 @@ pub fn parse(line: Str) -> Statement? {
 
   (first, after_first) = unicode.split_prefix_where(text, c => not c.is_space())
   rest = unicode.trim(after_first)
-  without_commas = text.replace(",", " ")
-  words = unicode.words(without_commas)
+  with_commas_as_words = text.replace(",", " , ")
+  words = unicode.words(with_commas_as_words)
   match first {
     "title" if rest.is_empty() => fail Unreadable.missing_title
     "title" => :title(unicode.words(rest).join(" "))
     "find" => parse_derivative(rest)
-    "hold" => :hold(parse_names(words[1..].filter(word => word != "fixed")))
+    "hold" => :hold(parse_names(words[1..].filter(word => word is not "fixed" | "constant")))
     else => parse_dependency(words)
   }
 }

@@ -1,7 +1,13 @@
 fn named(base: Str) -> Name { Name { base } }
 
 test "a dependency may be written in several ways" {
-  line = each("z on x y", "z on x and y", " z depends on x,y ", "z\ton x, and y")
+  line = each(
+    "z on x, y",
+    "z on x and y",
+    " z depends on x,y ",
+    "z\ton x, and y",
+    ",z, depends, on, x,, y,",
+  )
   expect parse(line) == :depend([named("z")], [named("x"), named("y")])
 }
 
@@ -15,7 +21,7 @@ test "a derivative may have either sign" {
 }
 
 test "held variables, titles and comments" {
-  expect parse(each("hold x y", "hold x and y fixed")) == :hold([named("x"), named("y")])
+  expect parse(each("hold x, y", "hold x and y fixed")) == :hold([named("x"), named("y")])
   expect parse("title Exercise #3,  on heat") == :title("Exercise #3, on heat")
   expect parse(each("", "  ", "# z on x")) is none
 }
@@ -34,7 +40,7 @@ test "no line causes a panic" (line: Text) {
 }
 
 test "the statements' own words can't be names" {
-  word = each("and", "depend", "depends", "find", "fixed", "hold", "on", "title")
+  word = each("and", "constant", "depend", "depends", "find", "fixed", "hold", "on", "title")
   expect parse("find dz/d{word}") fails :not_a_name(_)
   if word != "and" { expect parse("z on x {word}") fails :not_a_name(_) }
 }

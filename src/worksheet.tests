@@ -36,7 +36,7 @@ test "so they do with subscripts, long names, and parentheses that span lines" {
   text = each(
     samples.diamonds,
     samples.long_names,
-    "a on b c d e f g; b on c d e f g; c on d e f g; d on e f g; e on f g; f on g; find da/dg",
+    "a on b,c,d,e,f,g; b on c,d,e,f,g; c on d,e,f,g; d on e,f,g; e on f,g; f on g; find da/dg",
     "z on x1, y', t; x1 on y', s_2, t; y' on t; find dz/dt",
   )
   expect_printed_formulas(problem_of(text))
@@ -132,7 +132,7 @@ test "nor is it with long names, a long title or many terms" {
   text = each(
     samples.long_names,
     "z on t; find dz/dt; title {"A very long title. ".repeat(20)}",
-    "a on b c d e f g; b on c d e f g; c on d e f g; d on e f g; e on f g; f on g; find da/dg",
+    "a on b,c,d,e,f,g; b on c,d,e,f,g; c on d,e,f,g; d on e,f,g; e on f,g; f on g; find da/dg",
     "y_q on g_j, p_y, t; g_j, p_y on t, s_g; hold g_j; find dy_q/dt",
   )
   expect flaw(page(problem_of(text))) is none
