@@ -144,3 +144,22 @@ test "a variable may be held constant" with scenarios {
     ) == CommandResult { stdout: "(∂z/∂t)_\{y,u} = ∂z/∂x · dx/dt\n" }
   })
 }
+
+test "two names that look alike are refused, so that no term is lost" with scenarios {
+  with_tool(() => {
+    expect run_command("--text 'z on x, Rho' 'x, P on t' 'find dz/dt'")
+      == failure(1, "\u{3a1} and P look alike, but differ in alphabet: Greek \u{3a1} and Latin P")
+    expect run_command("'z on x, y' '\u{445}, y on t' 'find dz/dt' -o sheet") == failure(
+      1,
+      "x and \u{445} look alike, but differ in alphabet: Latin x and Cyrillic \u{445}",
+    )
+    expect read_file("sheet") is none
+  })
+}
+
+test "names that are only similar may be used together" with scenarios {
+  with_tool(() => {
+    expect run_command("--text 'c on p, rho' 'p on v' 'rho on nu' 'v, nu on Tau' 'find dc/dTau'")
+      == CommandResult { stdout: "dc/dΤ = ∂c/∂p · dp/dv · dv/dΤ + ∂c/∂ρ · dρ/dν · dν/dΤ\n" }
+  })
+}
