@@ -102,3 +102,71 @@ test "every list about four variables is accepted if it makes sense, and only th
 test "a variable that's its own input is a circle, wherever it is" (bits: u16, holds_c: Bool) {
   Tangle { bits: Int(bits) | 1 << (5 * each(0..4)) }.expect_fair_verdict(holds_c)
 }
+
+// Each group is a Latin letter with its Greek twin, its Cyrillic twin, or both.
+const twin_groups = """
+  A\u{391}\u{410} B\u{392}\u{412} C\u{421} E\u{395}\u{415} H\u{397}\u{41d} I\u{399} K\u{39a}\u{41a}
+  M\u{39c}\u{41c} N\u{39d} O\u{39f}\u{41e} P\u{3a1}\u{420} T\u{3a4}\u{422} X\u{3a7}\u{425} Y\u{3a5}
+  Z\u{396} a\u{430} c\u{441} e\u{435} o\u{3bf}\u{43e} p\u{440} x\u{445} y\u{443}
+  """
+
+fn letters_of_three_alphabets() -> List<(Text, Char)> {
+  var letters = List<(Text, Char)>()
+  for code in 0..0x460 {
+    c = Char.of(u32(code)) else continue
+    if c is 'A'..='Z' | 'a'..='z' { letters.push(("Latin", c)) }
+    if c is 'Α'..='Ρ' | 'Σ'..='Ω' | 'α'..='ω' { letters.push(("Greek", c)) }
+    if c is 'Ѐ'..='џ' { letters.push(("Cyrillic", c)) }
+  }
+
+  letters
+}
+
+test "two names are refused just when they differ by a letter's twin" {
+  set_time_limit(120s)
+  (before, after) = each(("", ""), ("w", "w′_2"), ("w_", ""))
+  groups = twin_groups.words().map(group => group.char_list())
+  letters = letters_of_three_alphabets()
+  for (alphabet, a) in letters {
+    for (other_alphabet, b) in letters {
+      if a == b { continue }
+      (first, second) = ("{before}{a}{after}", "{before}{b}{after}")
+      expected = if groups.any(group => group.has(a) and group.has(b)) {
+        "{first} and {second} look alike, but differ in alphabet: "
+          + "{alphabet} {a} and {other_alphabet} {b}"
+      } else {
+        "accepted"
+      }
+
+      expect refusal_of("top on {first}, {second}; find dtop/d{first}") == expected
+    }
+  }
+}
+
+test "a look-alike is named as the mistake, wherever it is" {
+  text = each(
+    "z on x, t; w on \u{445}; find dz/dt",
+    "z on x; \u{445} on t; find dz/dt",
+    "z on x; find dz/d\u{445}",
+    "x on t; find d\u{445}/dt",
+    "z on x, t; hold \u{445}; find dz/dt",
+    "z on t; hold x, \u{445}",
+  )
+  expect refusal_of(text).starts_with("x and \u{445} look alike")
+}
+
+test "the message has each pair of letters that differ, once" {
+  expect refusal_of("z on Tau_oxo, \u{422}_\u{43e}x\u{43e}")
+    .ends_with("alphabet: Greek \u{3a4} and Cyrillic \u{422}, Latin o and Cyrillic \u{43e}")
+}
+
+test "a Greek letter that's spelled out has look-alikes too" {
+  expect refusal_of("z on chi', \u{441}hi'").starts_with("chi′ and \u{441}hi′ look alike")
+  expect refusal_of("z on v_Rh\u{43e}, v_Rho").starts_with("v_Rh\u{43e} and v_Rho look alike")
+  expect refusal_of("z on P, Rh\u{43e}; find dz/dP") == "accepted"
+}
+
+test "names that differ in more than their alphabets are accepted" {
+  other = each("\u{445}'", "\u{445}1", "\u{425}", "\u{445}x", "x_\u{445}")
+  expect refusal_of("z on x, {other}; find dz/dx") == "accepted"
+}
