@@ -15,9 +15,6 @@
 - **Should the tree draw routes that give no term?** It draws them all, so that a student sees what's
   left out. But 14 forks in a dead end make a 100 MB worksheet for one term, and each further fork
   doubles that. It could stop at a held variable, or at one that doesn't lead to the wanted one.
-- **What about letters of different alphabets that look alike?** `Rho` and `P`, or a Cyrillic `х` and
-  a Latin `x`, are two variables that a reader can't tell apart, and mixing them up loses a term. A
-  list that has both could be refused.
 - **May a name have a mark that Unicode doesn't join to its letter?** No, so `ẋ` is a name, while
   `θ̇`, `q̇` and most Hindi words are refused. Allowing them would need room above the letters.
 
@@ -30,6 +27,7 @@
    or a line.
 6. A list that makes no sense, such as a circular one, is refused with a reason, and gets no formula.
 7. Two words with only space between them never become two variables.
+8. No list is accepted with two names that differ only by the twin letters in README.md's table.
 
 ## Other rules
 - A held input still counts as an input, so holding it doesn't turn a branch's ∂ into d.
@@ -46,6 +44,9 @@
 - `x1` and `x_1` are one variable, as are `theta` and `θ`, `mu` and a keyboard's `µ`, and `x` and an
   equation editor's italic `𝑥`. Upper and lower case differ, and so do `φ` and `ϕ`. A name can't have
   an invisible letter.
+- Look-alikes are found in `find` and `hold` too, and are reported before any mistake that isn't in
+  one statement. A Greek letter also counts as it's spelled out, so `chi` can't be used beside a
+  `сhi` whose first letter is Cyrillic.
 - `fixed` and `constant` may stand anywhere after `hold`, but don't part two names, so
   `hold x fixed y` is refused. A spare comma or `and` is passed over.
 - `-o` replaces an existing file, but not after a refusal, and never the one that `-f` names or that

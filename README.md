@@ -37,6 +37,15 @@ an input called `only`.
 A name is letters, with primes or a subscript if you like: `x`, `cost`, `u'`, `x1`, `v_max`. Greek
 letters may be spelled out, as in `theta` and `Omega`.
 
+A list can't have two names that look alike, such as `Rho` and `P`. That means two which become the
+same when each letter below is replaced by its Latin twin, in subscripts too. No other letters
+count, so ρ and p, or ν and v, may be used together, though a reader could mix them up.
+
+| Alphabet | Letters | Latin twins |
+|-|-|-|
+| Greek | Α Β Ε Ζ Η Ι Κ Μ Ν Ο Ρ Τ Υ Χ ο | A B E Z H I K M N O P T Y X o |
+| Cyrillic | А В Е К М Н О Р С Т Х а е о р с у х | A B E K M H O P C T X a e o p c y x |
+
 It exits with 1 for a mistake in the statements, 2 for a wrong option or a file that can't be read,
 and 3 if the result can't be written.
 
@@ -76,7 +85,8 @@ name return.
 
 **Only tested,** besides what's named above:
 - That a list which makes sense is accepted, and that any other is refused with the right reason.
-  Every set of dependencies between four different variables is tried.
+  Every set of dependencies between four different variables is tried, and so is every pair of
+  letters from the Latin, Greek and Cyrillic alphabets.
 - The sign of the wanted derivative, and all subscripts, against a separate model.
 - That the output is put together from those stages, with every term in its sum. The printed
   formulas are evaluated on large and random networks, and compared with a separate calculation.

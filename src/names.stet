@@ -16,16 +16,34 @@ const greek_words = """
   """
 const greek_letters = "αβγδεζηθικλμνξοπρστυφχψω"
 
-// Returns the Greek letter that a word spells, such as θ for theta and Θ for Theta, or else the
-// word.
-fn with_greek(word: Str) -> Text {
-  for index, spelling in greek_words.words().list() {
+// Each Greek letter by the word that spells it, such as θ by theta and Θ by Theta.
+fn greek_letters_by_word() -> Map<Text, Text> {
+  var found = Map<Text, Text>()
+  for index, word in greek_words.words().list() {
     letter = "{greek_letters.char_list()[index]}"
-    if word == spelling { return letter }
-    if word == spelling[..1].upper_ascii() + spelling[1..] { return unicode.upper(letter) }
+    found[word] = letter
+    found[word[..1].upper_ascii() + word[1..]] = unicode.upper(letter)
   }
 
-  word
+  found
+}
+
+const letter_by_word: Map<Text, Text> = greek_letters_by_word()
+const word_by_letter: Map<Text, Text> = Map.of_pairs(letter_by_word.map((word, c) => (c, word)))
+
+fn with_greek(word: Str) -> Text { letter_by_word.get(word) else word }
+
+// A base or a subscript as it's shown, and then spelled out, if it's a Greek letter.
+fn spellings_of(part: Str) -> List<Text> {
+  (letters, primes) = unicode.split_prefix_where(part, c => c != '′')
+  if word_by_letter.get(letters) is some(word) { [part, word + primes] } else { [part] }
+}
+
+// The name as it's shown, and then with each choice of its Greek letters spelled out.
+pub fn Name.spellings(self) -> List<Text> {
+  spellings_of(@base).flat_map(base => {
+    spellings_of(@subscript).map(subscript => "{Name { base, subscript }}")
+  })
 }
 
 // Unicode has some letters twice: an equation editor writes italics, and a keyboard's µ is the

@@ -1,6 +1,7 @@
 // A question that makes sense: variables that depend on each other without a circle, and the
 // derivative that's wanted. A variable is known by its position in `Problem.variables`.
 import graph
+import ./look_alikes { LookAlikes }
 import ./names { Name }
 import ./statements { Statement }
 
@@ -86,6 +87,7 @@ pub type Refusal =
   | repeated_input(function: Name, input: Name)
   | second_question
   | second_title
+  | look_alike(LookAlikes)
   | no_question
   | unknown(Name)
   | circle(List<Name>)
@@ -100,6 +102,7 @@ Refusal is Shown {
       :repeated_input(function, input) => "{function} is already listed as depending on {input}"
       :second_question => "a worksheet has one derivative, and this is a second 'find'"
       :second_title => "the worksheet already has a title"
+      :look_alike(pair) => "{pair}"
       :no_question => "name the derivative that you want, as in 'find dz/dt'"
       :unknown(name) => "{name} isn't in any of the dependencies"
       :circle(circle) => "the dependencies go in a circle: {circle.map(n => "{n}").join(" on ")}"
@@ -218,6 +221,17 @@ pub fn Draft.add(edit self, statement: Statement) {
 
 fn Draft.position(self, name: Name) -> Int { @positions.get(name) else fail Refusal.unknown(name) }
 
+// Every name that a statement has, even if it's in none of the dependencies.
+fn Draft.names(self) -> List<Name> {
+  asked: List<Name> = if @question is some((function, variable)) {
+    [function, variable]
+  } else {
+    []
+  }
+
+  @positions.keys() + asked + @held
+}
+
 fn graph_of(variables: [Variable]) -> graph.Graph {
   graph.Graph.of(variables, (edges, variable) => edges.add_all(variable.inputs))
 }
@@ -261,6 +275,9 @@ pub fn Draft.finish(self) -> Problem {
   }
 
   claim if succeeds { @question == result.question() }
+
+  // This comes first, since a look-alike can be the cause of the other mistakes.
+  if look_alikes.find(@names()) is some(pair) { fail Refusal.look_alike(pair) }
 
   inputs_first = sort_inputs_first(@variables)
   (function, variable) = @question else fail Refusal.no_question
