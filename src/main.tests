@@ -163,3 +163,38 @@ test "names that are only similar may be used together" with scenarios {
       == CommandResult { stdout: "dc/dΤ = ∂c/∂p · dp/dv · dv/dΤ + ∂c/∂ρ · dρ/dν · dν/dΤ\n" }
   })
 }
+
+const formula_too_large = "the formula is too large: it would have more than 100,000 derivatives"
+
+const worksheet_too_large = "the worksheet is too large: a picture would have more than 1,000 "
+  + "branches; use --text for just the formulas"
+
+// Such as "x1, x2, x3".
+fn numbered(letter: Str, count: Int) -> Text {
+  List.filled_by(count, at => "{letter}{at + 1}").join(", ")
+}
+
+test "a picture may have 1,000 branches, and no more" with scenarios {
+  set_time_limit(120s)
+  with_tool(() => {
+    write_file("wide", "z on {numbered("x", 500)}\n{numbered("x", 500)} on t\nfind dz/dt\n")
+    expect run_command("-f wide 'z on t' -o lesson") == failure(1, worksheet_too_large)
+    expect read_file("lesson") == lesson_file
+    expect run_command("-f wide 'z on t' --text").exit_code == 0
+    expect run_command("-f wide -o sheet.svg") == CommandResult {}
+  })
+}
+
+test "a formula may have 100,000 derivatives, and no more" with scenarios {
+  set_time_limit(120s)
+
+  // There are 25,000 paths of four branches.
+  (a, b, c) = (numbered("a", 50), numbered("b", 25), numbered("c", 20))
+  with_tool(() => {
+    write_file("full", "z on {a}\n{a} on {b}\n{b} on {c}\n{c} on t\nfind dz/dt\n")
+    expect run_command("--text -f full 'z on t' -o lesson") == failure(1, formula_too_large)
+    expect read_file("lesson") == lesson_file
+    expect run_command("--text -f full -o sheet") == CommandResult {}
+    expect read_file("sheet")?.lines()[0].count("/") == 1 + 100_000
+  })
+}
