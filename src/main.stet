@@ -3,8 +3,11 @@ import cli
 import io
 import system
 import ./lesson
+import ./network
+import ./paths
 import ./plain_text
 import ./problem { Problem }
+import ./tree
 import ./worksheet
 
 // Draws an SVG worksheet of the chain rule, with one term for each path. For example:
@@ -29,6 +32,14 @@ data Failure { exit_code: u8, message: Text }
 // No file is written until the statements have been accepted.
 claim before io.save_or_print(_, _) { lesson.read returned _ }
 claim never uses files except [files.read, io.save_or_print]
+
+// Nothing that's too large is ever written out or laid out.
+claim before paths.terms(asked) {
+  paths.derivative_count(asked, asked.top, skipped: 0) <= 100_000
+}
+
+claim before tree.layout(asked, _) { tree.branch_count(asked, asked.top, skipped: 0) <= 1000 }
+claim before network.layout(asked, _) { network.branch_count(asked) <= 1000 }
 
 const refused: u8 = 1
 const bad_file: u8 = 2

@@ -4,6 +4,10 @@ import ./paths { Term }
 import ./problem { Branch, Problem }
 import ./untangle
 
+pub spec fn branch_count(problem: Problem) -> Int {
+  problem.variables.sum(variable => variable.inputs.size)
+}
+
 // Returns the row of each variable. Those are the even rows, and labels go in the odd ones.
 fn variable_rows(problem: Problem) -> List<Int> {
   var row_of = List.filled(problem.variables.size, 0)

@@ -18,6 +18,31 @@ pub spec fn is_path(problem: Problem, start: Int, path: [Branch]) -> Bool {
     and is_path(problem, first.input, path[1..])
 }
 
+// How many paths lead from `start`, not counting those through its first `skipped` inputs.
+pub spec fn path_count(problem: Problem, start: Int, skipped: Int) -> Int {
+  decreases (problem.rank(start), problem.inputs_left(start, skipped))
+  claim result >= 0
+
+  if start == problem.wanted { return 1 }
+  variable = problem.variables.get(start) else return 0
+  input = variable.inputs.get(skipped) else return 0
+  if variable.is_held { return 0 }
+  path_count(problem, input, skipped: 0) + path_count(problem, start, skipped + 1)
+}
+
+// How many derivatives those paths have in all. A branch is in each path that goes on from it.
+pub spec fn derivative_count(problem: Problem, start: Int, skipped: Int) -> Int {
+  decreases (problem.rank(start), problem.inputs_left(start, skipped))
+  claim result >= 0
+
+  variable = problem.variables.get(start) else return 0
+  input = variable.inputs.get(skipped) else return 0
+  if start == problem.wanted or variable.is_held { return 0 }
+  path_count(problem, input, skipped: 0)
+    + derivative_count(problem, input, skipped: 0)
+    + derivative_count(problem, start, skipped + 1)
+}
+
 pub spec fn avoids_held(problem: Problem, path: [Branch]) -> Bool {
   every branch in path {
     problem.variables.get(branch.function) is some(variable) and not variable.is_held
@@ -98,6 +123,9 @@ fn paths_from(problem: Problem, has_path: [Bool], start: Int) -> List<Term> {
     every j in 0..i { result[j] != result[i] }
   }
 
+  claim result.size == path_count(problem, start, skipped: 0)
+  claim result.sum(path => path.size) == derivative_count(problem, start, skipped: 0)
+
   // The search never enters a dead end, so each call adds to the answer.
   claim result.size > 0
 
@@ -108,9 +136,14 @@ fn paths_from(problem: Problem, has_path: [Bool], start: Int) -> List<Term> {
     // The paths so far begin with earlier inputs, so none of the new ones repeats them.
     invariant every path in paths { path.size > 0 and variable.inputs[..done].has(path[0].input) }
     invariant paths.size > 0 or every earlier in variable.inputs[..done] { not has_path[earlier] }
+    invariant paths.size + path_count(problem, start, done)
+      == path_count(problem, start, skipped: 0)
+    invariant paths.sum(path => path.size) + derivative_count(problem, start, done)
+      == derivative_count(problem, start, skipped: 0)
 
     if not has_path[input] {
       proof dead_end_has_no_path(problem, has_path, input)
+      proof dead_end_counts_nothing(problem, has_path, input, skipped: 0)
       continue
     }
 
@@ -120,6 +153,7 @@ fn paths_from(problem: Problem, has_path: [Bool], start: Int) -> List<Term> {
 
     // The new paths differ from each other because their rests do.
     prove every i in 0..added.size { added[i][1..] == rests[i] and added[i][0].input == input }
+    proof each_gains_one(first, rests)
     paths.append(added)
   }
 
@@ -134,6 +168,9 @@ pub fn terms(problem: Problem) -> List<Term> {
     every j in 0..i { result[j] != result[i] }
   }
 
+  // The formula's size is known without finding its terms.
+  claim result.sum(term => term.size) == derivative_count(problem, problem.top, skipped: 0)
+
   // No term passes through a held variable.
   claim every term in result { avoids_held(problem, term) } by {
     path_avoids_held(problem, problem.top, term)
@@ -147,6 +184,7 @@ pub fn terms(problem: Problem) -> List<Term> {
   has_path = mark_paths(problem)
   if not has_path[problem.top] {
     proof dead_end_has_no_path(problem, has_path, problem.top)
+    proof dead_end_counts_nothing(problem, has_path, problem.top, skipped: 0)
     return []
   }
 

@@ -68,6 +68,10 @@ pub spec fn is_walk(problem: Problem, stops: [Int]) -> Bool {
 // A variable's rank is higher than any of its inputs'.
 pub spec fn Problem.rank(self, variable: Int) -> Int { @inputs_first.find(variable) else 0 }
 
+pub spec fn Problem.inputs_left(self, variable: Int, skipped: Int) -> Int {
+  max((@variables.get(variable)?.inputs.size else 0) - skipped, 0)
+}
+
 // No variable depends on itself, directly or by way of others.
 pub proof fn has_no_circle(problem: Problem, stops: [Int]) {
   require is_walk(problem, stops), stops.size > 1

@@ -5,6 +5,17 @@ import ./problem { Branch, Problem }
 import ./rows
 import ./typeset
 
+// How many branches the tree has below `start`, without those of its first `skipped` inputs.
+pub spec fn branch_count(problem: Problem, start: Int, skipped: Int) -> Int {
+  decreases (problem.rank(start), problem.inputs_left(start, skipped))
+  claim result >= 0
+
+  variable = problem.variables.get(start) else return 0
+  input = variable.inputs.get(skipped) else return 0
+  if start == problem.wanted { return 0 }
+  1 + branch_count(problem, input, skipped: 0) + branch_count(problem, start, skipped + 1)
+}
+
 // A variable with all that's below it, and the label of the branch that leads to it. It has a strip
 // of the picture to itself, which is `width` wide, and `center` is measured from that strip's left.
 data Subtree {

@@ -21,6 +21,24 @@ proof fn dead_end_has_no_path(problem: Problem, has_path: [Bool], start: Int) {
   }
 }
 
+proof fn dead_end_counts_nothing(problem: Problem, has_path: [Bool], start: Int, skipped: Int) {
+  require marks_paths(problem, has_path), 0 <= start < has_path.size, not has_path[start]
+  decreases (problem.rank(start), problem.inputs_left(start, skipped))
+  claim path_count(problem, start, skipped) == 0 and derivative_count(problem, start, skipped) == 0
+
+  variable = problem.variables[start]
+  if not variable.is_held and variable.inputs.get(skipped) is some(input) {
+    dead_end_counts_nothing(problem, has_path, input, skipped: 0)
+    dead_end_counts_nothing(problem, has_path, start, skipped + 1)
+  }
+}
+
+proof fn each_gains_one(first: [Branch], rests: [Term]) {
+  require first.size == 1
+  claim rests.map(rest => first + rest).sum(path => path.size)
+    == rests.size + rests.sum(rest => rest.size)
+}
+
 // Ranks fall along a path, so it can't come back to a variable.
 proof fn path_descends(problem: Problem, start: Int, path: [Branch]) {
   require is_path(problem, start, path)
