@@ -28,6 +28,7 @@
 6. A list that makes no sense, such as a circular one, is refused with a reason, and gets no formula.
 7. Two words with only space between them never become two variables.
 8. No list is accepted with two names that differ only by the twin letters in README.md's table.
+9. A list that's too large gets a refusal, never a crash.
 
 ## Other rules
 - A held input still counts as an input, so holding it doesn't turn a branch's ∂ into d.
@@ -49,6 +50,7 @@
   `сhi` whose first letter is Cyrillic.
 - `fixed` and `constant` may stand anywhere after `hold`, but don't part two names, so
   `hold x fixed y` is refused. A spare comma or `and` is passed over.
+- A worksheet that's over both limits on size is told of both.
 - `-o` replaces an existing file, but not after a refusal, and never the one that `-f` names or that
   `-f - < FILE` reads. With a pipe, as in `cat FILE |`, the program can't tell which file that was.
 - An argument with several lines is several statements. A line ends at LF, CR, CR LF or any other of

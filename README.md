@@ -46,13 +46,14 @@ count, so ρ and p, or ν and v, may be used together, though a reader could mix
 | Greek | Α Β Ε Ζ Η Ι Κ Μ Ν Ο Ρ Τ Υ Χ ο | A B E Z H I K M N O P T Y X o |
 | Cyrillic | А В Е К М Н О Р С Т Х а е о р с у х | A B E K M H O P C T X a e o p c y x |
 
-It exits with 1 for a mistake in the statements, 2 for a wrong option or a file that can't be read,
-and 3 if the result can't be written.
+It exits with 1 for a mistake in the statements or a list that's too large, 2 for a wrong option or
+a file that can't be read, and 3 if the result can't be written.
 
-There's no limit on size, but every path is written out, and each fork that rejoins can double their
-number. 8,192 paths of 26 branches took 6 seconds and 2.7 GB of memory, and made a 540 MB SVG. A
-chain of 30,000 variables can be drawn, but one of 100,000 runs out of stack. The tree also draws the
-routes that give no term, so they count toward a worksheet's size, though not with `--text`.
+Every path is written out, and each fork that rejoins can double their number, so there are two
+limits. Any other mistake is reported first.
+- The long formula may have 100,000 derivatives on its right side, with or without `--text`.
+- Each picture of a worksheet may have 1,000 branches, counting those that give no term. That
+  doesn't apply to `--text`, which the message suggests if it would work.
 
 ## How sure it is
 
@@ -71,6 +72,10 @@ routes that give no term, so they count toward a worksheet's size, though not wi
   them out gives its terms. A printed formula has each of those pieces once and in order. So has the
   drawing of the factored form, where each + is a + and each parenthesis is a curve that bends the
   right way. Where the marks go on the page, and how each piece is spelled in print, is only tested.
+- **The limits.** The terms are never searched for if they'd have more than 100,000 derivatives, and
+  no picture is laid out if its count of branches is over 1,000. The check of size refuses just
+  those lists. That a picture has as many branches as were counted is only tested, and so is the
+  message.
 - **No crash in the mathematics.** Finding the terms and factoring them always end, and never panic,
   unless the stack or the memory runs out, or a count of derivatives passes 2^63. That isn't proved
   of reading, choosing subscripts or drawing.

@@ -7,6 +7,7 @@ import ./network
 import ./paths
 import ./plain_text
 import ./problem { Problem }
+import ./size
 import ./tree
 import ./worksheet
 
@@ -96,6 +97,10 @@ fn write(options: Options, source: Source, output: Str) {
 fn run(options: Options) {
   source = if options.file is some(file) { read_source(file) } else { Source {} }
   asked = read_problem(source, options.statements)
+  if size.refusal(asked, with_pictures: not options.text) is some(reason) {
+    fail Failure { exit_code: refused, message: "{reason}" }
+  }
+
   output = if options.text { plain_text.chain_rule(asked) } else { worksheet.as_svg(asked) }
   write(options, source, output)
 }

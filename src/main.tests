@@ -198,3 +198,37 @@ test "a formula may have 100,000 derivatives, and no more" with scenarios {
     expect read_file("sheet")?.lines()[0].count("/") == 1 + 100_000
   })
 }
+
+// Eight layers of ten variables, which have 10^8 paths.
+fn layers() -> Text {
+  rows =
+    ["L"] + ["a", "b", "c", "e", "f", "g", "h", "i"].map(letter => numbered(letter, 10)) + ["w"]
+  List.filled_by(9, at => "{rows[at]} on {rows[at + 1]}\n").join("") + "find dL/dw\n"
+}
+
+test "a short list can be too large, and --text is suggested only if it works" with scenarios {
+  forks = List.filled_by(20, at => "a{at} on b{at}, c{at}\nb{at}, c{at} on a{at + 1}\n").join("")
+  with_tool(() => {
+    write_file("forks", "z on t, a0\n{forks}find dz/dt\n")
+    expect run_command("-f forks") == failure(1, worksheet_too_large)
+    expect run_command("--text -f forks") == CommandResult { stdout: "∂z/∂t = ∂z/∂t\n" }
+    write_file("layers", layers())
+    expect run_command("--text -f layers") == failure(1, formula_too_large)
+    expect run_command("-f layers")
+      == failure(1, "{formula_too_large}, and a picture would have more than 1,000 branches")
+  })
+}
+
+test "any other mistake is reported before the size" with scenarios {
+  (statement, reason) = each(
+    ("p on", "statement 1: a variable's name is missing"),
+    ("L on a1", "statement 1: L is already listed as depending on a_1"),
+    ("p on p", "the dependencies go in a circle: p on p"),
+    ("hold q", "q isn't in any of the dependencies"),
+    ("Rho on P", "\u{3a1} and P look alike, but differ in alphabet: Greek \u{3a1} and Latin P"),
+  )
+  option = each("", "--text")
+  with_tool(() => {
+    expect run_command("-f - '{statement}' {option}", input: layers()) == failure(1, reason)
+  })
+}

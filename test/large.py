@@ -3,7 +3,7 @@
 
 Each branch gets a random number as its derivative. Both printed formulas then have to give the
 number that differentiating one variable at a time gives. The SVG has to be well-formed XML, and
-to show the same factored form.
+to show the same factored form, unless a picture has over 1,000 branches and is refused.
 """
 import functools
 import os
@@ -19,6 +19,13 @@ def run(lines, *options):
     command = [os.environ["PROGRAM"], "-f", "-", *options]
     done = subprocess.run(command, input="\n".join(lines).encode(), stdout=subprocess.PIPE, check=True)
     return done.stdout.decode()
+
+
+def refusal(lines, *options):
+    command = [os.environ["PROGRAM"], "-f", "-", *options]
+    done = subprocess.run(command, input="\n".join(lines).encode(), capture_output=True)
+    assert (done.returncode, done.stdout) == (1, b""), done.stderr
+    return done.stderr.decode()
 
 
 def evaluate(formula, slopes):
@@ -68,11 +75,18 @@ def check(inputs, held=()):
             return 1
         return 0 if f in held else sum(slopes[label(f, x)] * derivative(x) for x in inputs.get(f, []))
 
+    @functools.cache
+    def tree_branches(f):
+        return sum(1 + tree_branches(x) for x in inputs.get(f, []))
+
     lines = [f"{name(f)} on {', '.join(map(name, inputs[f]))}" for f in inputs]
     lines += [f"hold {name(variable)}" for variable in held] + ["find dx_0/dt"]
     equations = run(lines, "--text").splitlines()
     formulas = [equation.split(" = ")[1] for equation in equations]
     assert formulas and all(evaluate(each, slopes) == derivative(0) for each in formulas), lines
+    if tree_branches(0) > 1000:
+        assert "more than 1,000 branches; use --text" in refusal(lines)
+        return formulas
     sheet = xml.fromstring(run(lines))
     assert sheet.tag == "{http://www.w3.org/2000/svg}svg"
     if len(equations) == 2:
@@ -99,6 +113,7 @@ def tangle(size):
 
 expanded, factored = check(diamonds(10))
 assert expanded.count("+") + 1 == 1024 and factored.count("/") == 40
+check(diamonds(7))
 check({0: list(range(1, 501)), **{middle: [-1] for middle in range(1, 501)}})
 check({link: [link + 1 if link < 199 else -1] for link in range(200)})
 for _ in range(100):
