@@ -1,0 +1,65 @@
+#!/usr/bin/env python3
+"""Runs the built program, $PROGRAM, on lists of each shape that are at the limits, or past them."""
+import os
+import resource
+import subprocess
+
+MOST_SECONDS = 60
+MOST_KILOBYTES = 2_500_000
+
+
+def run(lines, *options):
+    command = [os.environ["PROGRAM"], "-f", "-", *options]
+    text = "\n".join([*lines, "find dz/dt"])
+    done = subprocess.run(command, input=text.encode(), capture_output=True, timeout=MOST_SECONDS)
+    used = resource.getrusage(resource.RUSAGE_CHILDREN).ru_maxrss
+    assert used < MOST_KILOBYTES, f"{lines[0][:40]}... took {used} KB"
+    return done
+
+
+def names(letter, count):
+    return ", ".join(f"{letter}{at}" for at in range(count))
+
+
+def chain(top, length, bottom):
+    stops = [top, *(f"v{at}" for at in range(length - 1)), bottom]
+    return [f"{function} on {argument}" for function, argument in zip(stops, stops[1:])]
+
+
+def fan(top, width, bottom):
+    return [f"{top} on {names('x', width)}", f"{names('x', width)} on {bottom}"]
+
+
+def expect_formulas(lines, *lengths):
+    """`lengths` says how many derivatives each printed formula has."""
+    done = run(lines, "--text")
+    assert done.returncode == 0, (lines[0][:40], done.returncode, done.stderr)
+    assert tuple(line.count(b"/") - 1 for line in done.stdout.splitlines()) == lengths
+
+
+def expect_refusal(lines, reason, *options):
+    done = run(lines, *options)
+    assert (done.returncode, done.stdout) == (1, b""), (lines[0][:40], done.returncode)
+    assert reason in done.stderr.decode(), done.stderr
+
+
+# These come first, so that code whose memory grows as the square fails before it takes it all.
+expect_formulas(fan("z", 10_000, "t"), 20_000)
+expect_formulas(chain("z", 9998, "u") + fan("u", 2, "t"), 20_000, 10_002)
+
+expect_formulas(chain("z", 100_000, "t"), 100_000)
+expect_formulas(fan("z", 50_000, "t"), 100_000)
+expect_formulas(["z on u", *fan("u", 33_333, "t")], 99_999, 66_667)
+expect_formulas(chain("z", 49_998, "u") + fan("u", 2, "t"), 100_000, 50_002)
+expect_formulas(fan("z", 2, "u") + chain("u", 49_998, "t"), 100_000, 50_002)
+expect_formulas(
+    fan("z", 20_000, "t") + [f"x{at} on y{at}\ny{at} on t" for at in range(20_000)], 100_000, 80_000
+)
+
+assert run(chain("z", 1000, "t")).stdout.endswith(b"</svg>\n")
+assert run(chain("z", 398, "u") + fan("u", 250, "t"), "-o", "sheet.svg").returncode == 0
+os.remove("sheet.svg")
+
+expect_refusal(chain("z", 1001, "t"), "use --text")
+expect_refusal(chain("z", 100_000, "t"), "use --text")
+expect_refusal(chain("z", 100_001, "t"), "100,000 derivatives", "--text")
