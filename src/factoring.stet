@@ -23,10 +23,20 @@ pub spec fn expansion(formula: Formula) -> [Term] {
   }
 }
 
-// Returns the variable that the most paths pass through, not counting their ends.
-fn busiest_variable(terms: [Term]) -> Int {
+// Variables that each had `traffic` paths through them, when no variable had more.
+type Ties { variables: List<Int> = [], traffic: Int = 1 }
+  claim @traffic > 0
+
+spec fn is_partway(terms: [Term], variable: Int) -> Bool {
+  variable != terms[0][0].function and any term in terms { passes_through(term, variable) }
+}
+
+// Returns the variables that the most paths pass through, not counting their ends. The first that
+// the terms meet is last.
+fn busiest_variables(terms: [Term]) -> Ties {
   proved require is_bundle(terms) and terms.size > 1
-  claim result != terms[0][0].function and any term in terms { passes_through(term, result) }
+  claim result.variables.size > 0
+  claim every variable in result.variables { is_partway(terms, variable) }
 
   var traffic = Map<Int, Int>()
   for done, term in terms {
@@ -54,9 +64,27 @@ fn busiest_variable(terms: [Term]) -> Int {
 
   prove terms[0].size > 1 or terms[1].size > 1
 
-  busiest = traffic.entry_list().min_by(entry => -entry.value)
-    else panic("only one path can be a single branch")
-  busiest.key
+  entries = traffic.entry_list()
+  most =
+    entries.max_by(entry => entry.value)?.value else panic("only one path can be a single branch")
+  busiest = entries.filter(entry => entry.value == most).map(entry => entry.key)
+  Ties { variables: busiest.reversed(), traffic: most }
+}
+
+// Returns the busiest variable. A sum only loses terms, so one that was tied for that and has lost
+// none is still the busiest, and the others needn't be counted again.
+fn Ties.next(edit self, terms: [Term]) -> Int {
+  proved require is_bundle(terms) and terms.size > 1
+  claim is_partway(terms, result)
+
+  while @variables.pop() is some(variable) {
+    if terms.count(term => passes_through(term[1..], variable)) == @traffic { return variable }
+  }
+
+  self = busiest_variables(terms)
+
+  // Cutting at any variable that's on every path gives the same product. The middle one halves it.
+  @variables.remove(if @traffic == terms.size { @variables.size / 2 } else { @variables.size - 1 })
 }
 
 fn passes_through(term: [Branch], variable: Int) -> Bool {
@@ -99,35 +127,40 @@ fn factor_through(terms: [Term], variable: Int) -> Formula {
   proof heads_are_a_bundle(terms, variable, heads)
   proof tails_are_a_bundle(terms, variable, tails)
   proof halves_multiply_back(terms, variable, heads, tails)
-  left = factor(heads)
-  right = factor(tails)
-  proof products_of_permutations(expansion(left), heads, expansion(right), tails)
+  spec (all_heads, all_tails) = (heads, tails)
+  left = factor(heads, Ties {})
+  right = factor(tails, Ties {})
+  proof products_of_permutations(expansion(left), all_heads, expansion(right), all_tails)
   :product(left, right)
 }
 
-fn factor(terms: [Term]) -> Formula {
+// This takes the terms, and removes those that it has used, since a copy for each part of a long
+// sum wouldn't fit in memory.
+fn factor(take terms: List<Term>, take ties: Ties) -> Formula {
   proved require is_bundle(terms) and terms.size > 0
   decreases (longest(terms), terms.size, 1)
 
   // The factored form expands to the same terms, each as often.
-  claim is_permutation(expansion(result), terms)
+  claim is_permutation(expansion(result), old terms)
 
   if terms is [only] { return :term(only) }
 
-  variable = busiest_variable(terms)
+  variable = ties.next(terms)
   proof split_into_bundles(terms, variable)
   through = factor_through(terms.filter(term => passes_through(term, variable)), variable)
-  others = terms.filter(term => not passes_through(term, variable))
   proof permutation_partition(
     terms,
     term => passes_through(term, variable),
     term => not passes_through(term, variable),
   )
-  if others.is_empty() { return through }
 
   // The first term stays first, so that the two forms are easier to compare.
-  around = factor(others)
-  if passes_through(terms[0], variable) { :sum(through, around) } else { :sum(around, through) }
+  is_first = passes_through(terms[0], variable)
+  terms.retain(term => not passes_through(term, variable))
+  if terms.is_empty() { return through }
+
+  around = factor(terms, ties)
+  if is_first { :sum(through, around) } else { :sum(around, through) }
 }
 
 // How many derivatives it takes to write a formula.
@@ -149,6 +182,6 @@ pub fn shorter_form(terms: [Term]) -> Formula? {
   claim never panics except ["deep recursion", Formula.length, prelude.Slice.sum]
 
   if terms.is_empty() { return none }
-  formula = factor(terms)
+  formula = factor(copy terms, Ties {})
   if formula.length() < terms.sum(term => term.size) { formula } else { none }
 }
