@@ -4,14 +4,13 @@ import os
 import resource
 import subprocess
 
-MOST_SECONDS = 60
 MOST_KILOBYTES = 2_500_000
 
 
-def run(lines, *options):
+def run(lines, *options, seconds=60):
     command = [os.environ["PROGRAM"], "-f", "-", *options]
     text = "\n".join([*lines, "find dz/dt"])
-    done = subprocess.run(command, input=text.encode(), capture_output=True, timeout=MOST_SECONDS)
+    done = subprocess.run(command, input=text.encode(), capture_output=True, timeout=seconds)
     used = resource.getrusage(resource.RUSAGE_CHILDREN).ru_maxrss
     assert used < MOST_KILOBYTES, f"{lines[0][:40]}... took {used} KB"
     return done
@@ -38,7 +37,7 @@ def expect_formulas(lines, *lengths):
 
 
 def expect_refusal(lines, reason, *options):
-    done = run(lines, *options)
+    done = run(lines, *options, seconds=20)
     assert (done.returncode, done.stdout) == (1, b""), (lines[0][:40], done.returncode)
     assert reason in done.stderr.decode(), done.stderr
 
@@ -63,3 +62,13 @@ os.remove("sheet.svg")
 expect_refusal(chain("z", 1001, "t"), "use --text")
 expect_refusal(chain("z", 100_000, "t"), "use --text")
 expect_refusal(chain("z", 100_001, "t"), "100,000 derivatives", "--text")
+
+# Far past the limits, a refusal still takes seconds, and any other mistake still comes first.
+for large in (
+    chain("z", 500_000, "t"),
+    fan("z", 1_000_000, "t"),
+    [f"z on x{at}\nx{at} on t" for at in range(500_000)],
+    fan("z", 2000, names("y", 2000)) + [f"{names('y', 2000)} on t"],
+):
+    expect_refusal(large, "100,000 derivatives", "--text")
+    expect_refusal(large + ["t on z"], "go in a circle")
