@@ -124,6 +124,7 @@ pub type Draft {
   title: Text? = none,
   variables: List<Variable> = [],
   positions: Map<Name, Int> = Map(),
+  input_sets: Map<Int, Set<Int>> = Map(),
   pub readonly question: (Name, Name)? = none,
   pub readonly held: List<Name> = [],
 }
@@ -135,6 +136,11 @@ pub type Draft {
   // `positions` finds each variable by its name, and finds nothing else.
   claim every at, variable in @variables { @positions.get(variable.name) == at }
   claim every name, at in @positions { 0 <= at < @variables.size and @variables[at].name == name }
+  // `input_sets` has some functions' inputs again, to find a repeat without searching them all.
+  claim every at, listed in @input_sets {
+    0 <= at < @variables.size
+      and every input: Int { listed.has(input) == @variables[at].inputs.has(input) }
+  }
 
 pub spec fn Draft.lists(self, function: Name, input: Name) -> Bool {
   @positions.get(function) is some(from)
@@ -170,7 +176,8 @@ fn Draft.add_input(edit self, function: Name, input: Name) {
 
   branch = Branch { function: @declare(function), input: @declare(input) }
   edit inputs = @variables[branch.function].inputs
-  if inputs.has(branch.input) { fail Refusal.repeated_input(function, input) }
+  edit listed = @input_sets.get_or_insert_by(branch.function, () => Set.of(inputs))
+  if not listed.add(branch.input) { fail Refusal.repeated_input(function, input) }
   inputs.push(branch.input)
 }
 
@@ -213,6 +220,11 @@ pub fn Draft.add(edit self, statement: Statement) {
         }
 
         @add_input(function, input)
+      }
+
+      // The sets would double the memory, so keep one only after its function's second statement.
+      if @positions.get(function) is some(at) and @variables[at].inputs.size == inputs.size {
+        _ = @input_sets.swap_remove(at)
       }
     }
     :find(_, _) if @question is not none => fail Refusal.second_question
