@@ -1,22 +1,12 @@
 # Notes
 
 ## Open questions about the spec
-- **Which sign does the wanted derivative get?** The spec only says which a branch gets. It's `d`
-  when nothing else has to stay constant, and `∂` otherwise.
-- **What if no path exists at all?** The question is refused. With x and y both on t, dy/dx isn't 0,
-  and it isn't a sum over paths either. The answer is 0 only when held variables block every path.
-- **What if a held variable isn't one that the function depends on?** That's refused too. Holding it
-  would be a constraint, which leaving out paths can't express.
-- **How short is the "shorter form"?** No two parts of a sum start or end with the same factor, but
-  it may not be the shortest form that exists.
-- **What if a held variable is one that the wanted variable depends on?** With z on x, x on t and t
-  held, x can't move, yet the answer is (∂z/∂x)ₜ = dz/dx, since paths stop at x. It could be refused
-  instead, but that would also refuse the usual (∂z/∂x)ₜ for z on x and t.
-- **Should the tree draw routes that give no term?** It draws them all, so that a student sees what's
-  left out. But 14 forks in a dead end make a 100 MB worksheet for one term, and each further fork
-  doubles that. It could stop at a held variable, or at one that doesn't lead to the wanted one.
-- **May a name have a mark that Unicode doesn't join to its letter?** No, so `ẋ` is a name, while
-  `θ̇`, `q̇` and most Hindi words are refused. Allowing them would need room above the letters.
+- **Should the number of dependencies have a limit of its own?** Rule 9 has a gap without one. The
+  whole list is read and checked before its size is, since other mistakes come first, and that takes
+  about 50 bytes for each dependency, or 90 if its function has several statements. One line that
+  puts 10,000 variables on 10,000 others is refused in 6 seconds with 4.7 GB, so at about 13,000
+  each, 8 GB would run out first. A limit would close the gap, but `--text` accepts such a list today
+  if few of its dependencies are on a path.
 
 ## Rules that must always hold
 1. Every path from my function to my variable gives exactly one term, and there are no other terms.
@@ -31,6 +21,18 @@
 9. A list that's too large gets a refusal, never a crash.
 
 ## Other rules
+- The wanted derivative is written with `d` when nothing else has to stay constant, and `∂` otherwise.
+- A question with no path at all is refused. With x and y both on t, dy/dx isn't 0, and it isn't a
+  sum over paths either. The answer is 0 only when held variables block every path.
+- Holding a variable that the function doesn't depend on is refused. That would be a constraint,
+  which leaving out paths can't express.
+- A variable that the wanted one depends on may be held. With z on x, x on t and t held, the answer
+  is (∂z/∂x)ₜ = dz/dx, since paths stop at x.
+- In the shorter form, no two parts of a sum start or end with the same factor. It may not be the
+  shortest form that exists.
+- The tree draws the routes that give no term too, so that a student sees what's left out.
+- A name can't have a mark that Unicode doesn't join to its letter. So `ẋ` is a name, while `θ̇`, `q̇`
+  and most Hindi words are refused.
 - A held input still counts as an input, so holding it doesn't turn a branch's ∂ into d.
 - The wanted derivative gets a subscript of what stays constant when a variable is held, or when it
   would otherwise be written just like one of its own terms. With z on x and t, and x on s and t,

@@ -55,6 +55,10 @@ limits. Any other mistake is reported first.
 - Each picture of a worksheet may have 1,000 branches, counting those that give no term. That
   doesn't apply to `--text`, which the message suggests if it would work.
 
+At the limits, `--text` took up to 5 seconds, and a worksheet up to 1.2 GB of memory for a 250 MB SVG.
+A network with hundreds of long branches that cross can take minutes to draw. A list has to fit in
+memory before it can be refused, which takes about 5 GB for 100 million dependencies.
+
 ## How sure it is
 
 **Proved,** one stage after another. Each item also says where its proof stops.
@@ -98,4 +102,6 @@ name return.
 - That the finished page shows the same formulas, that both pictures have a labeled line for each
   branch, and that a path keeps its number and color. These are read back from where the marks are.
 - That no text on the page is covered by other text or a shape, crossed by a line or cut off.
+- That lists of several shapes at the limits fit in memory, and that those far past them are refused
+  within seconds.
 - That the SVG file has those marks, and that `-o` never replaces the file of statements.
