@@ -135,6 +135,13 @@ fn paths_from(problem: Problem, has_path: [Bool], start: Int) -> List<Term> {
   for done, input in variable.inputs {
     // The paths so far begin with earlier inputs, so none of the new ones repeats them.
     invariant every path in paths { path.size > 0 and variable.inputs[..done].has(path[0].input) }
+    invariant every path in paths { is_path(problem, start, path) }
+    invariant every path: Term {
+      if is_path(problem, start, path) and variable.inputs[..done].has(path[0].input) {
+        paths.has(path)
+      }
+    }
+
     invariant paths.size > 0 or every earlier in variable.inputs[..done] { not has_path[earlier] }
     invariant paths.size + path_count(problem, start, done)
       == path_count(problem, start, skipped: 0)
@@ -153,6 +160,7 @@ fn paths_from(problem: Problem, has_path: [Bool], start: Int) -> List<Term> {
 
     // The new paths differ from each other because their rests do.
     prove every i in 0..added.size { added[i][1..] == rests[i] and added[i][0].input == input }
+    proof all_go_on(problem, start, input, rests)
     proof each_gains_one(first, rests)
     paths.append(added)
   }

@@ -33,6 +33,22 @@ proof fn dead_end_counts_nothing(problem: Problem, has_path: [Bool], start: Int,
   }
 }
 
+proof fn all_go_on(problem: Problem, start: Int, input: Int, rests: [Term]) {
+  require start != problem.wanted
+  require every rest: Term { rests.has(rest) == is_path(problem, input, rest) }
+
+  spec first = [Branch { function: start, input }]
+  claim every path: Term {
+    if is_path(problem, start, path) and path[0].input == input {
+      rests.map(rest => first + rest).has(path)
+    }
+  } by {
+    prove if is_path(problem, start, path) and path[0].input == input {
+      rests.has(path[1..]) and path == first + path[1..]
+    }
+  }
+}
+
 proof fn each_gains_one(first: [Branch], rests: [Term]) {
   require first.size == 1
   claim rests.map(rest => first + rest).sum(path => path.size)
