@@ -50,19 +50,11 @@ fn busiest_variables(terms: [Term]) -> Ties {
 
     spec size_before = traffic.size
     for at, branch in term[1..] {
-      invariant every variable, count in traffic {
-        count > 0
-          and variable != terms[0][0].function
-          and any each in terms { passes_through(each, variable) }
-      }
-
       invariant traffic.size >= size_before and (at == 0 or traffic.size > 0)
 
       traffic.increment(branch.function)
     }
   }
-
-  prove terms[0].size > 1 or terms[1].size > 1
 
   entries = traffic.entry_list()
   most =

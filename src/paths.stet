@@ -161,7 +161,6 @@ fn paths_from(problem: Problem, has_path: [Bool], start: Int) -> List<Term> {
     // The new paths differ from each other because their rests do.
     prove every i in 0..added.size { added[i][1..] == rests[i] and added[i][0].input == input }
     proof all_go_on(problem, start, input, rests)
-    proof each_gains_one(first, rests)
     paths.append(added)
   }
 

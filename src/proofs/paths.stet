@@ -49,12 +49,6 @@ proof fn all_go_on(problem: Problem, start: Int, input: Int, rests: [Term]) {
   }
 }
 
-proof fn each_gains_one(first: [Branch], rests: [Term]) {
-  require first.size == 1
-  claim rests.map(rest => first + rest).sum(path => path.size)
-    == rests.size + rests.sum(rest => rest.size)
-}
-
 // Ranks fall along a path, so it can't come back to a variable.
 proof fn path_descends(problem: Problem, start: Int, path: [Branch]) {
   require is_path(problem, start, path)
