@@ -1,12 +1,11 @@
 # Notes
 
 ## Open questions about the spec
-- **Should the number of dependencies have a limit of its own?** Rule 9 has a gap without one. The
-  whole list is read and checked before its size is, since other mistakes come first, and that takes
-  about 50 bytes for each dependency, or 90 if its function has several statements. One line that
-  puts 10,000 variables on 10,000 others is refused in 6 seconds with 4.7 GB, so at about 13,000
-  each, 8 GB would run out first. A limit would close the gap, but `--text` accepts such a list today
-  if few of its dependencies are on a path.
+- **How much of a line "only repeats"?** A step is left out if the same left side has already been
+  given it, and a line goes with its last step. So nothing follows `dy/dx = 2*x = 6` when that branch
+  is the whole answer, and `dz/dt = 2 · 3` is followed by `dz/dt = 6`.
+- **Is `(-8)^(1/3)` meant to be -2?** It's refused as undefined, as is any other negative number to a
+  power that isn't whole, and so is `0^0`.
 
 ## Rules that must always hold
 1. Every path from my function to my variable gives exactly one term, and there are no other terms.
@@ -19,6 +18,10 @@
 7. Two words with only space between them never become two variables.
 8. No list is accepted with two names that differ only by the twin letters in README.md's table.
 9. A list that's too large gets a refusal, never a crash.
+10. Every derivative shown, as a formula or a value, is the true one for my formulas and rates, with
+    held variables kept still.
+11. A list within the limits that has no formula or point gets the same output as before there were
+    any. So it may still have variables called `e`, `pi` or `sin`.
 
 ## Other rules
 - The wanted derivative is written with `d` when nothing else has to stay constant, and `∂` otherwise.
@@ -58,3 +61,20 @@
 - An argument with several lines is several statements. A line ends at LF, CR, CR LF or any other of
   Unicode's line breaks.
 - An option can't be given twice, so there's just one `-f`.
+- `at` is still a name. A line is a point only if `at` is followed by an entry with an `=`.
+- A point's entries are parted like names, by a comma, `and` or both. An entry that nothing uses is
+  accepted, but has to be defined.
+- `π` is `pi`. A formula may have `.5`, `5.`, `+x` and `x^-2`, but not `1e5`.
+- The 200 characters are those after the `=`, without the space at either end.
+- A name is taken for a product, like `xy`, only on the right of a formula, and only if it has no
+  prime or subscript. A Greek letter counts as one letter however it's spelled, so `rtheta` is refused
+  beside r and θ.
+- A derivative's numbers are exact. They're decimals if its formula has a decimal point and they come
+  out even, and fractions otherwise. A long power, such as `10^23`, stays a power.
+- A derivative is said of the points where its formula is defined, so `x/x` gives 0. Its value is that
+  of the expression that's shown. So `sqrt(x^4)` is refused at 0, though its slope there is 0, and
+  `x^1.5` gets its one-sided slope.
+- A value that's halfway is rounded away from 0, and its size is judged after rounding, so 999999.5
+  is `1*10^6`.
+- A derivative that's the whole of a line isn't a factor, and gets no parentheses.
+- With a point, the worksheet always ends with the total, even where `--text` leaves it out as a repeat.
