@@ -232,3 +232,13 @@ test "any other mistake is reported before the size" with scenarios {
     expect run_command("-f - '{statement}' {option}", input: layers()) == failure(1, reason)
   })
 }
+
+test "a list may have a million dependencies, and no more" with scenarios {
+  set_time_limit(120s)
+  with_tool(() => {
+    write_file("full", "{numbered("a", 1000)} on {numbered("b", 1000)}\nfind da1/db1\n")
+    expect run_command("--text -f full") == CommandResult { stdout: "∂a_1/∂b_1 = ∂a_1/∂b_1\n" }
+    expect run_command("--text -f full 'z on t'")
+      == failure(1, "statement 1: the list is too large: it has more than 1,000,000 dependencies")
+  })
+}

@@ -38,6 +38,7 @@ pub type Problem {
   claim 0 <= @top < @variables.size and 0 <= @wanted < @variables.size and @top != @wanted
   claim has_inputs_first(@variables, @inputs_first)
   claim not @variables[@top].is_held and not @variables[@wanted].is_held
+  claim @variables.sum(variable => variable.inputs.size) <= 1_000_000
   // A name stands for just one variable.
   claim every i in 0..@variables.size {
     every j in 0..i { @variables[j].name != @variables[i].name }
@@ -87,7 +88,10 @@ proof fn ranks_fall(problem: Problem, stops: [Int], at: Int) {
   if at > 0 { ranks_fall(problem, stops, at - 1) }
 }
 
+const most_dependencies = 1_000_000
+
 pub type Refusal =
+  | too_many_dependencies
   | repeated_input(function: Name, input: Name)
   | second_question
   | second_title
@@ -103,6 +107,8 @@ pub type Refusal =
 Refusal is Shown {
   fn text(self) -> Text {
     match self {
+      :too_many_dependencies =>
+        "the list is too large: it has more than {most_dependencies.with_commas()} dependencies"
       :repeated_input(function, input) => "{function} is already listed as depending on {input}"
       :second_question => "a worksheet has one derivative, and this is a second 'find'"
       :second_title => "the worksheet already has a title"
@@ -125,6 +131,7 @@ pub type Draft {
   variables: List<Variable> = [],
   positions: Map<Name, Int> = Map(),
   input_sets: Map<Int, Set<Int>> = Map(),
+  dependency_count: Int = 0,
   pub readonly question: (Name, Name)? = none,
   pub readonly held: List<Name> = [],
 }
@@ -136,6 +143,8 @@ pub type Draft {
   // `positions` finds each variable by its name, and finds nothing else.
   claim every at, variable in @variables { @positions.get(variable.name) == at }
   claim every name, at in @positions { 0 <= at < @variables.size and @variables[at].name == name }
+  claim @dependency_count == @variables.sum(variable => variable.inputs.size)
+  claim @dependency_count <= 1_000_000
   // `input_sets` has some functions' inputs again, to find a repeat without searching them all.
   claim every at, listed in @input_sets {
     0 <= at < @variables.size
@@ -165,7 +174,7 @@ fn Draft.declare(edit self, name: Name) -> Int {
 }
 
 fn Draft.add_input(edit self, function: Name, input: Name) {
-  claim fails == (old self).lists(function, input)
+  claim fails == ((old self).lists(function, input) or old @dependency_count == 1_000_000)
   claim if succeeds {
     every f: Name {
       every x: Name {
@@ -174,11 +183,13 @@ fn Draft.add_input(edit self, function: Name, input: Name) {
     }
   }
 
+  if @dependency_count == most_dependencies { fail Refusal.too_many_dependencies }
   branch = Branch { function: @declare(function), input: @declare(input) }
   edit inputs = @variables[branch.function].inputs
   edit listed = @input_sets.get_or_insert_by(branch.function, () => Set.of(inputs))
   if not listed.add(branch.input) { fail Refusal.repeated_input(function, input) }
   inputs.push(branch.input)
+  @dependency_count += 1
 }
 
 pub fn Draft.add(edit self, statement: Statement) {

@@ -64,11 +64,22 @@ expect_refusal(chain("z", 100_000, "t"), "use --text")
 expect_refusal(chain("z", 100_001, "t"), "100,000 derivatives", "--text")
 
 # Far past the limits, a refusal still takes seconds, and any other mistake still comes first.
+# The circle is the millionth dependency of the second list.
 for large in (
     chain("z", 500_000, "t"),
-    fan("z", 1_000_000, "t"),
-    [f"z on x{at}\nx{at} on t" for at in range(500_000)],
-    fan("z", 2000, names("y", 2000)) + [f"{names('y', 2000)} on t"],
+    fan("z", 499_999, "t") + ["z on t"],
+    [f"z on x{at}\nx{at} on t" for at in range(499_999)],
+    fan("z", 998, names("y", 998)) + [f"{names('y', 998)} on t"],
 ):
     expect_refusal(large, "100,000 derivatives", "--text")
     expect_refusal(large + ["t on z"], "go in a circle")
+
+expect_formulas([f"z on t, {names('x', 999_999)}"], 1)
+for larger in (
+    [f"z on t, {names('x', 1_000_000)}"],
+    fan("z", 1_000_000, "t"),
+    [f"z on x{at}\nx{at} on t" for at in range(500_001)],
+    fan("z", 2000, names("y", 2000)) + [f"{names('y', 2000)} on t"],
+    fan("z", 100_000, names("y", 100_000)),
+):
+    expect_refusal(larger, "more than 1,000,000 dependencies", "--text")
