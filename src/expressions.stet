@@ -1,0 +1,67 @@
+// Arithmetic on numbers and variables, as the tutor types it.
+import ./names { Name }
+
+pub table Constant | name_as_read: Str {
+  pi               | "π"
+  e                | "e"
+}
+
+pub type Function = sin | cos | tan | atan | exp | ln | sqrt
+
+pub type Expression =
+  | number(digits: Text)  // a decimal with no sign
+  | constant(Constant)
+  | variable(Name)
+  | call(Function, Expression)
+  | power(base: Expression, exponent: Expression)
+  | negative(Expression)
+  | product(Expression, Expression)
+  | quotient(Expression, Expression)
+  | sum(Expression, Expression)
+  | difference(Expression, Expression)
+
+// How tightly an expression holds together, from the loosest up.
+pub type Binding = sum | product | sign | power | whole
+
+pub fn Expression.binds(self, at_least: Binding) -> Bool {
+  own: Binding = match self {
+    :sum(_, _) | :difference(_, _) => :sum
+    :product(_, _) | :quotient(_, _) => :product
+    :negative(_) => :sign
+    :power(_, _) => :power
+    :number(_) | :constant(_) | :variable(_) | :call(_, _) => :whole
+  }
+
+  Int(own) >= Int(at_least)
+}
+
+fn Expression.operand(self, binding: Binding) -> Text {
+  if @binds(binding) { "{self}" } else { "({self})" }
+}
+
+// It has just the parentheses that it needs to be read back the same.
+Expression is Shown {
+  fn text(self) -> Text {
+    match self {
+      :number(digits) => digits
+      :constant(constant) => constant.name
+      :variable(name) => "{name}"
+      :call(function, argument) => "{function.name}({argument})"
+      :power(base, exponent) => "{base.operand(:whole)}^{exponent.operand(:sign)}"
+      :negative(inner) => "-{inner.operand(:sign)}"
+      :product(left, right) => "{left.operand(:product)}*{right.operand(:sign)}"
+      :quotient(left, right) => "{left.operand(:product)}/{right.operand(:sign)}"
+      :sum(left, right) => "{left} + {right.operand(:product)}"
+      :difference(left, right) => "{left} - {right.operand(:product)}"
+    }
+  }
+}
+
+// What a name stands for in a formula, if it isn't a variable.
+pub fn constant_called(name: Name) -> Constant? {
+  try Constant.all.first_where(each => name.base == each.name_as_read and name.subscript.is_empty())
+}
+
+pub fn function_called(name: Name) -> Function? {
+  if name.subscript.is_empty() { Function.from_name(name.base) } else { none }
+}
