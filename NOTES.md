@@ -65,6 +65,7 @@
 - A point's entries are parted like names, by a comma, `and` or both. An entry that nothing uses is
   accepted, but has to be defined.
 - `π` is `pi`. A formula may have `.5`, `5.`, `+x` and `x^-2`, but not `1e5`.
+- With a formula or point, a name that looks like `e` or another of a formula's words is a look-alike.
 - The 200 characters are those after the `=`, without the space at either end.
 - A name is taken for a product, like `xy`, only on the right of a formula, and only if it has no
   prime or subscript. A Greek letter counts as one letter however it's spelled, so `rtheta` is refused

@@ -56,7 +56,7 @@ test "a mistake in the statements exits with 1, and says where it is" with scena
 
 test "each other kind of mistake has its reason too, and gets no formula" with scenarios {
   (arguments, reason) = each(
-    ("'z = x'", "statement 1: expected a statement like 'z on x and y', 'find dz/dt' or 'hold y'"),
+    ("'z of x'", "statement 1: expected a statement like 'z on x and y', 'find dz/dt' or 'hold y'"),
     (
       "'z on 2x'",
       "statement 1: '2x' can't be a variable's name; try one like x, x1, v_max or theta",

@@ -1,6 +1,7 @@
 // A question that makes sense: variables that depend on each other without a circle, and the
 // derivative that's wanted. A variable is known by its position in `Problem.variables`.
 import graph
+import ./givens { Givens }
 import ./look_alikes { LookAlikes }
 import ./names { Name }
 import ./statements { Statement }
@@ -34,6 +35,7 @@ pub type Problem {
   pub readonly top: Int,
   pub readonly wanted: Int,
   pub readonly inputs_first: List<Int>,
+  pub readonly givens: Givens,
 }
   claim 0 <= @top < @variables.size and 0 <= @wanted < @variables.size and @top != @wanted
   claim has_inputs_first(@variables, @inputs_first)
@@ -134,6 +136,7 @@ pub type Draft {
   dependency_count: Int = 0,
   pub readonly question: (Name, Name)? = none,
   pub readonly held: List<Name> = [],
+  pub readonly givens: Givens = Givens.new(),
 }
   // Nothing is marked as held until `finish`, since a `hold` may come before its variable.
   claim every variable in @variables { not variable.is_held }
@@ -238,6 +241,12 @@ pub fn Draft.add(edit self, statement: Statement) {
         _ = @input_sets.swap_remove(at)
       }
     }
+    :define(function, formula) => {
+      @givens.add_formula(function, formula)
+
+      // Its inputs have to wait for `finish`, since an `on` statement may still come.
+      for name in [function] + formula.variables { _ = @declare(name) }
+    }
     :find(_, _) if @question is not none => fail Refusal.second_question
     :find(function, variable) => @question = (function, variable)
     :hold(held) => @held.extend(held)
@@ -289,7 +298,41 @@ fn sort_inputs_first(variables: [Variable]) -> List<Int> {
   order.map(node => Int(node))
 }
 
-pub fn Draft.finish(self) -> Problem {
+fn Draft.check_names(self) {
+  listed = @names()
+  own_words = if @givens.is_empty() { givens.own_words[..0] } else { givens.own_words[..] }
+  if look_alikes.find(listed + own_words) is some(pair) { fail Refusal.look_alike(pair) }
+  @givens.check_names(listed)
+}
+
+// A formula's variables are its function's inputs, unless `on` statements have listed those.
+fn Draft.settle_inputs(edit self, function: Name, used: [Name]) {
+  listed = @variables[@position(function)].inputs
+  if listed.is_empty() {
+    for input in used { @add_input(function, input) }
+    _ = @input_sets.swap_remove(@position(function))
+    return
+  }
+
+  known = Set.of(listed)
+  for input in used {
+    if not known.has(@position(input)) { fail givens.Misuse.unlisted_input(function, input) }
+  }
+}
+
+pub fn Draft.finish(take self) -> Problem {
+  // This comes first, since a wrong name can be the cause of the other mistakes.
+  @check_names()
+
+  for function in @givens.formulas.keys() {
+    used = copy @givens.formulas[function].variables
+    @settle_inputs(function, used)
+  }
+
+  @to_problem()
+}
+
+fn Draft.to_problem(self) -> Problem {
   // The problem has just the draft's dependencies, held variables and question.
   claim if succeeds {
     every f: Name {
@@ -302,9 +345,6 @@ pub fn Draft.finish(self) -> Problem {
   }
 
   claim if succeeds { @question == result.question() }
-
-  // This comes first, since a look-alike can be the cause of the other mistakes.
-  if look_alikes.find(@names()) is some(pair) { fail Refusal.look_alike(pair) }
 
   inputs_first = sort_inputs_first(@variables)
   (function, variable) = @question else fail Refusal.no_question
@@ -334,7 +374,7 @@ pub fn Draft.finish(self) -> Problem {
     variables[held].is_held = true
   }
 
-  Problem { title: @title, variables, top, wanted, inputs_first }
+  Problem { title: @title, variables, top, wanted, inputs_first, givens: @givens }
 }
 
 pub fn Problem.name(self, variable: Int) -> Name { @variables[variable].name }

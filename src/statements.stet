@@ -1,9 +1,11 @@
 // Reads one line of what the tutor writes.
 import unicode
+import ./formulas { Formula }
 import ./names { Name }
 
 pub type Statement =
   | depend(functions: List<Name>, inputs: List<Name>)
+  | define(function: Name, formula: Formula)
   | find(function: Name, variable: Name)
   | hold(List<Name>)
   | title(Text)
@@ -21,6 +23,8 @@ pub type Unreadable =
   | not_a_derivative
   | missing_names
   | missing_title
+  | malformed(formulas.Malformed)
+  | no_variables(function: Name, formula: Text)
 
 Unreadable is Shown {
   fn text(self) -> Text {
@@ -32,6 +36,9 @@ Unreadable is Shown {
       :not_a_derivative => "expected one derivative, as in 'find dz/dt'"
       :missing_names => "a variable's name is missing"
       :missing_title => "the title is missing"
+      :malformed(reason) => "{reason}"
+      :no_variables(function, formula) =>
+        "a formula needs a variable; to give a value, write 'at {function} = {formula}'"
     }
   }
 }
@@ -75,6 +82,32 @@ fn parse_dependency(words: [Str]) -> Statement {
   :depend(parse_names(words[..if has_verb { last } else { on }]), parse_names(words[on + 1..]))
 }
 
+fn parse_formula(text: Str) -> Formula {
+  formula = formulas.parse(text) catch reason { fail Unreadable.malformed(reason) }
+  for name in formula.variables {
+    if keywords.has("{name}") { fail Unreadable.not_a_name("{name}") }
+  }
+
+  formula
+}
+
+fn parse_definition(word: Str, text: Str) -> Statement {
+  function = parse_name(word)
+  formula = parse_formula(text)
+  if formula.variables.is_empty() { fail Unreadable.no_variables(function, formula.text) }
+  :define(function, formula)
+}
+
+// Reads a line that doesn't begin with one of the statements' own words.
+fn parse_relation(text: Str, words: [Str]) -> Statement {
+  (left, some(right)) = text.cut('=') else return parse_dependency(words)
+  match unicode.words(left)[..] {
+    [] => fail Unreadable.missing_names
+    [word] => parse_definition(word, right)
+    else => parse_dependency(words)
+  }
+}
+
 pub fn parse(line: Str) -> Statement? {
   // Only a blank line or a comment is passed over.
   claim if succeeds and result is none {
@@ -93,6 +126,6 @@ pub fn parse(line: Str) -> Statement? {
     "title" => :title(unicode.words(rest).join(" "))
     "find" => parse_derivative(rest)
     "hold" => :hold(parse_names(words[1..].filter(word => word is not "fixed" | "constant")))
-    else => parse_dependency(words)
+    else => parse_relation(text, words)
   }
 }

@@ -27,7 +27,7 @@ test "held variables, titles and comments" {
 }
 
 test "a line that can't be read says why" {
-  expect parse(each("z = x + y", ",")) fails :unknown_form
+  expect parse(each("z of x + y", ",", "x, y = t")) fails :unknown_form
   expect parse(each("z on", "on x", "depends on x", "hold", "find d/dt")) fails :missing_names
   expect parse("z on 2x") fails :not_a_name("2x")
   expect parse("z on x on t") fails :not_a_name("on")
@@ -113,4 +113,13 @@ test "held names need a comma or an 'and' between them, whatever else is there" 
   } else {
     expect refusal_of(line).starts_with("'x' and 'y' have no comma")
   }
+}
+
+test "a formula has one name on its left, and a variable on its right" {
+  expect parse(each("z = x^2", "z=x^2")) == :define(named("z"), formulas.parse("x^2"))
+  expect parse("title z = x") == :title("z = x")
+  expect parse("= x") fails :missing_names
+  expect parse(each("f(x) = x", "on = x", "z = 2*fixed", "z on x = t")) fails :not_a_name(_)
+  expect refusal_of("t = pi/2")
+    == "a formula needs a variable; to give a value, write 'at t = pi/2'"
 }

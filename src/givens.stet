@@ -1,0 +1,79 @@
+// What an exercise gives besides its dependencies: the formulas.
+import ./expressions { Constant, Function }
+import ./formulas { Formula }
+import ./names { Name }
+
+pub type Misuse =
+  | second_formula(Name)
+  | own_word(Name)
+  | joined(name: Name, parts: List<Name>)
+  | unlisted_input(function: Name, input: Name)
+
+Misuse is Shown {
+  fn text(self) -> Text {
+    match self {
+      :second_formula(function) => "{function} already has a formula"
+      :own_word(name) => "{expressions.constant_called(name)?.name else name.base} has its own "
+        + "meaning in a list with a formula or point, so it can't be a variable"
+      :joined(name, parts) => "'{name}' looks like a product; write "
+        + "{parts.map(part => "{part}").join("*")}, or give the variable another name"
+      :unlisted_input(function, input) =>
+        "the formula for {function} uses {input}, which isn't one of the inputs listed with 'on'"
+    }
+  }
+}
+
+pub type Givens { pub readonly formulas: Map<Name, Formula> = Map() }
+
+pub fn Givens.new() -> Givens { Givens {} }
+
+pub fn Givens.is_empty(self) -> Bool { @formulas.is_empty() }
+
+pub fn Givens.add_formula(edit self, function: Name, formula: Formula) {
+  if @formulas.has(function) { fail Misuse.second_formula(function) }
+  @formulas[function] = formula
+}
+
+// The names that have their own meaning, once there's a formula or point.
+pub const own_words: List<Name> = Constant.all.map(each => Name { base: each.name_as_read })
+  + Function.all.map(each => Name { base: each.name })
+
+const longest_spelling = "epsilon".size
+
+// Returns the variables that `word` strings together, if it's nothing but their spellings.
+fn parts_of(word: Str, by_spelling: Map<Text, Name>) -> List<Name>? {
+  var parts_up_to = Map<Int, List<Name>>()
+  parts_up_to[0] = []
+  for start in 0..word.size {
+    before = copy parts_up_to.get(start) else continue
+    for end in start + 1..=min(start + longest_spelling, word.size) {
+      if word.slice(start, end) is some(piece) and by_spelling.get(piece) is some(name) {
+        parts_up_to[end] = before + [name]
+      }
+    }
+  }
+
+  try parts_up_to.get(word.size)
+}
+
+// `listed` has every name in the list.
+pub fn Givens.check_names(self, listed: [Name]) {
+  if @is_empty() { return }
+  var letters = Map<Text, Name>()
+  for name in listed {
+    if own_words.has(name) { fail Misuse.own_word(name) }
+    if name.subscript.is_empty() and name.base.char_count() == 1 {
+      for spelling in name.spellings() { letters[spelling] = name }
+    }
+  }
+
+  for _, formula in @formulas {
+    for name in formula.variables {
+      if name.subscript.is_empty()
+          and parts_of(name.base, letters) is some(parts)
+          and parts.size > 1 {
+        fail Misuse.joined(name, parts)
+      }
+    }
+  }
+}

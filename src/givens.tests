@@ -1,0 +1,60 @@
+import ./samples { problem_of }
+
+fn refusal_of(text: Str) -> Text {
+  _ = problem_of(text) catch e { return "{e}" }
+  "accepted"
+}
+
+test "a formula's inputs are its variables, in order of first appearance" {
+  expect problem_of("z = y^2*x + y; y = s*t; x on t; find dz/dt").variables
+    == problem_of("z on y, x; y on s, t; x on t; find dz/dt").variables
+}
+
+test "'on' statements give the inputs instead, before or after the formula" {
+  text = each("z on y; z on x; z = x^2", "z = x^2; z on y, x", "z on y; z = x^2; z on x")
+  problem = problem_of("{text}; find dz/dy")
+  expect problem.variables[problem.top].inputs.map(input => problem.name(input).base) == ["y", "x"]
+  expect refusal_of("{text.replace("^2", "*u")}; find dz/dy")
+    == "the formula for z uses u, which isn't one of the inputs listed with 'on'"
+}
+
+test "a function has one formula, which can't go in a circle" {
+  expect refusal_of("x1 = t; x_1 = t") == "x_1 already has a formula"
+  expect refusal_of("z = z + t; find dz/dt") == "the dependencies go in a circle: z on z"
+}
+
+test "a formula's own words are variables only in a list with no formula" {
+  word = each("pi", "e", "sin", "cos", "tan", "atan", "exp", "ln", "sqrt")
+  expect refusal_of("z on t, {word}; find dz/dt") == "accepted"
+  for use in ["w on {word}", "{word} on t", "{word} = t", "hold {word}"] {
+    expect refusal_of("z = t; {use}; find dz/dt").starts_with("{word} has its own meaning")
+  }
+}
+
+test "a formula's names can't look like each other, or like its own words" {
+  expect refusal_of("z = x*\u{445}; find dz/dx").starts_with("x and \u{445} look alike")
+  expect refusal_of("z = e^x + \u{435}; find dz/dx").starts_with("\u{435} and e look alike")
+}
+
+test "one-letter variables that are run together are refused, before the mistakes that follow" {
+  (text, product) = each(
+    ("z = xy; x, y on t", "x*y"),
+    ("z on x, y; z = 1 + yxx", "y*x*x"),
+    ("z = rθ + r*theta", "r*θ"),
+    ("z = rtheta; w on r, θ", "r*θ"),
+    ("z = at; a = t", "a*t"),
+  )
+  expect refusal_of("{text}; find dz/dt").contains("looks like a product; write {product},")
+}
+
+test "other long names are variables" {
+  text = each(
+    "z = xu*y*x",
+    "z = x_y*x*y",
+    "z = xy1*x*y",
+    "z = xy'*x*y",
+    "z = tau*t*a*u*x",
+    "z = x*y; xy = x",
+  )
+  expect refusal_of("{text}; find dz/dx") == "accepted"
+}
