@@ -98,7 +98,7 @@ fn run(options: Options) {
   source = if options.file is some(file) { read_source(file) } else { Source {} }
   asked = read_problem(source, options.statements)
   if size.refusal(asked, with_pictures: not options.text) is some(reason) {
-    fail Failure { exit_code: refused, message: "{reason}" }
+    fail Failure { exit_code: refused, message: reason.message(asked) }
   }
 
   output = if options.text { plain_text.chain_rule(asked) } else { worksheet.as_svg(asked) }

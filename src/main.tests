@@ -242,3 +242,15 @@ test "a list may have a million dependencies, and no more" with scenarios {
       == failure(1, "statement 1: the list is too large: it has more than 1,000,000 dependencies")
   })
 }
+
+test "with a formula, the long one may have 200 derivatives, and no more" with scenarios {
+  too_large = "the formula is too large to work out: it would have more than 200 derivatives"
+  with_tool(() => {
+    write_file("wide", "z on {numbered("x", 100)}\n{numbered("x", 100)} on t\nfind dz/dt\n")
+    expect run_command("--text -f wide 'w = t'").exit_code == 0
+    expect run_command("--text -f wide 'z on t'").exit_code == 0
+    expect run_command("--text -f wide 'z on t' 'w = t'") == failure(1, too_large)
+    expect run_command("-f - 'u = w'", input: layers())
+      == failure(1, "{too_large}, and a picture would have more than 1,000 branches")
+  })
+}

@@ -6,9 +6,10 @@ import ./problem { Problem }
 import ./tree
 
 const most_derivatives = 100_000
+const most_worked_derivatives = 200
 const most_branches = 1000
 
-// Counting stops at this number, which is past both limits, so that no count overflows.
+// Counting stops at this number, which is past every limit, so that no count overflows.
 const ceiling = most_derivatives + 1
 
 type Count = Int where 0 <= it <= ceiling
@@ -75,21 +76,26 @@ fn network_branches(problem: Problem) -> Int { problem.variables.sum(each => eac
 
 pub type TooLarge = formula | picture | both
 
-TooLarge is Shown {
-  fn text(self) -> Text {
-    formula = "the formula is too large: it would have more than "
-      + "{most_derivatives.with_commas()} derivatives"
-    picture = "a picture would have more than {most_branches.with_commas()} branches"
-    match self {
-      :formula => formula
-      :picture => "the worksheet is too large: {picture}; use --text for just the formulas"
-      :both => "{formula}, and {picture}"
-    }
+fn derivative_limit(problem: Problem) -> Int {
+  if problem.givens.is_empty() { most_derivatives } else { most_worked_derivatives }
+}
+
+pub fn TooLarge.message(self, problem: Problem) -> Text {
+  formula =
+    "the formula is too large{if problem.givens.is_empty() { "" } else { " to work out" }}: "
+      + "it would have more than {derivative_limit(problem).with_commas()} derivatives"
+  picture = "a picture would have more than {most_branches.with_commas()} branches"
+  match self {
+    :formula => formula
+    :picture => "the worksheet is too large: {picture}; use --text for just the formulas"
+    :both => "{formula}, and {picture}"
   }
 }
 
 pub fn refusal(problem: Problem, with_pictures: Bool) -> TooLarge? {
-  claim (result is some(:formula | :both)) == (derivative_count(problem, problem.top, 0) > 100_000)
+  claim (result is some(:formula | :both))
+    == (derivative_count(problem, problem.top, 0)
+      > if problem.givens.is_empty() { 100_000 } else { 200 })
   claim (result is some(:picture | :both))
     == (with_pictures
       and (tree.branch_count(problem, problem.top, 0) > 1000
@@ -98,7 +104,7 @@ pub fn refusal(problem: Problem, with_pictures: Bool) -> TooLarge? {
   counts = count(problem)
   is_picture_too_large =
     with_pictures and max(counts.tree_branches, network_branches(problem)) > most_branches
-  if counts.derivatives > most_derivatives {
+  if counts.derivatives > derivative_limit(problem) {
     if is_picture_too_large { :both } else { :formula }
   } else {
     if is_picture_too_large { :picture } else { none }
