@@ -150,9 +150,9 @@ pub fn power(take base: Sum, take exponent: Sum) -> Sum {
 
   // Only a whole power goes inside. sqrt(x^2) isn't x, and sqrt(x*y) needn't be sqrt(x)*sqrt(y).
   if count?.is_whole() != true { return single(:group(base), exponent) }
-  var product = power(number(term.coefficient), exponent)
+  var product = power(number(term.coefficient), copy exponent)
   for factor in term.factors {
-    product = times(product, power(factor.base.sum(), times(factor.exponent, exponent)))
+    product = times(product, power(factor.base.sum(), times(factor.exponent, copy exponent)))
   }
 
   product

@@ -35,6 +35,8 @@ pub fn Expression.binds(self, at_least: Binding) -> Bool {
   Int(own) >= Int(at_least)
 }
 
+pub fn Expression.starts_with_minus(self) -> Bool { "{self}".starts_with("-") }
+
 fn Expression.operand(self, binding: Binding) -> Text {
   if @binds(binding) { "{self}" } else { "({self})" }
 }

@@ -35,7 +35,9 @@ pub fn Fraction.is_whole(self) -> Bool { @denominator == one.denominator }
 
 pub fn Fraction.is_negative(self) -> Bool { @numerator.negative }
 
-pub fn Fraction.negated(self) -> Fraction { Fraction { ..self, numerator: @numerator.neg() } }
+pub fn Fraction.negated(self) -> Fraction {
+  Fraction { numerator: @numerator.neg(), denominator: copy @denominator }
+}
 
 pub fn Fraction.plus(self, other: Fraction) -> Fraction {
   numerator = @numerator.mul(other.denominator).add(other.numerator.mul(@denominator))

@@ -9,6 +9,7 @@ import ./plain_text
 import ./problem { Problem }
 import ./size
 import ./tree
+import ./working
 import ./worksheet
 
 // Draws an SVG worksheet of the chain rule, with one term for each path. For example:
@@ -101,7 +102,8 @@ fn run(options: Options) {
     fail Failure { exit_code: refused, message: reason.message(asked) }
   }
 
-  output = if options.text { plain_text.chain_rule(asked) } else { worksheet.as_svg(asked) }
+  worked = if asked.givens.is_empty() { none } else { some(working.of(asked)) }
+  output = if options.text { plain_text.sheet(asked, worked) } else { worksheet.as_svg(asked) }
   write(options, source, output)
 }
 

@@ -254,3 +254,20 @@ test "with a formula, the long one may have 200 derivatives, and no more" with s
       == failure(1, "{too_large}, and a picture would have more than 1,000 branches")
   })
 }
+
+test "with formulas and no point, the derivatives are put in" with scenarios {
+  with_tool(() => {
+    expect run_command("--text 'w on x, y' 'x = r*cos(theta)' 'y = r*sin(theta)' 'find dw/dtheta'")
+      == CommandResult {
+        stdout: """
+          ∂w/∂θ = ∂w/∂x · ∂x/∂θ + ∂w/∂y · ∂y/∂θ
+          ∂x/∂θ = -r*sin(θ)
+          ∂y/∂θ = r*cos(θ)
+          ∂w/∂θ = ∂w/∂x · (-r*sin(θ)) + ∂w/∂y · r*cos(θ)\n
+          """,
+      }
+
+    expect run_command("--text 'z = x^2 + xy' 'x = cos(t)' 'y = sin(t)' 'find dz/dt'")
+      == failure(1, "'xy' looks like a product; write x*y, or give the variable another name")
+  })
+}

@@ -4,6 +4,7 @@ import ./notation
 import ./paths
 import ./problem { Problem }
 import ./tokens { Token }
+import ./working { Factor, Working }
 
 fn token_text(problem: Problem, token: Token) -> Text {
   match token {
@@ -49,5 +50,35 @@ pub fn chain_rule(problem: Problem) -> Text {
     text.add("{question} = {formula_text(problem, formula)}\n")
   }
 
+  text
+}
+
+fn products_text(problem: Problem, products: [List<Factor>]) -> Text {
+  written = products.map(product => product.map(factor => match factor {
+    :symbol(branch) => "{notation.of_branch(problem, branch)}"
+    :worked(known) if working.needs_parentheses(known, products) => "({known})"
+    :worked(known) => "{known}"
+  }))
+
+  written.map(factors => factors.join(" · ")).join(" + ")
+}
+
+fn worked_lines(problem: Problem, worked: Working) -> Text {
+  question = notation.of_question(problem)
+  var text = ""
+  for line in worked.branches {
+    text.add("{notation.of_branch(problem, line.branch)} = {line.derivative}\n")
+  }
+
+  if worked.substituted is some(products) {
+    text.add("{question} = {products_text(problem, products)}\n")
+  }
+
+  text
+}
+
+pub fn sheet(problem: Problem, worked: Working?) -> Text {
+  var text = chain_rule(problem)
+  if worked is some(lines) { text.add(worked_lines(problem, lines)) }
   text
 }

@@ -80,7 +80,7 @@ fn Style.term(self, term: Term, with_minus: Bool) -> Expression {
 
   if top != "1" or above.is_empty() { above.insert(0, :number(top)) }
   if bottom != "1" { below.insert(0, :number(bottom)) }
-  if with_minus { above[0] = :negative(above[0]) }
+  if with_minus { above[0] = :negative(copy above[0]) }
   if below.is_empty() { product(above) } else { :quotient(product(above), product(below)) }
 }
 
