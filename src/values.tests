@@ -1,0 +1,112 @@
+import random
+import ./formulas
+import ./sample_formulas
+
+fn value_of(text: Str) -> Value { of(formulas.parse(text).expression(), Map()) }
+
+fn shown(text: Str) -> Text { "{value_of(text).shown()}" }
+
+test "a value has six significant digits, and a power of ten if it's very large or small" {
+  for (text, expected) in [
+    ("0", "0"),
+    ("-0.0", "0"),
+    ("2.50", "2.5"),
+    (".5 + 5.", "5.5"),
+    ("-2/3", "-0.666667"),
+    ("120000", "120000"),
+    ("999999.4", "999999"),
+    ("999999.5", "1*10^6"),
+    ("-exp(14)", "-1.2026*10^6"),
+    ("0.0001", "0.0001"),
+    ("0.00009999996", "0.0001"),
+    ("0.0000999999", "9.99999*10^-5"),
+    ("1.5/10^7", "1.5*10^-7"),
+    ("1.234565", "1.23457"),
+    ("1.234555 + 0.00001", "1.23457"),
+    ("1.797693*10^308", "1.79769*10^308"),
+  ] {
+    expect shown(text) == expected
+  }
+}
+
+test "rounding noise is 0" {
+  text = each(
+    "sin(pi)",
+    "cos(pi/2)",
+    "tan(pi)",
+    "sin(1000000*pi)",
+    "0.1 + 0.2 - 0.3",
+    "sqrt(0.3 - 0.2 - 0.1)",
+    "sqrt(2)^2 - 2",
+    "ln(e) - 1",
+    "ln(49*(1/49))",
+    "1000000.1 - 1000000 - 0.1",
+    "sin(pi)*10^30",
+    "4*atan(1) - pi",
+  )
+  expect shown(text) == "0"
+}
+
+test "nor does it show in the last digits, or make a whole power undefined" {
+  expect shown("1 + 10^-12 - 1") == "1*10^-12"
+  expect shown("(-2)^(0.1*3*10)") == "-8"
+}
+
+test "a small value isn't noise" {
+  expect shown(each("10^-20", "sin(10^-20)", "atan(10^-20)", "3*10^-20 - 2*10^-20")) == "1*10^-20"
+  expect shown("10^15 + 1 - 10^15") == "1"
+  expect shown("sin(3.14159265)") == "3.58979*10^-9"
+  expect shown("sin(10^15)") == "0.858273"
+}
+
+test "the rule has the limits that README.md gives" {
+  expect shown(each("1 + 10^-16 - 1", "exp(-1000)")) == "0"
+  expect shown("1 + pi/10^12 - 1") == "3.1415*10^-12"
+  expect value_of(each("exp(1000)", "9^9^9", "10^308 + 10^308")) fails :too_large
+  expect value_of(each("sin(10^20)", "(1 + 10^-17)^10^17", "(-1)^3^40")) fails :too_inexact
+}
+
+test "what's undefined has no value, even by noise" {
+  text = each(
+    "tan(pi/2)",
+    "tan(-7*pi/2)",
+    "1/sin(pi)",
+    "0/0",
+    "0^0",
+    "0^-1",
+    "0*ln(0)",
+    "ln(-1)",
+    "sqrt(-1)",
+    "(-8)^(1/3)",
+    "atan(1/(0.1 + 0.2 - 0.3))",
+  )
+  expect value_of(text) fails :undefined
+}
+
+test "a long chain of formulas doesn't lose a value that's accurate" {
+  step = formulas.parse("2.5*x*(1 - x)").expression()
+  var x = value_of("0.1")
+  for _ in 0..200 {
+    x = of(step, Map.of_pairs([(Name { base: "x" }, x)])).passed_on()
+  }
+
+  expect "{x.shown()}" == "0.6"
+}
+
+test "what's shown is what the model finds, to six digits" (seed: u64) {
+  var rng = random.new(seed)
+  for _ in 0..20 {
+    expression = sample_formulas.expression(edit rng, depth: 4)
+    for (x, y) in sample_formulas.points {
+      model = sample_formulas.slope_at(expression, x, y) else continue
+      known = Map.of_pairs([(Name { base: "x" }, rounded(x)), (Name { base: "y" }, rounded(y))])
+      found = of(expression, known) catch reason {
+        // The model takes 0^0 to be 1.
+        expect reason == :undefined and "{expression}".has('^')
+        continue
+      }
+
+      expect value_of("{found.shown()}").amount.is_near(model.value, model.value.abs() * 0.000005)
+    }
+  }
+}
