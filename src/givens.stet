@@ -1,37 +1,68 @@
-// What an exercise gives besides its dependencies: the formulas.
+// What an exercise gives besides its dependencies: the formulas, and the point.
 import ./expressions { Constant, Function }
 import ./formulas { Formula }
 import ./names { Name }
+import ./statements { Entry, Quantity }
 
 pub type Misuse =
   | second_formula(Name)
+  | second_entry(Quantity)
   | own_word(Name)
   | joined(name: Name, parts: List<Name>)
   | unlisted_input(function: Name, input: Name)
+  | has_formula(Quantity, function: Name)
+  | not_a_branch(function: Name, input: Name)
 
 Misuse is Shown {
   fn text(self) -> Text {
     match self {
       :second_formula(function) => "{function} already has a formula"
+      :second_entry(quantity) => "the point already gives {quantity}"
       :own_word(name) => "{expressions.constant_called(name)?.name else name.base} has its own "
         + "meaning in a list with a formula or point, so it can't be a variable"
       :joined(name, parts) => "'{name}' looks like a product; write "
         + "{parts.map(part => "{part}").join("*")}, or give the variable another name"
       :unlisted_input(function, input) =>
         "the formula for {function} uses {input}, which isn't one of the inputs listed with 'on'"
+      :has_formula(quantity, function) =>
+        "the point can't give {quantity}, since that comes from the formula for {function}"
+      :not_a_branch(function, input) =>
+        "the point can't give d{function}/d{input}, since {input} isn't an input of {function}"
     }
   }
 }
 
-pub type Givens { pub readonly formulas: Map<Name, Formula> = Map() }
+pub type Givens {
+  pub readonly formulas: Map<Name, Formula> = Map(),
+  pub readonly point: Map<Quantity, Formula> = Map(),
+}
 
 pub fn Givens.new() -> Givens { Givens {} }
 
-pub fn Givens.is_empty(self) -> Bool { @formulas.is_empty() }
+pub fn Givens.is_empty(self) -> Bool { @formulas.is_empty() and @point.is_empty() }
 
 pub fn Givens.add_formula(edit self, function: Name, formula: Formula) {
   if @formulas.has(function) { fail Misuse.second_formula(function) }
   @formulas[function] = formula
+}
+
+pub fn Givens.add_entries(edit self, entries: [Entry]) {
+  for Entry { quantity, amount } in entries {
+    if @point.has(quantity) { fail Misuse.second_entry(quantity) }
+    @point[quantity] = amount
+  }
+}
+
+pub fn Givens.names_at_point(self) -> List<Name> {
+  var found = List<Name>()
+  for quantity, _ in @point {
+    match quantity {
+      :value(variable) => found.push(variable)
+      :rate(function, input) => found.extend([function, input])
+    }
+  }
+
+  found
 }
 
 // The names that have their own meaning, once there's a formula or point.

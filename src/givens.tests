@@ -58,3 +58,24 @@ test "other long names are variables" {
   )
   expect refusal_of("{text}; find dz/dx") == "accepted"
 }
+
+test "a point gives each value and rate once, and only where there's no formula" {
+  (point, verdict) = each(
+    ("at x = 1, t = 2; at dx/dt = 3, dt/ds1 = 4, s1 = 5", "accepted"),
+    ("at s1 = 1; at s_1 = 1", "the point already gives s_1"),
+    ("at dx/dt = 1, ∂x/∂t = 1", "the point already gives dx/dt"),
+    ("at z = 1", "the point can't give z, since that comes from the formula for z"),
+    ("at dz/dx = 1", "the point can't give dz/dx, since that comes from the formula for z"),
+    ("at dx/ds1 = 1", "the point can't give dx/ds_1, since s_1 isn't an input of x"),
+    ("at dt/dx = 1", "the point can't give dt/dx, since x isn't an input of t"),
+    ("at q = 1", "q isn't in any of the dependencies"),
+    ("at dx/dq = 1", "q isn't in any of the dependencies"),
+  )
+  expect refusal_of("{point}; z = x^2; x on t; t on s1; find dz/dt") == verdict
+}
+
+test "a point's names are checked too, even with no formula" {
+  expect refusal_of("z on e; at dz/de = 1; find dz/de").starts_with("e has its own meaning")
+  expect refusal_of("z on x; at \u{445} = 1; find dz/dx").starts_with("x and \u{445} look alike")
+  expect refusal_of("z = xy; at x = 1, y = 2; find dz/dx").contains("write x*y")
+}

@@ -247,6 +247,7 @@ pub fn Draft.add(edit self, statement: Statement) {
       // Its inputs have to wait for `finish`, since an `on` statement may still come.
       for name in [function] + formula.variables { _ = @declare(name) }
     }
+    :at(entries) => @givens.add_entries(entries)
     :find(_, _) if @question is not none => fail Refusal.second_question
     :find(function, variable) => @question = (function, variable)
     :hold(held) => @held.extend(held)
@@ -265,7 +266,7 @@ fn Draft.names(self) -> List<Name> {
     []
   }
 
-  @positions.keys() + asked + @held
+  @positions.keys() + asked + @held + @givens.names_at_point()
 }
 
 fn graph_of(variables: [Variable]) -> graph.Graph {
@@ -320,6 +321,22 @@ fn Draft.settle_inputs(edit self, function: Name, used: [Name]) {
   }
 }
 
+// A point may give only what no formula does.
+fn Draft.check_point(self) {
+  var inputs = Map<Int, Set<Int>>()
+  for quantity, _ in @givens.point {
+    (:value(function) | :rate(function, _)) = quantity
+    at = @position(function)
+    if @givens.formulas.has(function) { fail givens.Misuse.has_formula(quantity, function) }
+    if quantity is :rate(_, input)
+        and not inputs
+          .get_or_insert_by(at, () => Set.of(@variables[at].inputs))
+          .has(@position(input)) {
+      fail givens.Misuse.not_a_branch(function, input)
+    }
+  }
+}
+
 pub fn Draft.finish(take self) -> Problem {
   // This comes first, since a wrong name can be the cause of the other mistakes.
   @check_names()
@@ -329,6 +346,7 @@ pub fn Draft.finish(take self) -> Problem {
     @settle_inputs(function, used)
   }
 
+  @check_point()
   @to_problem()
 }
 

@@ -3,9 +3,24 @@ import unicode
 import ./formulas { Formula }
 import ./names { Name }
 
+// What a point can give: a variable's value, or a branch's rate.
+pub type Quantity = value(Name) | rate(function: Name, input: Name)
+
+Quantity is Shown {
+  fn text(self) -> Text {
+    match self {
+      :value(variable) => "{variable}"
+      :rate(function, input) => "d{function}/d{input}"
+    }
+  }
+}
+
+pub data Entry { quantity: Quantity, amount: Formula }
+
 pub type Statement =
   | depend(functions: List<Name>, inputs: List<Name>)
   | define(function: Name, formula: Formula)
+  | at(List<Entry>)
   | find(function: Name, variable: Name)
   | hold(List<Name>)
   | title(Text)
@@ -25,6 +40,8 @@ pub type Unreadable =
   | missing_title
   | malformed(formulas.Malformed)
   | no_variables(function: Name, formula: Text)
+  | not_an_entry(Text)
+  | not_constant(Quantity, variable: Name)
 
 Unreadable is Shown {
   fn text(self) -> Text {
@@ -39,6 +56,9 @@ Unreadable is Shown {
       :malformed(reason) => "{reason}"
       :no_variables(function, formula) =>
         "a formula needs a variable; to give a value, write 'at {function} = {formula}'"
+      :not_an_entry(text) => "expected an entry like 't = 2' or 'dr/dt = 1.8', but found '{text}'"
+      :not_constant(quantity, variable) =>
+        "the value of {quantity} can't have a variable in it, but has {variable}"
     }
   }
 }
@@ -70,9 +90,9 @@ fn parse_differential(text: Str) -> Name {
   parse_name(unicode.trim(word))
 }
 
-fn parse_derivative(text: Str) -> Statement {
+fn parse_derivative(text: Str) -> (Name, Name) {
   [above, below] = text.split('/').list() else fail Unreadable.not_a_derivative
-  :find(parse_differential(unicode.trim(above)), parse_differential(unicode.trim(below)))
+  (parse_differential(unicode.trim(above)), parse_differential(unicode.trim(below)))
 }
 
 fn parse_dependency(words: [Str]) -> Statement {
@@ -96,6 +116,27 @@ fn parse_definition(word: Str, text: Str) -> Statement {
   formula = parse_formula(text)
   if formula.variables.is_empty() { fail Unreadable.no_variables(function, formula.text) }
   :define(function, formula)
+}
+
+fn parse_entry(text: Str) -> Entry {
+  (left, some(right)) = text.cut('=') else fail Unreadable.not_an_entry(text)
+  quantity: Quantity = if left.has('/') {
+    (function, input) = parse_derivative(left) catch _ { fail Unreadable.not_an_entry(text) }
+    :rate(function, input)
+  } else {
+    [word] = unicode.words(left) else fail Unreadable.not_an_entry(text)
+    :value(parse_name(word))
+  }
+
+  amount = parse_formula(right)
+  if amount.variables.first() is some(name) { fail Unreadable.not_constant(quantity, name) }
+  Entry { quantity, amount }
+}
+
+fn parse_point(text: Str) -> Statement {
+  with_commas = text.replace(",", " , ").replace(" and ", ",")
+  entries = with_commas.split(',').map(entry => unicode.trim(entry))
+  :at(entries.filter(entry => not entry.is_empty()).map(entry => parse_entry(entry)))
 }
 
 // Reads a line that doesn't begin with one of the statements' own words.
@@ -124,7 +165,12 @@ pub fn parse(line: Str) -> Statement? {
   match first {
     "title" if rest.is_empty() => fail Unreadable.missing_title
     "title" => :title(unicode.words(rest).join(" "))
-    "find" => parse_derivative(rest)
+    "find" => {
+      (function, variable) = parse_derivative(rest)
+      :find(function, variable)
+    }
+    // Anywhere else, `at` is a variable's name.
+    "at" if rest.has('=') and not rest.starts_with("=") => parse_point(rest)
     "hold" => :hold(parse_names(words[1..].filter(word => word is not "fixed" | "constant")))
     else => parse_relation(text, words)
   }

@@ -123,3 +123,33 @@ test "a formula has one name on its left, and a variable on its right" {
   expect refusal_of("t = pi/2")
     == "a formula needs a variable; to give a value, write 'at t = pi/2'"
 }
+
+fn entry(quantity: Quantity, amount: Str) -> Entry {
+  Entry { quantity, amount: formulas.parse(amount) }
+}
+
+test "a point has values and rates" {
+  line = each(
+    "at t = pi/2, dr/dt = -1.8",
+    "at\tt=pi/2 and ∂r / ∂t=-1.8",
+    "at t = pi/2,and dr/dt = -1.8,",
+  )
+  expect parse(line)
+    == :at([entry(:value(named("t")), "pi/2"), entry(:rate(named("r"), named("t")), "-1.8")])
+}
+
+test "a point has nothing else" {
+  expect parse(
+    each("at t = 1,5", "at t, s = 1", "at r/t = 1", "at t s = 1", "at t = 1, = 2")
+  ) fails :not_an_entry(_)
+  expect parse(
+    each("at t =", "at t = 1 s = 2", "at t = 2pi", "at t = {"1".repeat(201)}")
+  ) fails :malformed(_)
+  expect refusal_of("at dx/dt = 2*t") == "the value of dx/dt can't have a variable in it, but has t"
+}
+
+test "'at' can still be a variable" {
+  expect parse("at on t") == :depend([named("at")], [named("t")])
+  expect parse("at = t") == :define(named("at"), formulas.parse("t"))
+  expect parse("at at = 1") == :at([entry(:value(named("at")), "1")])
+}
