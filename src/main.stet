@@ -6,17 +6,19 @@ import ./lesson
 import ./network
 import ./paths
 import ./plain_text
+import ./point
 import ./problem { Problem }
 import ./size
 import ./tree
-import ./working
+import ./working { Working }
 import ./worksheet
 
 // Draws an SVG worksheet of the chain rule, with one term for each path. For example:
 //
 //   chainrule "z on x and y" "x and y on t" "find dz/dt" -o sheet.svg
 //
-// A statement is "NAMES on NAMES", "find dNAME/dNAME", "hold NAMES" or "title WORDS".
+// A statement is "NAMES on NAMES", "find dNAME/dNAME", "hold NAMES" or "title WORDS". To work the
+// exercise out, add formulas like "z = x^2*y", and a point like "at t = pi/2, dr/dt = 1.8".
 data Options {
   statements: List<Text>,
   file: cli.FileOrDash?,  // read statements from FILE too, one on each line
@@ -40,6 +42,7 @@ claim before paths.terms(asked) {
   paths.derivative_count(asked, asked.top, skipped: 0) <= 100_000
 }
 
+claim before working.of(asked, _) { paths.derivative_count(asked, asked.top, skipped: 0) <= 200 }
 claim before tree.layout(asked, _) { tree.branch_count(asked, asked.top, skipped: 0) <= 1000 }
 claim before network.layout(asked, _) { network.branch_count(asked) <= 1000 }
 
@@ -95,14 +98,27 @@ fn write(options: Options, source: Source, output: Str) {
   }
 }
 
+// Returns none for a list with no formula or point.
+fn work_out(asked: Problem) -> Working? {
+  if asked.givens.is_empty() { return none }
+  {
+    known = point.of(asked)
+
+    // A formula that's too large is left for the caller to refuse.
+    if size.refusal(asked, with_pictures: false) is none { working.of(asked, known) } else { none }
+  } catch gap {
+    fail Failure { exit_code: refused, message: "{gap}" }
+  }
+}
+
 fn run(options: Options) {
   source = if options.file is some(file) { read_source(file) } else { Source {} }
   asked = read_problem(source, options.statements)
+  worked = work_out(asked)
   if size.refusal(asked, with_pictures: not options.text) is some(reason) {
     fail Failure { exit_code: refused, message: reason.message(asked) }
   }
 
-  worked = if asked.givens.is_empty() { none } else { some(working.of(asked)) }
   output = if options.text { plain_text.sheet(asked, worked) } else { worksheet.as_svg(asked) }
   write(options, source, output)
 }

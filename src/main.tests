@@ -271,3 +271,102 @@ test "with formulas and no point, the derivatives are put in" with scenarios {
       == failure(1, "'xy' looks like a product; write x*y, or give the variable another name")
   })
 }
+
+test "an exercise is worked out at a point" with scenarios {
+  printed = """
+    dz/dt = ∂z/∂x · dx/dt + ∂z/∂y · dy/dt
+    z = 144
+    x = 6
+    y = 4
+    ∂z/∂x = 2*x*y = 48
+    dx/dt = 3
+    ∂z/∂y = x^2 = 36
+    dy/dt = 2*t = 4
+    dz/dt = 2*x*y · 3 + x^2 · 2*t
+    dz/dt = 48 · 3 + 36 · 4 = 288\n
+    """
+  with_tool(() => {
+    expect run_command("--text 'z = x^2*y' 'x = 3*t' 'y = t^2' 'find dz/dt' 'at t = 2'")
+      == CommandResult { stdout: printed }
+  })
+}
+
+test "rates stand in for formulas" with scenarios {
+  printed = """
+    dA/dt = ∂A/∂w · dw/dt + ∂A/∂h · dh/dt
+    A = 10
+    ∂A/∂w = h = 2.5
+    ∂A/∂h = w = 4
+    dA/dt = h · dw/dt + w · dh/dt
+    dA/dt = 2.5 · 0.333333 + 4 · (-2) = -7.16667\n
+    """
+  with_tool(() => {
+    expect run_command(
+      "--text 'A = w*h' 'w, h on t' 'find dA/dt' 'at w = 4, h = 2.5, dw/dt = 1/3' 'at ∂h/∂t = -2'"
+    ) == CommandResult { stdout: printed }
+  })
+}
+
+test "a held variable keeps its value" with scenarios {
+  printed = """
+    (∂z/∂t)_\{w} = ∂z/∂x · dx/du · du/dt + ∂z/∂y · dy/du · du/dt
+    (∂z/∂t)_\{w} = (∂z/∂x · dx/du + ∂z/∂y · dy/du) · du/dt
+    z = 9.8696
+    x = 0
+    y = -1
+    w = 9.8696
+    u = 3.14159
+    ∂z/∂x = y = -1
+    dx/du = cos(u) = -1
+    du/dt = 2
+    ∂z/∂y = x = 0
+    dy/du = -sin(u) = 0
+    (∂z/∂t)_\{w} = y · cos(u) · 2 + x · (-sin(u)) · 2
+    (∂z/∂t)_\{w} = (-1) · (-1) · 2 + 0 · 0 · 2 = 2\n
+    """
+  with_tool(() => {
+    expect run_command(
+      "--text 'z = x*y + w' 'x = sin(u)' 'y = cos(u)' 'w = u^2' 'u = 2*t' 'hold w' 'find dz/dt' 'at t = pi/2'"
+    ) == CommandResult { stdout: printed }
+  })
+}
+
+test "a derivative that's 0 is put in too, and a large value has a power of ten" with scenarios {
+  printed = """
+    dz/dt = ∂z/∂y · dy/dt + ∂z/∂x · dx/dt
+    z = -70756
+    x = 266
+    y = 1.2026*10^6
+    ∂z/∂y = 0
+    dy/dt = exp(t) = 1.2026*10^6
+    ∂z/∂x = -2*x = -532
+    dx/dt = 2*t + 5 = 33
+    dz/dt = 0 · exp(t) + (-2*x) · (2*t + 5)
+    dz/dt = 0 · 1.2026*10^6 + (-532) · 33 = -17556\n
+    """
+  with_tool(() => {
+    expect run_command(
+      "--text 'z on y, x' 'z = -x^2' 'x = t^2 + 5*t' 'y = exp(t)' 'find dz/dt' 'at t = 14'"
+    ) == CommandResult { stdout: printed }
+  })
+}
+
+test "a point at which something has no value is refused" with scenarios {
+  with_tool(() => {
+    expect run_command("--text 'z = sqrt(x)' 'x = t^2 - 4' 'find dz/dt' 'at t = 2'")
+      == failure(1, "at this point, dz/dx is undefined or infinite")
+    expect run_command("--text 'z = x*y' 'x = t^2' 'y = speed*t' 'find dz/dt' 'at t = 1'")
+      == failure(1, "the point has no value for speed; give one with 'at'")
+  })
+}
+
+test "so it is before the list is called too large" with scenarios {
+  with_tool(() => {
+    expect run_command("-f - 'u = w*k' 'at w = 1'", input: layers()).stderr
+      .contains("for k, ∂L/∂a_1,")
+    write_file("wide", "z on t, {numbered("x", 1000)}\nz = sqrt(t)\nfind dz/dt\n")
+    expect run_command("-f wide 'at t = 1'") == failure(1, worksheet_too_large)
+    expect run_command("-f wide 'at t = 0'")
+      == failure(1, "at this point, ∂z/∂t is undefined or infinite")
+  })
+}

@@ -114,6 +114,26 @@ fn mark_paths(problem: Problem) -> List<Bool> {
   has_path
 }
 
+// Each branch that's in a term, once. This takes no longer if there are very many terms.
+pub fn branches_in_terms(problem: Problem) -> List<Branch> {
+  has_path = mark_paths(problem)
+
+  // allow(slow-guard): the list has one item.
+  is_met = problem.graph().reached_along([problem.top], (function, _) => {
+    function != problem.wanted and has_path[function]
+  })
+
+  var found = List<Branch>()
+  for function, variable in problem.variables {
+    if function == problem.wanted or not is_met[function] or not has_path[function] { continue }
+    for input in variable.inputs {
+      if has_path[input] { found.push(Branch { function, input }) }
+    }
+  }
+
+  found
+}
+
 fn paths_from(problem: Problem, has_path: [Bool], start: Int) -> List<Term> {
   proved require marks_paths(problem, has_path)
   proved require 0 <= start < problem.variables.size and has_path[start]

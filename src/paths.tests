@@ -36,3 +36,8 @@ test "the terms are the sets of variables that form a path" (sample: Sample) {
 
   expect routes(problem).sorted() == expected.sorted()
 }
+
+test "the branches in terms are found without following the paths" (sample: Sample) {
+  problem = sample.problem() else return
+  expect Set.of(branches_in_terms(problem)) == Set.of(terms(problem).flat_map(term => term))
+}

@@ -66,12 +66,21 @@ fn products_text(problem: Problem, products: [List<Factor>]) -> Text {
 fn worked_lines(problem: Problem, worked: Working) -> Text {
   question = notation.of_question(problem)
   var text = ""
+  for (name, value) in worked.values { text.add("{name} = {value}\n") }
   for line in worked.branches {
-    text.add("{notation.of_branch(problem, line.branch)} = {line.derivative}\n")
+    text.add("{notation.of_branch(problem, line.branch)} = {line.derivative}")
+    if line.value is some(value) { text.add(" = {value}") }
+    text.add("\n")
   }
 
   if worked.substituted is some(products) {
     text.add("{question} = {products_text(problem, products)}\n")
+  }
+
+  if worked.is_total_new and worked.total is some(total) {
+    text.add("{question}")
+    if worked.numbers is some(products) { text.add(" = {products_text(problem, products)}") }
+    text.add(" = {total}\n")
   }
 
   text

@@ -1,9 +1,13 @@
-// Works the chain rule out from the formulas. Both the text and the worksheet show what's here.
+// Works the chain rule out from the formulas and the point. The text and the worksheet both show
+// it.
 import ./calculus
 import ./expressions { Expression }
+import ./names { Name }
 import ./notation
 import ./paths { Term }
+import ./point { Gap, Point }
 import ./problem { Branch, Problem }
+import ./values { Value }
 
 // What stands for a branch in a term.
 pub type Factor = symbol(Branch) | worked(Expression)
@@ -11,10 +15,19 @@ pub type Factor = symbol(Branch) | worked(Expression)
 // The long formula's right side, with a product for each path.
 pub type Products = List<List<Factor>>
 
-pub data BranchLine { branch: Branch, derivative: Expression }
+pub data BranchLine { branch: Branch, derivative: Expression, value: Expression? }
 
-// A part that would only repeat an earlier one is none.
-pub data Working { branches: List<BranchLine> = [], substituted: Products? = none }
+// Values are as they're shown. One that would only repeat an earlier step is none, and so is such
+// a form of the long formula. The total is there whenever a point is, for the worksheet to end
+// with.
+pub data Working {
+  values: List<(Name, Expression)> = [],
+  branches: List<BranchLine> = [],
+  substituted: Products? = none,
+  numbers: Products? = none,
+  total: Expression? = none,
+  is_total_new: Bool = false,
+}
 
 // `whole` has the factor in it. If it has nothing else, there's nothing to set the factor off from.
 pub fn needs_parentheses(factor: Expression, whole: [List<Factor>]) -> Bool {
@@ -26,7 +39,52 @@ fn is_one_branch(problem: Problem, terms: [Term]) -> Bool {
   terms is [[only]] and notation.of_branch(problem, only) == notation.of_question(problem)
 }
 
-pub fn of(problem: Problem) -> Working {
+fn put_in(terms: [Term], known: Map<Branch, Expression>) -> Products {
+  terms.map(term => term.map(branch => {
+    if known.get(branch) is some(expression) { Factor.worked(expression) } else { :symbol(branch) }
+  }))
+}
+
+// The total comes from the branches' full values, and not from the rounded ones that are shown.
+fn total_of(terms: [Term], slopes: Map<Branch, Value>) -> Value {
+  var total = values.zero
+  for term in terms {
+    var product = values.one
+    for branch in term { product = product.times(slopes[branch]) }
+    total = total.plus(product)
+  }
+
+  total
+}
+
+fn Working.add_numbers(edit self, problem: Problem, terms: [Term], point: Point) {
+  @values = problem.givens.formulas.map((name, _) => (name, point.variables[name].shown()))
+
+  var slopes = Map<Branch, Value>()
+  for edit line in @branches {
+    slope = point.value_of(line.derivative, "{notation.of_branch(problem, line.branch)}")
+    slopes[line.branch] = slope
+    if slope.shown() != line.derivative { line.value = slope.shown() }
+  }
+
+  for branch in terms.flat_map(term => term) {
+    if not slopes.has(branch) { slopes[branch] = point.rate(problem, branch) }
+  }
+
+  total = total_of(terms, slopes).shown() catch cause {
+    fail Gap.no_value("{notation.of_question(problem)}", cause)
+  }
+
+  numbers = put_in(terms, Map.of_pairs(slopes.map((branch, slope) => (branch, slope.shown()))))
+  is_repeat = terms.is_empty() or (is_one_branch(problem, terms) and not @branches.is_empty())
+  are_numbers_new = not is_repeat and @substituted != numbers
+  is_total_alone = numbers is [[_]]
+  if are_numbers_new and not is_total_alone { @numbers = numbers }
+  @is_total_new = if is_total_alone { are_numbers_new } else { not is_repeat }
+  @total = total
+}
+
+pub fn of(problem: Problem, point: Point?) -> Working {
   terms = paths.terms(problem)
   var derivatives = Map<Branch, Expression>()
   for branch in terms.flat_map(term => term) {
@@ -36,14 +94,17 @@ pub fn of(problem: Problem) -> Working {
   }
 
   var working = Working {
-    branches: derivatives.map((branch, derivative) => BranchLine { branch, derivative }),
+    branches: derivatives.map((branch, derivative) => BranchLine {
+      branch,
+      derivative,
+      value: none,
+    }),
   }
 
   if not derivatives.is_empty() and not is_one_branch(problem, terms) {
-    working.substituted = terms.map(term => term.map(branch => {
-      if derivatives.get(branch) is some(known) { Factor.worked(known) } else { :symbol(branch) }
-    }))
+    working.substituted = put_in(terms, derivatives)
   }
 
+  if point is some(known) { working.add_numbers(problem, terms, known) }
   working
 }

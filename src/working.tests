@@ -1,10 +1,11 @@
 import ./plain_text
+import ./point
 import ./samples { problem_of }
 
 // What --text prints after the chain rule.
 fn added(text: Str) -> List<Text> {
   problem = problem_of(text)
-  printed = plain_text.sheet(problem, of(problem))
+  printed = plain_text.sheet(problem, of(problem, point.of(problem)))
   printed.lines()[plain_text.chain_rule(problem).lines().size..].map(line => "{line}")
 }
 
@@ -34,4 +35,58 @@ test "the long formula isn't given again if nothing is new" {
   expect added("z on x; x on t; w = t; find dz/dt") == []
   expect added("z = x^2; x = t; hold x; find dz/dt") == []
   expect added("z = x - t; x = t; hold x; find dz/dt") == ["∂z/∂t = -1", `(∂z/∂t)_{x} = -1`]
+}
+
+test "nor is a number" {
+  expect added("y = x^2; find dy/dx; at x = 3") == ["y = 9", "dy/dx = 2*x = 6"]
+  expect added("y on x; find dy/dx; at dy/dx = -1/4") == ["dy/dx = -0.25"]
+  expect added("z = x^2; x = t; hold x; find dz/dt; at t = 2") == ["z = 4", "x = 2"]
+  expect added("z = 2*x; x = 3*t; find dz/dt; at t = 1")[2..]
+    == ["dz/dx = 2", "dx/dt = 3", "dz/dt = 2 · 3", "dz/dt = 6"]
+  expect added("z = x - t; x = t; hold x; find dz/dt; at t = 1")[2..]
+    == ["∂z/∂t = -1", `(∂z/∂t)_{x} = -1`]
+  expect added("z = -x*t; x = t; hold x; find dz/dt; at t = 1")[2..]
+    == ["∂z/∂t = -x = -1", `(∂z/∂t)_{x} = -x`, `(∂z/∂t)_{x} = -1`]
+}
+
+test "the total is rounded only when it's shown, and has no noise" {
+  rates = "z on x, y; x, y on t; find dz/dt; at dx/dt = 1, dy/dt = -1"
+  expect added("{rates}; at dz/dx = 1.0000004, dz/dy = 1") == ["dz/dt = 1 · 1 + 1 · (-1) = 4*10^-7"]
+  expect added("{rates}; at dz/dx = 0.1 + 0.2, dz/dy = 0.3") == ["dz/dt = 0.3 · 1 + 0.3 · (-1) = 0"]
+}
+
+fn refusal_of(text: Str) -> Text {
+  _ = added(text) catch e { return "{e}" }
+  "accepted"
+}
+
+test "all that's missing is named, and nothing that isn't needed" {
+  expect refusal_of("z = x*y; x, y on t; x on s; w = k*z; find dz/dt; at y = 1, dy/dt = 1")
+    == "the point has no value for x, k, ∂x/∂t; give one with 'at'"
+  expect refusal_of("z on x, y; x, y on t; t on s; hold y; find dz/dt; at dz/dx = 1, dx/dt = 1")
+    == "accepted"
+}
+
+test "what's undefined is named, whether or not a term has it" {
+  (text, what) = each(
+    ("z = tan(t); at t = pi/2", "z"),
+    ("z = t/t; at t = 0", "z"),
+    ("z = t; w = ln(t); at t = 0", "w"),
+    ("z on t; at dz/dt = 1, t = 1/0", "t"),
+    ("z on t; at dz/dt = sqrt(-1)", "dz/dt"),
+    ("z = sqrt(t^2); at t = 0", "dz/dt"),
+    ("z = x^t; at x = -2, t = 2", "∂z/∂t"),
+    ("z = x^(1/3); x = t^3; at t = 0", "dz/dx"),
+  )
+  expect refusal_of("{text}; find dz/dt") == "at this point, {what} is undefined or infinite"
+}
+
+test "a branch that's in no term needs no value" {
+  expect added("z = sqrt(x) + t; x = t; hold x; find dz/dt; at t = 0").last() == `(∂z/∂t)_{x} = 1`
+  expect added("z = t^n; find dz/dt; at t = -2, n = 3").last() == "∂z/∂t = n*t^(n - 1) = 12"
+}
+
+test "a total that's too large is refused" {
+  expect refusal_of("z on x; x on t; find dz/dt; at dz/dx = 10^200, dx/dt = 10^200")
+    == "at this point, dz/dt is too large to work out"
 }
