@@ -35,7 +35,14 @@ pub fn Expression.binds(self, at_least: Binding) -> Bool {
   Int(own) >= Int(at_least)
 }
 
-pub fn Expression.starts_with_minus(self) -> Bool { "{self}".starts_with("-") }
+// Whether it's a sum or starts with a minus.
+pub fn Expression.is_sum_or_negative(self) -> Bool {
+  match self {
+    :sum(_, _) | :difference(_, _) | :negative(_) => true
+    :product(left, _) | :quotient(left, _) => left.binds(:product) and left.is_sum_or_negative()
+    :number(_) | :constant(_) | :variable(_) | :call(_, _) | :power(_, _) => false
+  }
+}
 
 fn Expression.operand(self, binding: Binding) -> Text {
   if @binds(binding) { "{self}" } else { "({self})" }

@@ -6,12 +6,11 @@ import ./names { Name }
 import ./notation { Derivative }
 import ./palette
 
-const math_size = 20
+pub const math_size = 20
 const script_size = 14
 pub const fraction_height = 56
 
-pub fn words(text: Str, size: Int, color: Color, slant: Slant = :upright) -> Drawing {
-  width = font.width(text, size, slant)
+fn fitted(text: Str, width: Int, size: Int, color: Color, slant: Slant) -> Drawing {
   height = size * 14 / 10
   start = Point { x: 0, y: (height + size * 2 / 3 + 1) / 2 }
   Drawing {
@@ -21,10 +20,27 @@ pub fn words(text: Str, size: Int, color: Color, slant: Slant = :upright) -> Dra
   }
 }
 
+pub fn words(text: Str, size: Int, color: Color, slant: Slant = :upright) -> Drawing {
+  fitted(text, font.width(text, size, slant), size, color, slant)
+}
+
+// Widths are in hundredths of the size. Adding them to `font` would change older titles.
+pub table Operator | text: Str | width: Int {
+  equals           | "="       | 56
+  plus             | "+"       | 56
+  minus            | "−"       | 56
+  cross            | "×"       | 56
+  dot              | "·"       | 25
+}
+
+pub fn operator(which: Operator, size: Int, color: Color) -> Drawing {
+  fitted(which.text, (which.width * size + 50) / 100, size, color, :upright)
+}
+
 // An operator, a digit or the like.
 pub fn symbol(text: Str, color: Color) -> Drawing { words(text, math_size, color) }
 
-fn name_at_size(name: Name, size: Int, color: Color) -> Drawing {
+pub fn name_at_size(name: Name, size: Int, color: Color) -> Drawing {
   var whole = words(name.base, size, color, :italic)
   if not name.subscript.is_empty() {
     subscript = words(name.subscript, size * 7 / 10, color)
@@ -42,20 +58,16 @@ pub fn name(variable: Name, color: Color) -> Drawing { name_at_size(variable, ma
 
 pub type Side = left | right
 
-// A parenthesis that's as tall as a fraction.
-pub fn parenthesis(side: Side, color: Color) -> Drawing {
+// A parenthesis that's as tall as a fraction, unless it's given another height.
+pub fn parenthesis(side: Side, color: Color, height: Int = fraction_height) -> Drawing {
   (tip, belly) = if side == :left { (9, -1) } else { (1, 11) }
   points = [
     Point { x: tip, y: 3 },
-    Point { x: belly, y: 16 },
-    Point { x: belly, y: fraction_height - 16 },
-    Point { x: tip, y: fraction_height - 3 },
+    Point { x: belly, y: height * 2 / 7 },
+    Point { x: belly, y: height - height * 2 / 7 },
+    Point { x: tip, y: height - 3 },
   ]
-  Drawing {
-    width: 10,
-    height: fraction_height,
-    marks: [:curve(points, Pen { color, weight: 1.3 })],
-  }
+  Drawing { width: 10, height, marks: [:curve(points, Pen { color, weight: 1.3 })] }
 }
 
 fn fraction(take above: Drawing, take below: Drawing, color: Color) -> Drawing {

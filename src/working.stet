@@ -31,7 +31,7 @@ pub data Working {
 
 // `whole` has the factor in it. If it has nothing else, there's nothing to set the factor off from.
 pub fn needs_parentheses(factor: Expression, whole: [List<Factor>]) -> Bool {
-  (not factor.binds(:product) or factor.starts_with_minus()) and whole is not [[_]]
+  factor.is_sum_or_negative() and whole is not [[_]]
 }
 
 // Whether the wanted derivative is just one branch, and is written the same way.
