@@ -119,7 +119,12 @@ fn run(options: Options) {
     fail Failure { exit_code: refused, message: reason.message(asked) }
   }
 
-  output = if options.text { plain_text.sheet(asked, worked) } else { worksheet.as_svg(asked) }
+  output = if options.text {
+    plain_text.sheet(asked, worked)
+  } else {
+    worksheet.as_svg(asked, worked)
+  }
+
   write(options, source, output)
 }
 

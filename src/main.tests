@@ -370,3 +370,10 @@ test "so it is before the list is called too large" with scenarios {
       == failure(1, "at this point, ∂z/∂t is undefined or infinite")
   })
 }
+
+test "the worksheet has the working too" with scenarios {
+  with_tool(() => {
+    printed = run_command("'z = x^2*y' 'x = 3*t' 'y = t^2' 'find dz/dt' 'at t = 2'").stdout
+    expect printed.contains(">The formulas</text>") and printed.contains(">288</text>")
+  })
+}

@@ -6,6 +6,7 @@ pub const muted = "#6b7280"
 pub const faint = "#b6bcc6"
 pub const paper = "#ffffff"
 pub const panel = "#f7f8fa"
+pub const highlight = "#fff3bf"
 pub const border = "#dfe3e8"
 
 const path_colors: List<Color> = [

@@ -118,13 +118,15 @@ fn has_word_at(side: typeset.Side, factor: Expression) -> Bool {
   }
 }
 
+fn first_factor(expression: Expression) -> Expression {
+  if expression is :product(left, _) { first_factor(left) } else { expression }
+}
+
+fn starts_with_fraction(factor: Expression) -> Bool { first_factor(factor) is :quotient(_, _) }
+
 // Whether it would read as more digits of the factor before it, or make a mixed number with it.
 fn starts_like_a_number(factor: Expression) -> Bool {
-  match factor {
-    :number(_) | :quotient(_, _) | :power(:number(_), _) => true
-    :product(left, _) => starts_like_a_number(left)
-    else => false
-  }
+  first_factor(factor) is :number(_) | :quotient(_, _) | :power(:number(_), _)
 }
 
 fn Face.product(self, left: Expression, right: Expression) -> Piece {
@@ -163,7 +165,10 @@ pub fn Face.set(self, expression: Expression) -> Piece {
     :call(:sqrt, argument) => @root(@set(argument))
     :call(function, argument) => @applied(@word(function.name), argument)
     :power(base, exponent) => @power(base, exponent)
-    :negative(inner) => beside([@operator(:minus), @operand(inner)], gap: 1)
+    :negative(inner) => {
+      gap = if starts_with_fraction(inner) { @size / 5 } else { 1 }
+      beside([@operator(:minus), @operand(inner)], gap)
+    }
     :product(left, right) => @product(left, right)
     :quotient(_, _) if without_minus(expression) is some(rest) => @set(:negative(rest))
     :quotient(above, below) => @stacked(@set(above).picture, @set(below).picture)

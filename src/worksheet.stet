@@ -12,6 +12,8 @@ import ./problem { Problem }
 import ./svg
 import ./tree
 import ./typeset
+import ./worked_lines
+import ./working { Working }
 
 const margin = 36
 const padding = 22
@@ -76,6 +78,53 @@ fn steps(problem: Problem, terms: [Term]) -> Drawing {
   drawing.column([multiply, add, shorten], gap: 30)
 }
 
+fn given(problem: Problem) -> List<Drawing> {
+  var sections = List<Drawing>()
+  if not problem.givens.formulas.is_empty() {
+    note = "Each gives a function in terms of its inputs."
+    sections.push(section("The formulas", note, worked_lines.formulas(problem)))
+  }
+
+  if not problem.givens.point.is_empty() {
+    sections.push(
+      section("The point", "This is where to work it out.", worked_lines.point(problem))
+    )
+  }
+
+  sections
+}
+
+// These are numbered on from the `done` steps before them.
+fn worked_steps(problem: Problem, terms: [Term], worked: Working, done: Int) -> List<Drawing> {
+  var parts = List<(Text, Text, Drawing)>()
+  if not worked.values.is_empty() {
+    note = "Values are shown to six significant digits."
+    parts.push(("Work out each formula at the point", note, worked_lines.values(worked.values)))
+  }
+
+  if not worked.branches.is_empty() {
+    lines = worked_lines.branches(problem, terms, worked.branches)
+    parts.push(("Differentiate each branch", "Keep the function's other inputs still.", lines))
+  }
+
+  if worked.substituted is some(products) {
+    note = "Each term keeps its path's number."
+    parts.push(("Put the derivatives in", note, worked_lines.substituted(problem, products)))
+  }
+
+  if worked.total is some(total) {
+    line = worked_lines.totaled(problem, worked.numbers else [], total)
+    parts.push(("Find the total", "It comes from the values before they are rounded.", line))
+  }
+
+  var sections = List<Drawing>()
+  for at, (heading, note, body) in take parts {
+    sections.push(section("{done + at + 1}. {heading}", note, body))
+  }
+
+  sections
+}
+
 // Sets a picture below its heading, on a panel that has at least this much room for it.
 fn panel(take heading: Drawing, take picture: Drawing, width: Int, height: Int) -> Drawing {
   var content = heading
@@ -114,14 +163,22 @@ fn pictures(problem: Problem, terms: [Term]) -> Drawing {
   drawing.column([both, legend.draw(problem, layouts)], gap: 14)
 }
 
-fn page(problem: Problem) -> Drawing {
+fn page(problem: Problem, worked: Working? = none) -> Drawing {
   terms = paths.terms(problem)
   var body = pictures(problem, terms)
-  body.place(steps(problem, terms), body.width + margin, padding)
+  var sections = given(problem)
+  sections.push(steps(problem, terms))
+  if worked is some(lines) {
+    sections.append(worked_steps(problem, terms, lines, done: if terms.is_empty() { 0 } else { 3 }))
+  }
+
+  body.place(drawing.column(sections, gap: 30), body.width + margin, padding)
   content = drawing.column([typeset.words(title(problem), 28, palette.ink), body], gap: 20)
   var whole = Drawing { width: content.width + 2 * margin, height: content.height + 2 * margin }
   whole.place(content, margin, margin)
   whole
 }
 
-pub fn as_svg(problem: Problem) -> Text { svg.document(page(problem), title(problem)) }
+pub fn as_svg(problem: Problem, worked: Working?) -> Text {
+  svg.document(page(problem, worked), title(problem))
+}

@@ -1,6 +1,9 @@
+import random
 import ./legibility { flaw, reading }
 import ./onlooker { Shape, as_drawn, lines_from, lines_of, panel_of, shapes_of, step_of }
 import ./plain_text
+import ./point
+import ./sample_formulas
 import ./samples { Sample, letters, problem_of }
 
 fn page_reading(text: Str) -> Text { reading(page(problem_of(text))) }
@@ -136,4 +139,66 @@ test "nor is it with long names, a long title or many terms" {
     "y_q on g_j, p_y, t; g_j, p_y on t, s_g; hold g_j; find dy_q/dt",
   )
   expect flaw(page(problem_of(text))) is none
+}
+
+fn worked_page(problem: Problem) -> Drawing {
+  page(problem, working.of(problem, point.of(problem)))
+}
+
+const exercise = "z = x^2*y; x = 3 - t; y on t; find dz/dt; at t = 2, y = 1/4, dy/dt = -10^7"
+
+test "the page has the formulas, the point and each worked line" {
+  sheet = worked_page(problem_of(exercise))
+  expect reading(sheet).contains("its inputs.z=x2yx=3−tThe point")
+  expect reading(sheet).contains("work it out.t=2y=14dydt=−1071. Multiply")
+  expect reading(step_of(sheet, 4)).ends_with(".z=0.25x=1")
+  expect reading(step_of(sheet, 5)).ends_with(".∂z∂x=2xy=0.5dxdt=−1∂z∂y=x2=1")
+  expect reading(step_of(sheet, 6)).ends_with(".dzdt=2xy·(−1)1+x2·dydt2")
+  expect reading(step_of(sheet, 7)).ends_with(".dzdt=0.5·(−1)1+1·(−1×107)2=−1×107")
+}
+
+test "a worked term is all in its path's color, above its number" {
+  line = step_of(worked_page(problem_of(exercise)), each(6, 7))
+  numbers = shapes_of(line).filter(shape => not shape.is_square)
+  expect numbers.map(number => (number.text, number.fill))
+    == [("1", palette.of_path(0)), ("2", palette.of_path(1))]
+
+  texts = line.marks.filter_map(mark => if mark is :lettering(text) { text } else { none })
+  signs = texts.filter(text => text.text is "=" | "+").map(text => text.start.x) + [line.width]
+  for path, number in numbers {
+    expect signs[path] < number.top.x < signs[path + 1]
+    for text in texts {
+      if text.slant == :italic and text.size == 16 { continue }  // the heading's note
+      if signs[path] < text.start.x < signs[path + 1] and text.start.y < number.top.y {
+        expect text.color == number.fill
+      }
+    }
+  }
+}
+
+test "the total stands out, even where the text leaves it out as a repeat" {
+  (text, total) = each(
+    ("z = x*t; x = t; find dz/dt; at t = 4", "8"),
+    ("y = x^2; find dy/dx; at x = 3", "6"),
+    ("z = x^2; x = t; hold x; find dz/dt; at t = 2", "0"),
+  )
+  marked = shapes_of(worked_page(problem_of(text))).filter(shape => shape.fill == palette.highlight)
+  expect marked.map(shape => shape.text) == [total]
+}
+
+test "with no point, the page ends with the derivatives" {
+  expect reading(worked_page(problem_of("z = x*t; x = s + t; find dz/dt")))
+    .ends_with("∂z∂ts=t·11+x2")
+  expect reading(worked_page(problem_of("y = x^3; find dy/dx"))).ends_with("dydx=3x21")
+}
+
+test "nothing on a worked page is covered or cut off, and it has no * or ^" (seed: u64) {
+  var rng = random.new(seed)
+  top = sample_formulas.expression(edit rng, depth: 4)
+  inner = "{sample_formulas.expression(edit rng, depth: 3)}".replace("y", "g_j")
+  listed = "z on x, y; z = {top} + x; y = {inner} - g_j; x on g_j; find dz/dg_j"
+  problem = problem_of("{listed}; at x = 1/3, g_j = sqrt(2), dx/dg_j = -2^-30")
+  sheet = worked_page(problem) catch _ { worked_page(problem_of(listed)) }
+  expect flaw(sheet) is none
+  expect not reading(sheet).has('*') and not reading(sheet).has('^')
 }
