@@ -11,9 +11,16 @@ pub type Sum = List<Term>
 pub data Term { coefficient: Fraction, factors: List<Factor> = [] }
 
 // A divisor is a factor with a negative exponent, and a square root is one with the exponent 1/2.
-pub data Factor { base: Base, exponent: Sum }
+pub data Factor { base: Base, exponent: Frozen<Sum> }
 
-pub type Base = constant(Constant) | variable(Name) | call(Function, Sum) | group(Sum)
+// Inner sums are shared, since the chain and product rules repeat them at every level.
+pub type Base =
+  | constant(Constant)
+  | variable(Name)
+  | call(Function, Frozen<Sum>)
+  | group(Frozen<Sum>)
+
+pub fn group(take inner: Sum) -> Base { :group(Frozen.of(inner)) }
 
 pub fn number(value: Fraction) -> Sum {
   if value == zero { [] } else { [Term { coefficient: value }] }
@@ -30,7 +37,7 @@ pub fn as_number(sum: [Term]) -> Fraction? {
 }
 
 fn single(base: Base, exponent: Sum) -> Sum {
-  [Term { coefficient: one, factors: [Factor { base, exponent }] }]
+  [Term { coefficient: one, factors: [Factor { base, exponent: Frozen.of(exponent) }] }]
 }
 
 pub fn Base.sum(self) -> Sum {
@@ -99,7 +106,7 @@ fn as_term(take sum: Sum) -> Term {
   sign = if sum.all(term => term.coefficient.is_negative()) { one.negated() } else { one }
   Term {
     coefficient: sign,
-    factors: [Factor { base: :group(scaled(sum, sign)), exponent: whole(1) }],
+    factors: [Factor { base: group(scaled(sum, sign)), exponent: Frozen.of(whole(1)) }],
   }
 }
 
@@ -140,7 +147,7 @@ pub fn power(take base: Sum, take exponent: Sum) -> Sum {
   if as_number(base) is some(value) {
     if count is some(n) and value.raised(n) is some(exact) { return number(exact) }
     if value == one or (value == zero and count?.is_negative() != true) { return base }
-    return single(:group(base), exponent)
+    return single(group(base), exponent)
   }
 
   term = as_term(base)
@@ -149,7 +156,7 @@ pub fn power(take base: Sum, take exponent: Sum) -> Sum {
   }
 
   // Only a whole power goes inside. sqrt(x^2) isn't x, and sqrt(x*y) needn't be sqrt(x)*sqrt(y).
-  if count?.is_whole() != true { return single(:group(base), exponent) }
+  if count?.is_whole() != true { return single(group(base), exponent) }
   var product = power(number(term.coefficient), copy exponent)
   for factor in term.factors {
     product = times(product, power(factor.base.sum(), times(factor.exponent, copy exponent)))
@@ -166,7 +173,7 @@ pub fn call(function: Function, take argument: Sum) -> Sum {
     :cos | :exp if value == zero => whole(1)
     :ln if value == one => []
     :ln if argument == Base.constant(:e).sum() => whole(1)
-    else => Base.call(function, argument).sum()
+    else => Base.call(function, Frozen.of(argument)).sum()
   }
 }
 

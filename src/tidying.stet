@@ -47,7 +47,7 @@ fn without_double_minus(take term: Term) -> Term {
         and factor.base is :group(inner)
         and inner is [first, _, ..]
         and first.coefficient.is_negative() {
-      factor.base = :group(scaled(inner, one.negated()))
+      factor.base = algebra.group(scaled(inner, one.negated()))
       term.coefficient = term.coefficient.negated()
     }
   }
