@@ -1,0 +1,113 @@
+#!/usr/bin/env python3
+"""Runs the built program, $PROGRAM, on random exercises, and on the largest that it accepts.
+
+Python reads each formula, and finds each derivative by nudging a variable in the imaginary
+direction. That needs no rules of differentiation and no paths, and loses no digits.
+"""
+import cmath
+import os
+import random
+import subprocess
+import xml.etree.ElementTree as xml
+
+rng = random.Random(1)
+NUDGE = 1e-30
+FUNCTIONS = {name: getattr(cmath, name) for name in "sin cos tan atan exp sqrt".split()}
+FUNCTIONS["ln"] = cmath.log
+
+
+def run(lines, *options):
+    command = [os.environ["PROGRAM"], "-f", "-", *options]
+    done = subprocess.run(command, input="\n".join(lines).encode(), capture_output=True, timeout=60)
+    assert done.returncode == 0, (lines[:9], done.returncode, done.stderr)
+    return done.stdout.decode()
+
+
+def evaluate(text, known):
+    return eval(text.replace("^", "**").replace("·", "*"), {**FUNCTIONS, "pi": cmath.pi, "e": cmath.e}, known)
+
+
+def formula(names, depth):
+    """Every step is defined for all real values, and stays small."""
+    if depth == 0:
+        return rng.choice([*names, *names, "2", "0.3", "pi"])
+    a, b = formula(names, depth - 1), formula(names, rng.randrange(depth))
+    return rng.choice([
+        f"{a} + {b}", f"{a} - ({b})", f"({a})*({b})", f"({a})/(2 + cos({b}))", f"-atan({a})^2",
+        f"sqrt(1 + ({a})^2)", f"ln(e + ({a})^2)", f"tan(sin({a}))", f"exp(-({a})^2)",
+        f"(2 + sin({a}))^cos({b})", f"e^-sin({a})*{b}",
+    ])
+
+
+def check_random_exercise():
+    names = ["z", "u", "v", "w", "s", "t"]
+    inputs, formulas, rates, given = {}, {}, {}, {"s": 0.7, "t": rng.randrange(-20, 20) / 8}
+    for at, name in enumerate(names[:4]):
+        inputs[name] = list({*rng.sample(names[at + 1:], 2), names[at + 1] if at < 3 else "t"})
+        inputs[name].sort()
+        if rng.randrange(4):
+            formulas[name] = f"{formula(inputs[name], rng.randrange(4))} + {inputs[name][0]}/4"
+        else:
+            given[name] = rng.randrange(-20, 20) / 8
+            rates.update({(name, each): rng.randrange(-9, 9) / 4 for each in inputs[name]})
+    held = rng.sample(names[1:4], rng.randrange(2))
+
+    def solve(nudge):
+        known = {"s": given["s"], "t": given["t"] + nudge}
+        for name in reversed(names[:4]):
+            if name in formulas:
+                known[name] = evaluate(formulas[name], known)
+            else:
+                moves = (rates[name, each] * known[each].imag * 1j for each in inputs[name])
+                known[name] = given[name] + sum(moves)
+            if name in held:
+                known[name] = known[name].real
+        return known
+
+    point, total = solve(0), solve(NUDGE * 1j)["z"].imag / NUDGE
+    lines = [f"{name} on {', '.join(inputs[name])}" for name in inputs]
+    lines += [f"{name} = {text}" for name, text in formulas.items()]
+    lines += [f"at {name} = {value}" for name, value in given.items()]
+    lines += [f"at d{name}/d{each} = {rate}" for (name, each), rate in rates.items()]
+    lines += [f"hold {name}" for name in held] + ["find dz/dt"]
+    rng.shuffle(lines)
+
+    def expect(text, true):
+        found = evaluate(text, point)
+        assert abs(found - true) <= 5.1e-6 * abs(true) + 1e-12, (lines, text, true)
+
+    printed = [line.split(" = ") for line in run(lines, "--text").splitlines()]
+    question = printed[0][0]
+    assert {left for left, *_ in printed} >= set(formulas), lines
+    for left, *steps in printed:
+        if left in formulas:
+            expect(steps[0], point[left])
+        elif left != question:
+            name, each = (part.lstrip("(")[1] for part in left.split("/"))
+            slope = evaluate(formulas[name], {**point, each: point[each] + NUDGE * 1j}).imag / NUDGE
+            for step in steps:
+                expect(step, slope)
+        elif not any(sign in steps[-1] for sign in "d∂"):
+            expect(steps[-1], total)
+    expect(printed[-1][-1] if printed[0][1] != "0" else "0", total)
+    xml.fromstring(run(lines))
+
+
+for _ in range(300):
+    check_random_exercise()
+
+# There are 200 derivatives, of the longest formulas of each shape.
+for before, after in [("x^", ""), ("(x+", ")^x"), ("x/(1+", ")"), ("sin(x*", ")"), ("sqrt(x+", ")")]:
+    count = 199 // len(before + after)
+    text = before * count + "x" + after * count
+    letters = [chr(0x4E00 + at) for at in range(201)]
+    chain = [f"{f} = {text.replace('x', x)}" for f, x in zip(letters, letters[1:])]
+    lines = [*chain, f"find d{letters[0]}/d{letters[-1]}"]
+    assert run(lines, "--text").count("\n") == 202
+    if before == "x/(1+":
+        assert run([*lines, f"at {letters[-1]} = 1"]).endswith("</svg>\n")
+
+# A million dependencies may all come from formulas, and each needs its value.
+long = [f"x{at} = x{at + 1} + y" for at in range(499_999)]
+printed = run([*long, "z = t*x0", "at t = 1, y = 1, x499999 = 1", "find dz/dt"], "--text")
+assert printed.endswith("\nz = 500000\n∂z/∂t = x_0 = 500000\n")
