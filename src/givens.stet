@@ -37,6 +37,11 @@ pub type Givens {
   pub readonly point: Map<Quantity, Formula> = Map(),
 }
 
+// Whether `function` has a formula with `input` in it.
+pub spec fn Givens.uses(self, function: Name, input: Name) -> Bool {
+  @formulas.get(function) is some(formula) and formula.variables.has(input)
+}
+
 pub fn Givens.new() -> Givens { Givens {} }
 
 pub fn Givens.is_empty(self) -> Bool { @formulas.is_empty() and @point.is_empty() }

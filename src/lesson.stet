@@ -30,6 +30,12 @@ pub spec fn any_lists(lines: [Line], function: Name, input: Name) -> Bool {
   }
 }
 
+pub spec fn any_uses(lines: [Line], function: Name, input: Name) -> Bool {
+  any line in lines {
+    statements.parse(line.text) returns some(said) and said.uses(function, input)
+  }
+}
+
 pub spec fn any_holds(lines: [Line], name: Name) -> Bool {
   any line in lines {
     statements.parse(line.text) returns some(said) and said.holds(name)
@@ -44,10 +50,24 @@ pub spec fn any_finds(lines: [Line], question: (Name, Name)) -> Bool {
 }
 
 pub fn read(lines: [Line]) -> Problem {
-  // The problem has just the dependencies, the held variables and the question that were listed.
+  // The problem has just the dependencies, the held variables and the question that were listed. A
+  // variable in a formula is always a dependency, so no term is lost.
   claim if succeeds {
     every f: Name {
-      every x: Name { result.lists(f, x) == any_lists(lines, f, x) }
+      every x: Name {
+        result.lists(f, x) == (any_lists(lines, f, x) or any_uses(lines, f, x))
+      }
+    }
+  }
+
+  // A function with `on` statements has no other inputs.
+  claim if succeeds {
+    every f: Name {
+      every x: Name {
+        every y: Name {
+          if any_lists(lines, f, y) and result.lists(f, x) { any_lists(lines, f, x) }
+        }
+      }
     }
   }
 
@@ -68,6 +88,10 @@ pub fn read(lines: [Line]) -> Problem {
   for done, line in lines {
     invariant every f: Name {
       every x: Name { draft.lists(f, x) == any_lists(lines[..done], f, x) }
+    }
+
+    invariant every f: Name {
+      every x: Name { draft.givens.uses(f, x) == any_uses(lines[..done], f, x) }
     }
 
     invariant every name: Name { draft.held.has(name) == any_holds(lines[..done], name) }

@@ -160,8 +160,12 @@ pub spec fn Draft.lists(self, function: Name, input: Name) -> Bool {
     and @variables[from].inputs.has(to)
 }
 
+pub spec fn Draft.has_inputs(self, function: Name) -> Bool {
+  any input: Name { @lists(function, input) }
+}
+
 pub fn Draft.new() -> Draft {
-  claim result.question is none and result.held.is_empty()
+  claim result.question is none and result.held.is_empty() and result.givens.formulas.is_empty()
   claim every function: Name {
     every input: Name { not result.lists(function, input) }
   }
@@ -201,6 +205,14 @@ pub fn Draft.add(edit self, statement: Statement) {
     every f: Name {
       every x: Name {
         @lists(f, x) == ((old self).lists(f, x) or statement.lists(f, x))
+      }
+    }
+  }
+
+  claim if succeeds {
+    every f: Name {
+      every x: Name {
+        @givens.uses(f, x) == ((old @givens).uses(f, x) or statement.uses(f, x))
       }
     }
   }
@@ -245,7 +257,13 @@ pub fn Draft.add(edit self, statement: Statement) {
       @givens.add_formula(function, formula)
 
       // Its inputs have to wait for `finish`, since an `on` statement may still come.
-      for name in [function] + formula.variables { _ = @declare(name) }
+      for name in [function] + formula.variables {
+        invariant every f: Name {
+          every x: Name { @lists(f, x) == (old self).lists(f, x) }
+        }
+
+        _ = @declare(name)
+      }
     }
     :at(entries) => @givens.add_entries(entries)
     :find(_, _) if @question is not none => fail Refusal.second_question
@@ -308,15 +326,38 @@ fn Draft.check_names(self) {
 
 // A formula's variables are its function's inputs, unless `on` statements have listed those.
 fn Draft.settle_inputs(edit self, function: Name, used: [Name]) {
+  claim if succeeds {
+    every f: Name {
+      every x: Name {
+        @lists(f, x) == ((old self).lists(f, x) or (f == function and used.has(x)))
+      }
+    }
+  }
+
+  claim if succeeds and (old self).has_inputs(function) {
+    every x in used { (old self).lists(function, x) }
+  }
+
   listed = @variables[@position(function)].inputs
   if listed.is_empty() {
-    for input in used { @add_input(function, input) }
+    for done, input in used {
+      invariant every f: Name {
+        every x: Name {
+          @lists(f, x) == ((old self).lists(f, x) or (f == function and used[..done].has(x)))
+        }
+      }
+
+      @add_input(function, input)
+    }
+
     _ = @input_sets.swap_remove(@position(function))
     return
   }
 
   known = Set.of(listed)
-  for input in used {
+  for done, input in used {
+    invariant every x in used[..done] { @lists(function, x) }
+
     if not known.has(@position(input)) { fail givens.Misuse.unlisted_input(function, input) }
   }
 }
@@ -338,10 +379,50 @@ fn Draft.check_point(self) {
 }
 
 pub fn Draft.finish(take self) -> Problem {
+  // The problem has the draft's held variables, question and formulas. Its dependencies are those
+  // that were listed, and those of the formulas, which add none to a function that has any listed.
+  claim if succeeds {
+    every f: Name {
+      every x: Name {
+        result.lists(f, x) == ((old self).lists(f, x) or (old @givens).uses(f, x))
+      }
+    }
+  }
+
+  claim if succeeds {
+    every f: Name {
+      every x: Name {
+        if (old self).has_inputs(f) and (old @givens).uses(f, x) { (old self).lists(f, x) }
+      }
+    }
+  }
+
+  claim if succeeds {
+    every name: Name { result.holds(name) == (old @held).has(name) }
+  }
+
+  claim if succeeds {
+    old @question == result.question() and identical(result.givens, old @givens)
+  }
+
   // This comes first, since a wrong name can be the cause of the other mistakes.
   @check_names()
 
-  for function in @givens.formulas.keys() {
+  functions = @givens.formulas.keys()
+  for done, function in functions {
+    invariant every f: Name {
+      every x: Name {
+        @lists(f, x)
+          == ((old self).lists(f, x) or (functions[..done].has(f) and @givens.uses(f, x)))
+      }
+    }
+
+    invariant every f in functions[..done] {
+      every x: Name {
+        if (old self).has_inputs(f) and @givens.uses(f, x) { (old self).lists(f, x) }
+      }
+    }
+
     used = copy @givens.formulas[function].variables
     @settle_inputs(function, used)
   }
@@ -362,7 +443,9 @@ fn Draft.to_problem(self) -> Problem {
     every name: Name { result.holds(name) == @held.has(name) }
   }
 
-  claim if succeeds { @question == result.question() }
+  claim if succeeds {
+    @question == result.question() and identical(result.givens, @givens)
+  }
 
   inputs_first = sort_inputs_first(@variables)
   (function, variable) = @question else fail Refusal.no_question

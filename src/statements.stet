@@ -29,6 +29,10 @@ pub spec fn Statement.lists(self, function: Name, input: Name) -> Bool {
   self is :depend(functions, inputs) and functions.has(function) and inputs.has(input)
 }
 
+pub spec fn Statement.uses(self, function: Name, input: Name) -> Bool {
+  self is :define(defined, formula) and defined == function and formula.variables.has(input)
+}
+
 pub spec fn Statement.holds(self, name: Name) -> Bool { self is :hold(held) and held.has(name) }
 
 pub type Unreadable =
