@@ -257,13 +257,7 @@ pub fn Draft.add(edit self, statement: Statement) {
       @givens.add_formula(function, formula)
 
       // Its inputs have to wait for `finish`, since an `on` statement may still come.
-      for name in [function] + formula.variables {
-        invariant every f: Name {
-          every x: Name { @lists(f, x) == (old self).lists(f, x) }
-        }
-
-        _ = @declare(name)
-      }
+      for name in [function] + formula.variables { _ = @declare(name) }
     }
     :at(entries) => @givens.add_entries(entries)
     :find(_, _) if @question is not none => fail Refusal.second_question

@@ -42,10 +42,6 @@ proof fn all_go_on(problem: Problem, start: Int, input: Int, rests: [Term]) {
     if is_path(problem, start, path) and path[0].input == input {
       rests.map(rest => first + rest).has(path)
     }
-  } by {
-    prove if is_path(problem, start, path) and path[0].input == input {
-      rests.has(path[1..]) and path == first + path[1..]
-    }
   }
 }
 
