@@ -55,7 +55,7 @@
   `сhi` whose first letter is Cyrillic.
 - `fixed` and `constant` may stand anywhere after `hold`, but don't part two names, so
   `hold x fixed y` is refused. A spare comma or `and` is passed over.
-- A worksheet that's over both limits on size is told of both.
+- A worksheet that's over the limits on both derivatives and branches is told of both.
 - `-o` replaces an existing file, but not after a refusal, and never the one that `-f` names or that
   `-f - < FILE` reads. With a pipe, as in `cat FILE |`, the program can't tell which file that was.
 - An argument with several lines is several statements. A line ends at LF, CR, CR LF or any other of

@@ -3,7 +3,8 @@
 Draws which variables depend on which, and writes the multivariable chain rule beside the picture,
 with one term for each path. The worksheet is one SVG. It has the network, the tree that it unfolds
 into, each path with its product, their sum, and that sum with common factors pulled out. A path has
-the same number and color in the tree and in the sum.
+the same number and color in the tree and in the sum. Given formulas and a point, it also works the
+exercise out.
 
 ## Running it
 
@@ -27,6 +28,8 @@ input). They may come in any order. A line that starts with `#` is a comment.
 | `z on x and y`, `x, y depend on t` | Each variable on the left is a function of those on the right. |
 | `find dz/dt`, `find ∂z/∂t` | The derivative that you want. The program works out the right sign. |
 | `hold y`, `hold x and y fixed`, `hold y constant` | Leave out the paths through these. |
+| `z = x^2*y` | The formula for z. Its variables are z's inputs, unless `on` statements list those. |
+| `at t = pi/2, dr/dt = 1.8` | The point: values of variables, and rates of branches, that no formula gives. |
 | `title Exercise 3` | The worksheet's heading. |
 
 The names in a list need a comma, `and` or both between them, so "x on t only" is refused. Any word
@@ -46,26 +49,69 @@ count, so ρ and p, or ν and v, may be used together, though a reader could mix
 | Greek | Α Β Ε Ζ Η Ι Κ Μ Ν Ο Ρ Τ Υ Χ ο | A B E Z H I K M N O P T Y X o |
 | Cyrillic | А В Е К М Н О Р С Т Х а е о р с у х | A B E K M H O P C T X a e o p c y x |
 
+## A worked exercise
+
+    $ tmp/main --text "z = x^2*y" "x = 3*t" "y = t^2" "find dz/dt" "at t = 2"
+    dz/dt = ∂z/∂x · dx/dt + ∂z/∂y · dy/dt
+    z = 144
+    x = 6
+    y = 4
+    ∂z/∂x = 2*x*y = 48
+    dx/dt = 3
+    ∂z/∂y = x^2 = 36
+    dy/dt = 2*t = 4
+    dz/dt = 2*x*y · 3 + x^2 · 2*t
+    dz/dt = 48 · 3 + 36 · 4 = 288
+
+The worksheet has the same lines, set like a textbook, with the total in a box. Without a point, you
+get just the derivatives. A function needn't have a formula: examples/cone.txt gives rates instead.
+With a point, every formula and every branch of a term needs a value, or the list is refused.
+
+A formula has decimal numbers, names, parentheses, `+ - * / ^`, `pi`, `e`, and `sin`, `cos`, `tan`,
+`atan`, `exp`, `ln` and `sqrt` with parentheses. A list with a formula or point can't use those words
+as variables. Angles are in radians, `-x^2` is `-(x^2)`, and `^` groups from the right. Every product
+needs its `*`, so `2x` is refused, and so is `xy` in a list that has x and y.
+
+Values are shown to six significant digits. **The rule for rounding noise** is that each result
+carries a bound on its rounding error, and stands for the shortest decimal within that bound. So
+`sin(pi)` and `0.1+0.2-0.3` are 0 and `tan(pi/2)` is undefined, while `10^-20` stays as it is.
+
+**Its limit** is that the arithmetic has about 16 digits.
+- A real difference beyond those is taken for noise, so `1 + 10^-16 - 1` is 0. One that's nearly so
+  small gets fewer digits, of which the last may be off: `1 + pi/10^12 - 1` is `3.1415*10^-12`.
+- Each formula's value is trusted to at least 11 digits by the others, so if it has lost more than
+  five, noise can show in theirs.
+- A size below about `10^-308` is 0. One above about `10^308` is refused, and so is a result that
+  would be all noise, such as `sin(10^20)`.
+
+## Refusals and limits
+
 It exits with 1 for a mistake in the statements or a list that's too large, 2 for a wrong option or
 a file that can't be read, and 3 if the result can't be written.
 
-Every path is written out, and each fork that rejoins can double their number, so there are two
-limits. Any other mistake is reported first.
-- The long formula may have 100,000 derivatives on its right side, with or without `--text`.
+Every path is written out, and each fork that rejoins can double their number, so there are limits.
+- The long formula may have 100,000 derivatives on its right side, with or without `--text`. In a
+  list with a formula or point, it may have 200.
 - Each picture of a worksheet may have 1,000 branches, counting those that give no term. That
   doesn't apply to `--text`, which the message suggests if it would work.
+- A list may have a million dependencies, and a formula or value may have 200 characters.
+
+Any other mistake is reported before the first two, except that nothing is differentiated if the
+long formula is too large.
 
 At the limits, `--text` took up to 5 seconds, and a worksheet up to 1.2 GB of memory for a 250 MB SVG.
-A network with hundreds of long branches that cross can take minutes to draw. A list has to fit in
-memory before it can be refused, which takes about 5 GB for 100 million dependencies.
+A network with hundreds of long branches that cross can take minutes to draw. The worst formulas
+tried, 200 towers of 100 powers each, took 3 seconds as text, and a minute and 5.3 GB for a 1 GB SVG.
 
 ## How sure it is
 
 **Proved,** one stage after another. Each item also says where its proof stops.
 - **The list.** If it's accepted, the problem has just the dependencies, held variables and question
-  that its lines state, and only blank lines and comments were skipped. No variable depends on
-  itself, directly or through others. No file is written until a list has been accepted. What a
-  single line states is only tested, and so is gathering the lines from the file and the arguments.
+  that its lines state, and only blank lines and comments were skipped. Each variable of a formula is
+  an input of its function, and a function with `on` statements has no inputs but those. No variable
+  depends on itself, directly or through others. No file is written until the statements have been
+  read and accepted. What a single line states is only tested, including which variables a formula
+  has, and so is gathering the lines from the file and the arguments.
 - **The terms.** Each path gives exactly one term, and there are no others. No term passes through a
   held variable, or through any variable twice. The search for them never enters a dead end.
 - **The signs.** A branch's derivative names its own function and input, and is partial exactly when
@@ -77,12 +123,13 @@ memory before it can be refused, which takes about 5 GB for 100 million dependen
   drawing of the factored form, where each + is a + and each parenthesis is a curve that bends the
   right way. Where the marks go on the page, and how each piece is spelled in print, is only tested.
 - **The limits.** The terms are never searched for if they'd have more than 100,000 derivatives, and
-  no picture is laid out if its count of branches is over 1,000. The check of size refuses just
-  those lists. That a picture has as many branches as were counted is only tested, and so is the
-  message.
+  no picture is laid out if its count of branches is over 1,000. No exercise is worked out with more
+  than 200 derivatives. The check of size refuses just those lists. No list is accepted with over a
+  million dependencies. That a picture has as many branches as were counted is only tested, and so
+  are the messages and the limit of 200 characters.
 - **No crash in the mathematics.** Finding the terms and factoring them always end, and never panic,
   unless the stack or the memory runs out, or a count of derivatives passes 2^63. That isn't proved
-  of reading, choosing subscripts or drawing.
+  of reading, choosing subscripts, working an exercise out or drawing.
 - **Room in a picture.** When a row is laid out, each label and variable in it is given a space of
   the size that it asks for, which overlaps no other in that row. Keeping the rows apart is only
   tested, and so is measuring labels and variables and drawing them there.
@@ -99,6 +146,10 @@ name return.
 - The sign of the wanted derivative, and all subscripts, against a separate model.
 - That the output is put together from those stages, with every term in its sum. The printed
   formulas are evaluated on large and random networks, and compared with a separate calculation.
+- All of the working: reading formulas and points, derivatives, their tidiness, values and rounding.
+  Random formulas are compared with a model that uses no algebra, and random exercises, with rates and
+  held variables, with a separate calculation in Python. Typeset formulas are read back from where
+  their marks are, and have to give the same values.
 - That the finished page shows the same formulas, that both pictures have a labeled line for each
   branch, and that a path keeps its number and color. These are read back from where the marks are.
 - That no text on the page is covered by other text or a shape, crossed by a line or cut off.
