@@ -55,7 +55,9 @@ fn called(function: Function, a: Dual) -> Dual {
 }
 
 fn raised(a: Dual, b: Dual) -> Dual {
-  value = a.value.pow(b.value)
+  // Rounding noise mustn't make a whole power of a negative number undefined.
+  is_whole = a.value < 0.0 and b.value.is_near(b.value.round(), 0.000_000_000_001)
+  value = a.value.pow(if is_whole { b.value.round() } else { b.value })
   by_base = a.through(value, b.value * value / a.value)
   Dual { value, slope: by_base.slope + b.through(value, value * a.value.ln()).slope }
 }

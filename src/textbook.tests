@@ -41,3 +41,8 @@ test "the deepest nesting is legible too, and takes room in step with its length
   picture = picture_of("{before.repeat(count)}x{after.repeat(count)}")
   expect flaw(picture) is none and picture.height < 200 * 10 and picture.width < 200 * 30
 }
+
+test "a product that's regrouped around a fraction keeps its value" {
+  read_back = formulas.parse(typed(picture_of("y^(2/x*10*x)"))).expression()
+  expect sample_formulas.slope_at(read_back, 1.83, -1.0)?.value == 1.0
+}

@@ -2,7 +2,14 @@ import random
 import ./formulas
 import ./sample_formulas
 
-fn value_of(text: Str) -> Value { of(formulas.parse(text).expression(), Map()) }
+type HasVariables {}
+
+// Like the program, this refuses a value with a variable in it.
+fn value_of(text: Str) -> Value {
+  formula = formulas.parse(text)
+  if not formula.variables.is_empty() { fail HasVariables {} }
+  of(formula.expression(), Map())
+}
 
 fn shown(text: Str) -> Text { "{value_of(text).shown()}" }
 
@@ -50,6 +57,7 @@ test "rounding noise is 0" {
 test "nor does it show in the last digits, or make a whole power undefined" {
   expect shown("1 + 10^-12 - 1") == "1*10^-12"
   expect shown("(-2)^(0.1*3*10)") == "-8"
+  expect shown("(-1)^{each("(2/1.83*10*1.83)", "(2/1.83*(10*1.83))")}") == "1"
 }
 
 test "a small value isn't noise" {
