@@ -1,11 +1,9 @@
 # Notes
 
 ## Open questions about the spec
-- **How much of a line "only repeats"?** A step is left out if the same left side has already been
-  given it, and a line goes with its last step. So nothing follows `dy/dx = 2*x = 6` when that branch
-  is the whole answer, and `dz/dt = 2 · 3` is followed by `dz/dt = 6`.
-- **Is `(-8)^(1/3)` meant to be -2?** It's refused as undefined, as is any other negative number to a
-  power that isn't whole, and so is `0^0`.
+- **Should a total be given where only a constant's letter makes a derivative undefined?** With
+  `y = x^n`, `n*x^(n - 1)` has `0^0` in it at n = 1 and x = 0. That's refused, though typing 1 for n
+  gives a total of 1.
 
 ## Rules that must always hold
 1. Every path from my function to my variable gives exactly one term, and there are no other terms.
@@ -21,7 +19,9 @@
 10. Every derivative shown, as a formula or a value, is the true one for my formulas and rates, with
     held variables kept still.
 11. A list within the limits that has no formula or point gets the same output as before there were
-    any. So it may still have variables called `e`, `pi` or `sin`.
+    any. So it may still have variables called `e`, `pi`, `sin` or `constants`.
+12. A constant is never drawn as a variable, and never counts as an input.
+13. Any total shown is the same as with each constant's value typed into the formulas.
 
 ## Other rules
 - The wanted derivative is written with `d` when nothing else has to stay constant, and `∂` otherwise.
@@ -69,13 +69,21 @@
 - The 200 characters are those after the `=`, without the space at either end.
 - A name is taken for a product, like `xy`, only on the right of a formula, and only if it has no
   prime or subscript. A Greek letter counts as one letter however it's spelled, so `rtheta` is refused
-  beside r and θ.
+  beside r and θ. Constants count as variables do, both as the product and as its parts.
 - A derivative's numbers are exact. They're decimals if its formula has a decimal point and they come
   out even, and fractions otherwise. A long power, such as `10^23`, stays a power.
 - A derivative is said of the points where its formula is defined, so `x/x` gives 0. Its value is that
   of the expression that's shown. So `sqrt(x^4)` is refused at 0, though its slope there is 0, and
   `x^1.5` gets its one-sided slope.
+- A step is left out as a repeat if the same left side has already been given it, and a line goes with
+  its last step. So nothing follows `dy/dx = 2*x = 6` when that branch is the whole answer, and
+  `dz/dt = 2 · 3` is followed by `dz/dt = 6`.
 - A value that's halfway is rounded away from 0, and its size is judged after rounding, so 999999.5
   is `1*10^6`.
 - A derivative that's the whole of a line isn't a factor, and gets no parentheses.
 - With a point, the worksheet always ends with the total, even where `--text` leaves it out as a repeat.
+- `constants` is still a name. A line that starts with it lists constants only if it has no `on` or `=`.
+- A constant may be named twice. The worksheet lists it once, where it first came.
+- A constant can't have inputs or a formula, be held, or be part of `find` or of a rate. Nor can it
+  stand in a point's value, as in `at x = L/2`.
+- A constant's name follows the rules for a variable's, so it can't be `e` or a look-alike.
