@@ -133,7 +133,7 @@ fn read_all(text: Str) -> (Expression, List<Name>) {
 // a hundred times as large, and a list may have a million of them.
 pub type Formula {
   pub readonly text: Text,
-  pub readonly variables: List<Name>,  // in order of first appearance
+  pub readonly variables: List<Name>,  // in order of first appearance, with any constants
 }
 
 pub fn parse(written: Str) -> Formula {

@@ -1,25 +1,40 @@
-// What an exercise gives besides its dependencies: the formulas, and the point.
+// What an exercise gives besides its dependencies: the formulas, their constants, and the point.
 import ./expressions { Constant, Function }
 import ./formulas { Formula }
 import ./names { Name }
 import ./statements { Entry, Quantity }
 
+// What only a variable can do.
+pub table Role | phrase: Str {
+  input        | "be listed as an input with 'on'"
+  function     | "depend on anything"
+  defined      | "have a formula"
+  differential | "be part of a derivative"
+  held         | "be held fixed"
+}
+
 pub type Misuse =
   | second_formula(Name)
   | second_entry(Quantity)
-  | own_word(Name)
+  | own_word(Name, is_constant: Bool)
   | joined(name: Name, parts: List<Name>)
   | unlisted_input(function: Name, input: Name)
   | has_formula(Quantity, function: Name)
   | not_a_branch(function: Name, input: Name)
+  | not_a_variable(constant: Name, Role)
+  | unused_constant(Name)
+  | only_constants(function: Name)
 
 Misuse is Shown {
   fn text(self) -> Text {
     match self {
       :second_formula(function) => "{function} already has a formula"
       :second_entry(quantity) => "the point already gives {quantity}"
-      :own_word(name) => "{expressions.constant_called(name)?.name else name.base} has its own "
-        + "meaning in a list with a formula or point, so it can't be a variable"
+      :own_word(
+        name, is_constant,
+      ) => "{expressions.constant_called(name)?.name else name.base} has its own meaning in a list "
+        + "with a formula or point, so it can't be "
+        + if is_constant { "one of your constants" } else { "a variable" }
       :joined(name, parts) => "'{name}' looks like a product; write "
         + "{parts.map(part => "{part}").join("*")}, or give the variable another name"
       :unlisted_input(function, input) =>
@@ -28,18 +43,28 @@ Misuse is Shown {
         "the point can't give {quantity}, since that comes from the formula for {function}"
       :not_a_branch(function, input) =>
         "the point can't give d{function}/d{input}, since {input} isn't an input of {function}"
+      :not_a_variable(constant, role) => "{constant} is a constant, so it can't {role.phrase}"
+      :unused_constant(constant) => "{constant} is listed as a constant, but no formula uses it"
+      :only_constants(function) => "the formula for {function} has constants but no variable; "
+        + "write it out where {function} is used, or make {function} a constant instead"
     }
   }
 }
 
 pub type Givens {
   pub readonly formulas: Map<Name, Formula> = Map(),
+  pub readonly constants: Set<Name> = Set(),  // in the order that they were given
   pub readonly point: Map<Quantity, Formula> = Map(),
 }
 
 // Whether `function` has a formula with `input` in it.
 pub spec fn Givens.uses(self, function: Name, input: Name) -> Bool {
   @formulas.get(function) is some(formula) and formula.variables.has(input)
+}
+
+// Whether `input` is in the formula for `function`, and isn't a constant.
+pub spec fn Givens.varies_with(self, function: Name, input: Name) -> Bool {
+  @uses(function, input) and not @constants.has(input)
 }
 
 pub fn Givens.new() -> Givens { Givens {} }
@@ -50,6 +75,8 @@ pub fn Givens.add_formula(edit self, function: Name, formula: Formula) {
   if @formulas.has(function) { fail Misuse.second_formula(function) }
   @formulas[function] = formula
 }
+
+pub fn Givens.add_constants(edit self, listed: [Name]) { @constants.extend(listed) }
 
 pub fn Givens.add_entries(edit self, entries: [Entry]) {
   for Entry { quantity, amount } in entries {
@@ -97,7 +124,7 @@ pub fn Givens.check_names(self, listed: [Name]) {
   if @is_empty() { return }
   var letters = Map<Text, Name>()
   for name in listed {
-    if own_words.has(name) { fail Misuse.own_word(name) }
+    if own_words.has(name) { fail Misuse.own_word(name, @constants.has(name)) }
     if name.subscript.is_empty() and name.base.char_count() == 1 {
       for spelling in name.spellings() { letters[spelling] = name }
     }
@@ -111,5 +138,23 @@ pub fn Givens.check_names(self, listed: [Name]) {
         fail Misuse.joined(name, parts)
       }
     }
+  }
+}
+
+pub fn Givens.check_variable(self, name: Name, role: Role) {
+  if @constants.has(name) { fail Misuse.not_a_variable(name, role) }
+}
+
+pub fn Givens.check_constants(self) {
+  if @constants.is_empty() { return }
+  var unused = @constants
+  for function, formula in @formulas {
+    @check_variable(function, :defined)
+    if formula.variables.all(name => @constants.has(name)) { fail Misuse.only_constants(function) }
+    for name in formula.variables { unused.swap_remove(name) }
+  }
+
+  for name in @constants {
+    if unused.has(name) { fail Misuse.unused_constant(name) }
   }
 }

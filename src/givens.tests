@@ -79,3 +79,47 @@ test "a point's names are checked too, even with no formula" {
   expect refusal_of("z on x; at \u{445} = 1; find dz/dx").starts_with("x and \u{445} look alike")
   expect refusal_of("z = xy; at x = 1, y = 2; find dz/dx").contains("write x*y")
 }
+
+test "a constant is no variable, wherever it's named, and the others keep their order" {
+  before = each(0..5)
+  var lines: List<Text> = ["y = k*s*L", "z on y, x", "z = L*x", "x on t, s"]
+  lines.insert(before, "constant L")
+  problem = problem_of("{lines.join(";")}; hold y; constants k, L; find dz/dt")
+  typed = problem_of("y = 2*s*3; z on y, x; z = 3*x; x on t, s; hold y; find dz/dt")
+  expect problem.variables == typed.variables
+  expect (problem.top, problem.wanted) == (typed.top, typed.wanted)
+  expect problem.givens.constants.map(name => name.base) == ["L", "k"]
+}
+
+test "a constant can't do what a variable does" {
+  (text, reason) = each(
+    ("z on x, k; find dz/dt", "be listed as an input with 'on'"),
+    ("w on k; find dz/dt", "be listed as an input with 'on'"),
+    ("k on t; find dz/dt", "depend on anything"),
+    ("k = 2*t; find dz/dt", "have a formula"),
+    ("hold k; find dz/dt", "be held fixed"),
+    ("find dz/dk", "be part of a derivative"),
+    ("find dk/dt", "be part of a derivative"),
+    ("at dk/dt = 0; find dz/dt", "be part of a derivative"),
+    ("at dx/dk = 0; find dz/dt", "be part of a derivative"),
+  )
+  expect refusal_of("z = k*x; x on t; {text}; constant k")
+    == "k is a constant, so it can't {reason}"
+}
+
+test "a constant needs a formula, and a formula needs a variable" {
+  expect refusal_of("{each("z on t", "z = t", "z = t; at k = 1")}; constant k; find dz/dt")
+    == "k is listed as a constant, but no formula uses it"
+  expect refusal_of("z = w*t; {each("w = m*g", "w on t; w = m*g")}; constants m, g; find dz/dt")
+    .starts_with("the formula for w has constants but no variable")
+}
+
+test "a constant's name is checked as a variable's is" {
+  expect refusal_of("z = kx; x on t; constant k; find dz/dt").contains("write k*x")
+  expect refusal_of("z = nR*t; constants n, R; find dz/dt").contains("write n*R")
+  expect refusal_of("z = P*t; constant Rho; find dz/dt").starts_with("P and \u{3a1} look alike")
+  expect refusal_of("z = e*t; constant e; find dz/dt")
+    == "e has its own meaning in a list with a "
+      + "formula or point, so it can't be one of your constants"
+  expect refusal_of("z = omega*k1*t; constants ω, k_1; find dz/dt") == "accepted"
+}

@@ -18,7 +18,8 @@ import ./worksheet
 //   chainrule "z on x and y" "x and y on t" "find dz/dt" -o sheet.svg
 //
 // A statement is "NAMES on NAMES", "find dNAME/dNAME", "hold NAMES" or "title WORDS". To work the
-// exercise out, add formulas like "z = x^2*y", and a point like "at t = pi/2, dr/dt = 1.8".
+// exercise out, add formulas like "z = x^2*y", and a point like "at t = pi/2, dr/dt = 1.8". Write
+// "constants NAMES" for the letters in the formulas that aren't variables.
 data Options {
   statements: List<Text>,
   file: cli.FileOrDash?,  // read statements from FILE too, one on each line

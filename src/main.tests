@@ -377,3 +377,87 @@ test "the worksheet has the working too" with scenarios {
     expect printed.contains(">The formulas</text>") and printed.contains(">288</text>")
   })
 }
+
+test "a constant keeps its letter, but isn't an input" with scenarios {
+  printed = """
+    dy/dt = dy/dx · dx/dt
+    y = 8
+    dy/dx = -x/sqrt(L^2 - x^2) = -0.75
+    dy/dt = (-x/sqrt(L^2 - x^2)) · dx/dt
+    dy/dt = (-0.75) · 2 = -1.5\n
+    """
+  with_tool(() => {
+    expect run_command(
+      "--text 'y = sqrt(L^2 - x^2)' 'x on t' 'constant L' 'find dy/dt' 'at L = 10, x = 6, dx/dt = 2'"
+    ) == CommandResult { stdout: printed }
+  })
+}
+
+test "with no point, a constant needs no value" with scenarios {
+  printed = """
+    dP/dt = ∂P/∂T · dT/dt + ∂P/∂V · dV/dt
+    ∂P/∂T = n*R/V
+    ∂P/∂V = -n*R*T/V^2
+    dP/dt = n*R/V · dT/dt + (-n*R*T/V^2) · dV/dt\n
+    """
+  with_tool(() => {
+    expect run_command("--text 'constants n and R' 'P = n*R*T/V' 'T, V on t' 'find dP/dt'")
+      == CommandResult { stdout: printed }
+  })
+}
+
+test "a constant is in no subscript" with scenarios {
+  printed = """
+    (∂P/∂t)_\{T} = ∂P/∂V · dV/dt
+    P = 49.86
+    ∂P/∂V = -n*R*T/V^2 = -0.4986
+    (∂P/∂t)_\{T} = (-n*R*T/V^2) · dV/dt
+    (∂P/∂t)_\{T} = (-0.4986) · 0.2 = -0.09972\n
+    """
+  with_tool(() => {
+    expect run_command(
+      "--text 'P = n*R*T/V' 'T, V on t' 'hold T' 'find dP/dt' 'at n = 2, R = 8.31, T = 300, V = 100, dV/dt = 0.2' 'constant n, R'"
+    ) == CommandResult { stdout: printed }
+  })
+}
+
+test "a formula may use constants that 'on' doesn't list" with scenarios {
+  printed = """
+    dz/dt = ∂z/∂y · dy/dt + ∂z/∂x · dx/dt
+    ∂z/∂y = k*x
+    dy/dt = a*cos(t)
+    ∂z/∂x = k*y
+    dx/dt = -a*sin(t)
+    dz/dt = k*x · a*cos(t) + k*y · (-a*sin(t))\n
+    """
+  with_tool(() => {
+    expect run_command(
+      "--text 'z on y, x' 'z = k*x*y' 'constant a' 'x = a*cos(t)' 'y = a*sin(t)' 'constants k' 'find dz/dt'"
+    ) == CommandResult { stdout: printed }
+  })
+}
+
+test "a mistake with a constant is refused by name" with scenarios {
+  (arguments, reason) = each(
+    (
+      "'K = mass*v^2/2' 'v = 3*t' 'constant mass' 'find dK/dt' 'at t = 2'",
+      "the point has no value for mass; give one with 'at'",
+    ),
+    (
+      "'F = k*x^3 + kx' 'x on t' 'constant k' 'find dF/dt'",
+      "'kx' looks like a product; write k*x, or give the variable another name",
+    ),
+    (
+      "'U = m*g*h' 'h on t' 'constants m, gravity' 'find dU/dt'",
+      "gravity is listed as a constant, but no formula uses it",
+    ),
+    (
+      "'U = weight*h' 'weight = m*g' 'h on t' 'constants m, g' 'find dU/dt'",
+      "the formula for weight has constants but no variable; write it out where weight is used, "
+        + "or make weight a constant instead",
+    ),
+  )
+  with_tool(() => {
+    expect run_command("--text {arguments}") == failure(1, reason)
+  })
+}

@@ -256,19 +256,26 @@ pub fn Draft.add(edit self, statement: Statement) {
     :define(function, formula) => {
       @givens.add_formula(function, formula)
 
-      // Its inputs have to wait for `finish`, since an `on` statement may still come.
+      // Its inputs have to wait for `finish`, since `on` and `constant` statements may still come.
       for name in [function] + formula.variables { _ = @declare(name) }
     }
     :at(entries) => @givens.add_entries(entries)
     :find(_, _) if @question is not none => fail Refusal.second_question
     :find(function, variable) => @question = (function, variable)
     :hold(held) => @held.extend(held)
+    :constants(listed) => @givens.add_constants(listed)
     :title(_) if @title is not none => fail Refusal.second_title
     :title(title) => @title = title
   }
 }
 
-fn Draft.position(self, name: Name) -> Int { @positions.get(name) else fail Refusal.unknown(name) }
+// `role` is what the name is wanted for, in case it's a constant.
+fn Draft.position(self, name: Name, role: givens.Role = :differential) -> Int {
+  @positions.get(name) else {
+    @givens.check_variable(name, role)
+    fail Refusal.unknown(name)
+  }
+}
 
 // Every name that a statement has, even if it's in none of the dependencies.
 fn Draft.names(self) -> List<Name> {
@@ -278,7 +285,7 @@ fn Draft.names(self) -> List<Name> {
     []
   }
 
-  @positions.keys() + asked + @held + @givens.names_at_point()
+  @positions.keys() + asked + @held + @givens.names_at_point() + @givens.constants.keys()
 }
 
 fn graph_of(variables: [Variable]) -> graph.Graph {
@@ -316,6 +323,28 @@ fn Draft.check_names(self) {
   own_words = if @givens.is_empty() { givens.own_words[..0] } else { givens.own_words[..] }
   if look_alikes.find(listed + own_words) is some(pair) { fail Refusal.look_alike(pair) }
   @givens.check_names(listed)
+}
+
+// Takes out the constants, which were declared with the formulas' other names. The variables keep
+// their order, and what's listed with `on`.
+fn Draft.drop_constants(edit self) {
+  if @givens.constants.is_empty() { return }
+  var rest = Draft { title: @title, question: @question, held: @held, givens: @givens }
+  for variable in @variables {
+    if not @givens.constants.has(variable.name) { _ = rest.declare(variable.name) }
+  }
+
+  for function in @variables {
+    for input in function.inputs {
+      @givens.check_variable(function.name, :function)
+      @givens.check_variable(@variables[input].name, :input)
+      rest.add_input(function.name, @variables[input].name)
+    }
+
+    rest.input_sets.clear()
+  }
+
+  self = rest
 }
 
 // A formula's variables are its function's inputs, unless `on` statements have listed those.
@@ -360,6 +389,7 @@ fn Draft.settle_inputs(edit self, function: Name, used: [Name]) {
 fn Draft.check_point(self) {
   var inputs = Map<Int, Set<Int>>()
   for quantity, _ in @givens.point {
+    if quantity is :value(name) and @givens.constants.has(name) { continue }
     (:value(function) | :rate(function, _)) = quantity
     at = @position(function)
     if @givens.formulas.has(function) { fail givens.Misuse.has_formula(quantity, function) }
@@ -401,6 +431,8 @@ pub fn Draft.finish(take self) -> Problem {
 
   // This comes first, since a wrong name can be the cause of the other mistakes.
   @check_names()
+  @givens.check_constants()
+  @drop_constants()
 
   functions = @givens.formulas.keys()
   for done, function in functions {
@@ -417,7 +449,7 @@ pub fn Draft.finish(take self) -> Problem {
       }
     }
 
-    used = copy @givens.formulas[function].variables
+    used = @givens.formulas[function].variables.filter(name => not @givens.constants.has(name))
     @settle_inputs(function, used)
   }
 
@@ -463,7 +495,7 @@ fn Draft.to_problem(self) -> Problem {
     invariant every earlier in @held[..done] { @positions.has(earlier) }
     invariant not variables[top].is_held and not variables[wanted].is_held
 
-    held = @position(name)
+    held = @position(name, :held)
     if held == top or held == wanted { fail Refusal.held_in_question(name) }
     if not is_below_top[held] { fail Refusal.held_unrelated(function, name) }
     variables[held].is_held = true

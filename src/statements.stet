@@ -23,6 +23,7 @@ pub type Statement =
   | at(List<Entry>)
   | find(function: Name, variable: Name)
   | hold(List<Name>)
+  | constants(List<Name>)
   | title(Text)
 
 pub spec fn Statement.lists(self, function: Name, input: Name) -> Bool {
@@ -34,6 +35,10 @@ pub spec fn Statement.uses(self, function: Name, input: Name) -> Bool {
 }
 
 pub spec fn Statement.holds(self, name: Name) -> Bool { self is :hold(held) and held.has(name) }
+
+pub spec fn Statement.calls_constant(self, name: Name) -> Bool {
+  self is :constants(listed) and listed.has(name)
+}
 
 pub type Unreadable =
   | unknown_form
@@ -176,6 +181,9 @@ pub fn parse(line: Str) -> Statement? {
     // Anywhere else, `at` is a variable's name.
     "at" if rest.has('=') and not rest.starts_with("=") => parse_point(rest)
     "hold" => :hold(parse_names(words[1..].filter(word => word is not "fixed" | "constant")))
+    // In a dependency or a formula, `constants` is a variable's name.
+    "constant" | "constants" if not words.has("on") and not text.has('=') =>
+      :constants(parse_names(words[1..]))
     else => parse_relation(text, words)
   }
 }

@@ -153,3 +153,19 @@ test "'at' can still be a variable" {
   expect parse("at = t") == :define(named("at"), formulas.parse("t"))
   expect parse("at at = 1") == :at([entry(:value(named("at")), "1")])
 }
+
+test "either word lists one constant or several" (listed: Listing) {
+  word = each("constant", "constants")
+  expect parse("{word} {listed.written()}") == :constants(listed.meaning())
+  expect parse(word) fails :missing_names
+  expect parse("{word} n R") fails :missing_comma("n", "R")
+  expect parse("{word} L = 10") fails :unknown_form
+}
+
+test "'constants' can still be a variable" {
+  word = named("constants")
+  expect parse(each("constants on t", "constants depends on t")) == :depend([word], [named("t")])
+  expect parse("constants and x on t") == :depend([word, named("x")], [named("t")])
+  expect parse("constants = t") == :define(word, formulas.parse("t"))
+  expect parse(each("constant on t", "constant = t")) fails :not_a_name("constant")
+}
