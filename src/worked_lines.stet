@@ -65,6 +65,21 @@ pub fn formulas(problem: Problem) -> Drawing {
   spaced(problem.givens.formulas.map((name, formula) => named(name, formula.expression())))
 }
 
+// Such as "Constants: n, R".
+pub fn constants(listed: [Name]) -> Drawing {
+  var pieces: List<Piece> = [
+    level(typeset.symbol(if listed.size == 1 { "Constant:" } else { "Constants:" }, palette.ink)),
+  ]
+
+  for at, name in listed {
+    var parts: List<Drawing> = [typeset.name(name, palette.ink)]
+    if at < listed.size - 1 { parts.push(typeset.symbol(",", palette.ink)) }
+    pieces.push(level(drawing.row(parts, gap: 1)))
+  }
+
+  one_below_another(wrapped(pieces, line_width, gap)).picture
+}
+
 fn position(problem: Problem, name: Name) -> Int {
   problem.variables.find_where(each => each.name == name) else panic("a point's names are checked")
 }

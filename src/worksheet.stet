@@ -82,7 +82,13 @@ fn given(problem: Problem) -> List<Drawing> {
   var sections = List<Drawing>()
   if not problem.givens.formulas.is_empty() {
     note = "Each gives a function in terms of its inputs."
-    sections.push(section("The formulas", note, worked_lines.formulas(problem)))
+    var body = worked_lines.formulas(problem)
+    constants = problem.givens.constants.keys()
+    if not constants.is_empty() {
+      body = drawing.column([body, worked_lines.constants(constants)], gap: 10)
+    }
+
+    sections.push(section("The formulas", note, body))
   }
 
   if not problem.givens.point.is_empty() {

@@ -202,3 +202,28 @@ test "nothing on a worked page is covered or cut off, and it has no * or ^" (see
   expect flaw(sheet) is none
   expect not reading(sheet).has('*') and not reading(sheet).has('^')
 }
+
+const gas = "constant R; P = n*R*T/V; T, V on t; constants n, R; hold T; find dP/dt"
+
+test "the constants are beside the formulas, in the order that they were given" {
+  expect reading(worked_page(problem_of("{gas}; at n = 2, R = 8, T = 3, V = 4, dV/dt = 1")))
+    .contains("its inputs.P=nRTVConstants:R,nThe pointThis is where to work it out.n=2R=8")
+  expect reading(worked_page(problem_of("y = L*x; constant L; find dy/dx")))
+    .contains("y=LxConstant:L1. Multiply")
+}
+
+test "the pictures are those of the list with no constants" {
+  heading = each("The network", "The tree")
+  drawn = panel_of(worked_page(problem_of(gas)), heading)
+  expect drawn.marks
+    == panel_of(page(problem_of("P on T, V; T, V on t; hold T; find dP/dt")), heading).marks
+  expect not reading(drawn).has('R')
+}
+
+test "many constants go on to more lines, and none is covered or cut off" {
+  many = List.filled_by(40, at => "k{at}")
+  sheet = worked_page(problem_of("z = t+{many.join("+")}; constants {many.join(",")}; find dz/dt"))
+  expect reading(sheet).contains("Constants:{many.join(",")}1. Multiply")
+  expect flaw(sheet) is none
+  expect sheet.width <= worked_page(problem_of("z = t{"+1".repeat(90)}; find dz/dt")).width + 50
+}
