@@ -44,6 +44,21 @@ pub fn Expression.is_sum_or_negative(self) -> Bool {
   }
 }
 
+// Puts each of `known` in the place of its name.
+pub fn Expression.replacing(self, known: Map<Name, Expression>) -> Expression {
+  match self {
+    :number(_) | :constant(_) => self
+    :variable(name) => known.get(name) else self
+    :call(function, argument) => :call(function, argument.replacing(known))
+    :power(base, exponent) => :power(base.replacing(known), exponent.replacing(known))
+    :negative(inner) => :negative(inner.replacing(known))
+    :product(left, right) => :product(left.replacing(known), right.replacing(known))
+    :quotient(left, right) => :quotient(left.replacing(known), right.replacing(known))
+    :sum(left, right) => :sum(left.replacing(known), right.replacing(known))
+    :difference(left, right) => :difference(left.replacing(known), right.replacing(known))
+  }
+}
+
 fn Expression.operand(self, binding: Binding) -> Text {
   if @binds(binding) { "{self}" } else { "({self})" }
 }

@@ -146,3 +146,11 @@ pub fn Formula.expression(self) -> Expression {
   (whole, _) = read_all(@text) catch _ { panic("a formula has been read once already") }
   whole
 }
+
+// The formula as it would be with these values typed in, however long that is.
+pub fn Formula.with_values(self, known: Map<Name, Expression>) -> Formula {
+  Formula {
+    text: "{@expression().replacing(known)}",
+    variables: @variables.filter(name => not known.has(name)),
+  }
+}

@@ -158,3 +158,11 @@ pub fn Givens.check_constants(self) {
     if unused.has(name) { fail Misuse.unused_constant(name) }
   }
 }
+
+// Returns none if the function's formula has no constants. The point has to give their values.
+pub fn Givens.with_constants_typed(self, function: Name) -> Formula? {
+  formula = @formulas[function]
+  used = formula.variables.filter(name => @constants.has(name))
+  if used.is_empty() { return none }
+  formula.with_values(Map.of(used, name => (name, @point[:value(name)].expression())))
+}

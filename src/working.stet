@@ -45,6 +45,18 @@ fn put_in(terms: [Term], known: Map<Branch, Expression>) -> Products {
   }))
 }
 
+// Numbers in a formula are combined exactly, and values at a point aren't. So that a letter never
+// changes the total, a formula with constants is differentiated again with their values typed in.
+fn slope_of(problem: Problem, point: Point, line: BranchLine) -> Value {
+  what = "{notation.of_branch(problem, line.branch)}"
+
+  // Either way, the derivative that's shown has to be defined.
+  as_shown = point.value_of(line.derivative, what)
+  typed =
+    problem.givens.with_constants_typed(problem.name(line.branch.function)) else return as_shown
+  point.value_of(calculus.derivative(typed, problem.name(line.branch.input)), what)
+}
+
 // The total comes from the branches' full values, and not from the rounded ones that are shown.
 fn total_of(terms: [Term], slopes: Map<Branch, Value>) -> Value {
   var total = values.zero
@@ -62,7 +74,7 @@ fn Working.add_numbers(edit self, problem: Problem, terms: [Term], point: Point)
 
   var slopes = Map<Branch, Value>()
   for edit line in @branches {
-    slope = point.value_of(line.derivative, "{notation.of_branch(problem, line.branch)}")
+    slope = slope_of(problem, point, line)
     slopes[line.branch] = slope
     if slope.shown() != line.derivative { line.value = slope.shown() }
   }

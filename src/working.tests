@@ -1,5 +1,7 @@
+import random
 import ./plain_text
 import ./point
+import ./sample_formulas
 import ./samples { problem_of }
 
 // What --text prints after the chain rule.
@@ -89,4 +91,34 @@ test "a branch that's in no term needs no value" {
 test "a total that's too large is refused" {
   expect refusal_of("z on x; x on t; find dz/dt; at dz/dx = 10^200, dx/dt = 10^200")
     == "at this point, dz/dt is too large to work out"
+}
+
+test "constants that nearly cancel lose no more digits than typed numbers do" {
+  (values, total) =
+    each(("a = 10^16 + 1, b = 10^16", "1"), ("a = 1.00000000000123456, b = 1", "1.23456*10^-12"))
+  expect added("z = (a - b)*t; constants a, b; find dz/dt; at t = 1, {values}").last()
+    == "dz/dt = a - b = {total}"
+}
+
+test "a derivative with a constant has to be defined as it's shown" {
+  power = "z = t^n; constant n; find dz/dt"
+  expect added("{power}; at t = -2, n = 1 + 2").last() == "dz/dt = n*t^(n - 1) = 12"
+  expect refusal_of("{power}; at t = 0, n = 1") == "at this point, dz/dt is undefined or infinite"
+}
+
+fn total_for(text: Str) -> Expression? {
+  problem = problem_of(text)
+  of(problem, point.of(problem)).total catch _ { none }
+}
+
+test "a total is the same as with the constant's value typed in" (seed: u64) {
+  var rng = random.new(seed)
+  amounts: List<Text> = ["0", "1", "-2", "0.5", "1/3", "1 - pi", "10^16 + 1", "1.0000000000012345"]
+  for amount in amounts {
+    top = "z = ({sample_formulas.expression(edit rng, depth: 3)})*x + y"
+    rest = "x on t; find dz/dt; at x = {amounts[rng.below(amounts.size)]}, dx/dt = 3"
+    total = total_for("{top}; constant y; at y = {amount}; {rest}") else continue
+    if top.replace("y", "({amount})").size > 200 { continue }
+    expect total_for("{top.replace("y", "({amount})")}; {rest}") == total
+  }
 }

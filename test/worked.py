@@ -7,6 +7,7 @@ direction. That needs no rules of differentiation and no paths, and loses no dig
 import cmath
 import os
 import random
+import re
 import subprocess
 import xml.etree.ElementTree as xml
 
@@ -39,21 +40,23 @@ def formula(names, depth):
     ])
 
 
-def check_random_exercise():
+def check_random_exercise(constants):
     names = ["z", "u", "v", "w", "s", "t"]
     inputs, formulas, rates, given = {}, {}, {}, {"s": 0.7, "t": rng.randrange(-20, 20) / 8}
     for at, name in enumerate(names[:4]):
         inputs[name] = list({*rng.sample(names[at + 1:], 2), names[at + 1] if at < 3 else "t"})
         inputs[name].sort()
         if rng.randrange(4):
-            formulas[name] = f"{formula(inputs[name], rng.randrange(4))} + {inputs[name][0]}/4"
+            formulas[name] = f"{formula([*inputs[name], *constants], rng.randrange(4))} + {inputs[name][0]}/4"
         else:
             given[name] = rng.randrange(-20, 20) / 8
             rates.update({(name, each): rng.randrange(-9, 9) / 4 for each in inputs[name]})
     held = rng.sample(names[1:4], rng.randrange(2))
 
+    used = {name: value for name, value in constants.items() if name in "".join(formulas.values())}
+
     def solve(nudge):
-        known = {"s": given["s"], "t": given["t"] + nudge}
+        known = {**used, "s": given["s"], "t": given["t"] + nudge}
         for name in reversed(names[:4]):
             if name in formulas:
                 known[name] = evaluate(formulas[name], known)
@@ -70,6 +73,8 @@ def check_random_exercise():
     lines += [f"at {name} = {value}" for name, value in given.items()]
     lines += [f"at d{name}/d{each} = {rate}" for (name, each), rate in rates.items()]
     lines += [f"hold {name}" for name in held] + ["find dz/dt"]
+    typed = [re.sub("[A-Z]", lambda letter: f"({used[letter[0]]})", line) for line in lines]
+    lines += [line for name in used for line in (f"constant {name}", f"at {name} = {used[name]}")]
     rng.shuffle(lines)
 
     def expect(text, true):
@@ -92,9 +97,17 @@ def check_random_exercise():
     expect(printed[-1][-1] if printed[0][1] != "0" else "0", total)
     xml.fromstring(run(lines))
 
+    # With the values typed in, there are as many terms, with the same signs, and the same total.
+    if used:
+        plain = [line.split(" = ") for line in run(typed, "--text").splitlines()]
+        assert plain[-1][-1] == printed[-1][-1] or printed[0][1] == "0", lines
+        assert sorted(" ".join(plain[0])) == sorted(" ".join(printed[0])), lines
+
 
 for _ in range(300):
-    check_random_exercise()
+    check_random_exercise({})
+for _ in range(200):
+    check_random_exercise({"K": rng.randrange(-20, 20) / 8, "L": rng.randrange(-3, 4)})
 
 # There are 200 derivatives, of the longest formulas of each shape.
 for before, after in [("x^", ""), ("(x+", ")^x"), ("x/(1+", ")"), ("sin(x*", ")"), ("sqrt(x+", ")")]:
@@ -111,3 +124,8 @@ for before, after in [("x^", ""), ("(x+", ")^x"), ("x/(1+", ")"), ("sin(x*", ")"
 long = [f"x{at} = x{at + 1} + y" for at in range(499_999)]
 printed = run([*long, "z = t*x0", "at t = 1, y = 1, x499999 = 1", "find dz/dt"], "--text")
 assert printed.endswith("\nz = 500000\n∂z/∂t = x_0 = 500000\n")
+
+# Constants aren't dependencies, so there may be a million besides them.
+long = [f"x{at} = x{at + 1} + k*y" for at in range(499_999)]
+printed = run([*long, "z = t*x0", "at t = 1, y = 1, k = 2, x499999 = 1", "constant k", "find dz/dt"], "--text")
+assert printed.endswith("\nz = 999999\n∂z/∂t = x_0 = 999999\n")
