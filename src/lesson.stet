@@ -42,6 +42,12 @@ pub spec fn any_holds(lines: [Line], name: Name) -> Bool {
   }
 }
 
+pub spec fn any_calls_constant(lines: [Line], name: Name) -> Bool {
+  any line in lines {
+    statements.parse(line.text) returns some(said) and said.calls_constant(name)
+  }
+}
+
 pub spec fn any_finds(lines: [Line], question: (Name, Name)) -> Bool {
   any line in lines {
     statements.parse(line.text) returns some(:find(function, variable))
@@ -51,13 +57,26 @@ pub spec fn any_finds(lines: [Line], question: (Name, Name)) -> Bool {
 
 pub fn read(lines: [Line]) -> Problem {
   // The problem has just the dependencies, the held variables and the question that were listed. A
-  // variable in a formula is always a dependency, so no term is lost.
+  // name in a formula is a dependency unless it's listed as a constant, so no term is lost.
   claim if succeeds {
     every f: Name {
       every x: Name {
-        result.lists(f, x) == (any_lists(lines, f, x) or any_uses(lines, f, x))
+        result.lists(f, x)
+          == (any_lists(lines, f, x)
+            or (any_uses(lines, f, x) and not any_calls_constant(lines, x)))
       }
     }
+  }
+
+  claim if succeeds {
+    every name: Name {
+      result.givens.constants.has(name) == any_calls_constant(lines, name)
+    }
+  }
+
+  // A constant is never a variable, so it can't be an input, be held or be in the question.
+  claim if succeeds {
+    every variable in result.variables { not any_calls_constant(lines, variable.name) }
   }
 
   // A function with `on` statements has no other inputs.
@@ -95,6 +114,10 @@ pub fn read(lines: [Line]) -> Problem {
     }
 
     invariant every name: Name { draft.held.has(name) == any_holds(lines[..done], name) }
+    invariant every name: Name {
+      draft.givens.constants.has(name) == any_calls_constant(lines[..done], name)
+    }
+
     invariant every asked: (Name, Name) {
       (draft.question == asked) == any_finds(lines[..done], asked)
     }

@@ -41,6 +41,7 @@ pub type Problem {
   claim has_inputs_first(@variables, @inputs_first)
   claim not @variables[@top].is_held and not @variables[@wanted].is_held
   claim @variables.sum(variable => variable.inputs.size) <= 1_000_000
+  claim every variable in @variables { not @givens.constants.has(variable.name) }
   // A name stands for just one variable.
   claim every i in 0..@variables.size {
     every j in 0..i { @variables[j].name != @variables[i].name }
@@ -164,7 +165,12 @@ pub spec fn Draft.has_inputs(self, function: Name) -> Bool {
   any input: Name { @lists(function, input) }
 }
 
+spec fn Draft.has_no_constants(self) -> Bool {
+  every variable in @variables { not @givens.constants.has(variable.name) }
+}
+
 pub fn Draft.new() -> Draft {
+  claim result.givens.constants.is_empty()
   claim result.question is none and result.held.is_empty() and result.givens.formulas.is_empty()
   claim every function: Name {
     every input: Name { not result.lists(function, input) }
@@ -181,6 +187,12 @@ fn Draft.declare(edit self, name: Name) -> Int {
 }
 
 fn Draft.add_input(edit self, function: Name, input: Name) {
+  claim if (old self).has_no_constants()
+      and not @givens.constants.has(function)
+      and not @givens.constants.has(input) {
+    @has_no_constants()
+  }
+
   claim fails == ((old self).lists(function, input) or old @dependency_count == 1_000_000)
   claim if succeeds {
     every f: Name {
@@ -215,6 +227,11 @@ pub fn Draft.add(edit self, statement: Statement) {
         @givens.uses(f, x) == ((old @givens).uses(f, x) or statement.uses(f, x))
       }
     }
+  }
+
+  claim every name: Name {
+    @givens.constants.has(name)
+      == ((old @givens).constants.has(name) or statement.calls_constant(name))
   }
 
   claim every name: Name {
@@ -328,14 +345,43 @@ fn Draft.check_names(self) {
 // Takes out the constants, which were declared with the formulas' other names. The variables keep
 // their order, and what's listed with `on`.
 fn Draft.drop_constants(edit self) {
+  claim if succeeds { @has_no_constants() }
+  claim if succeeds {
+    every f: Name {
+      every x: Name { @lists(f, x) == (old self).lists(f, x) }
+    }
+  }
+
+  claim @question == old @question and @held == old @held and identical(@givens, old @givens)
+
   if @givens.constants.is_empty() { return }
   var rest = Draft { title: @title, question: @question, held: @held, givens: @givens }
   for variable in @variables {
+    invariant rest.has_no_constants()
+    invariant every f: Name {
+      every x: Name { not rest.lists(f, x) }
+    }
+
     if not @givens.constants.has(variable.name) { _ = rest.declare(variable.name) }
   }
 
-  for function in @variables {
-    for input in function.inputs {
+  for row, function in @variables {
+    invariant rest.has_no_constants()
+    invariant every f: Name {
+      every x: Name { rest.lists(f, x) == (@lists(f, x) and @positions[f] < row) }
+    }
+
+    for column, input in function.inputs {
+      invariant rest.has_no_constants()
+      invariant every f: Name {
+        every x: Name {
+          rest.lists(f, x)
+            == (@lists(f, x)
+              and (@positions[f] < row
+                or (f == function.name and function.inputs[..column].has(@positions[x]))))
+        }
+      }
+
       @givens.check_variable(function.name, :function)
       @givens.check_variable(@variables[input].name, :input)
       rest.add_input(function.name, @variables[input].name)
@@ -349,6 +395,8 @@ fn Draft.drop_constants(edit self) {
 
 // A formula's variables are its function's inputs, unless `on` statements have listed those.
 fn Draft.settle_inputs(edit self, function: Name, used: [Name]) {
+  proved require @has_no_constants() and every x in used { not @givens.constants.has(x) }
+  claim @has_no_constants()
   claim if succeeds {
     every f: Name {
       every x: Name {
@@ -364,6 +412,7 @@ fn Draft.settle_inputs(edit self, function: Name, used: [Name]) {
   listed = @variables[@position(function)].inputs
   if listed.is_empty() {
     for done, input in used {
+      invariant @has_no_constants()
       invariant every f: Name {
         every x: Name {
           @lists(f, x) == ((old self).lists(f, x) or (f == function and used[..done].has(x)))
@@ -408,7 +457,7 @@ pub fn Draft.finish(take self) -> Problem {
   claim if succeeds {
     every f: Name {
       every x: Name {
-        result.lists(f, x) == ((old self).lists(f, x) or (old @givens).uses(f, x))
+        result.lists(f, x) == ((old self).lists(f, x) or (old @givens).varies_with(f, x))
       }
     }
   }
@@ -416,7 +465,7 @@ pub fn Draft.finish(take self) -> Problem {
   claim if succeeds {
     every f: Name {
       every x: Name {
-        if (old self).has_inputs(f) and (old @givens).uses(f, x) { (old self).lists(f, x) }
+        if (old self).has_inputs(f) and (old @givens).varies_with(f, x) { (old self).lists(f, x) }
       }
     }
   }
@@ -436,16 +485,17 @@ pub fn Draft.finish(take self) -> Problem {
 
   functions = @givens.formulas.keys()
   for done, function in functions {
+    invariant @has_no_constants()
     invariant every f: Name {
       every x: Name {
         @lists(f, x)
-          == ((old self).lists(f, x) or (functions[..done].has(f) and @givens.uses(f, x)))
+          == ((old self).lists(f, x) or (functions[..done].has(f) and @givens.varies_with(f, x)))
       }
     }
 
     invariant every f in functions[..done] {
       every x: Name {
-        if (old self).has_inputs(f) and @givens.uses(f, x) { (old self).lists(f, x) }
+        if (old self).has_inputs(f) and @givens.varies_with(f, x) { (old self).lists(f, x) }
       }
     }
 
@@ -458,6 +508,8 @@ pub fn Draft.finish(take self) -> Problem {
 }
 
 fn Draft.to_problem(self) -> Problem {
+  proved require @has_no_constants()
+
   // The problem has just the draft's dependencies, held variables and question.
   claim if succeeds {
     every f: Name {
