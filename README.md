@@ -29,7 +29,8 @@ input). They may come in any order. A line that starts with `#` is a comment.
 | `find dz/dt`, `find ∂z/∂t` | The derivative that you want. The program works out the right sign. |
 | `hold y`, `hold x and y fixed`, `hold y constant` | Leave out the paths through these. |
 | `z = x^2*y` | The formula for z. Its variables are z's inputs, unless `on` statements list those. |
-| `at t = pi/2, dr/dt = 1.8` | The point: values of variables, and rates of branches, that no formula gives. |
+| `constant L`, `constants n and R` | These letters in the formulas aren't variables. |
+| `at t = pi/2, dr/dt = 1.8` | The point: values of constants and variables, and rates of branches, that no formula gives. |
 | `title Exercise 3` | The worksheet's heading. |
 
 The names in a list need a comma, `and` or both between them, so "x on t only" is refused. Any word
@@ -70,7 +71,8 @@ With a point, every formula and every branch of a term needs a value, or the lis
 A formula has decimal numbers, names, parentheses, `+ - * / ^`, `pi`, `e`, and `sin`, `cos`, `tan`,
 `atan`, `exp`, `ln` and `sqrt` with parentheses. A list with a formula or point can't use those words
 as variables. Angles are in radians, `-x^2` is `-(x^2)`, and `^` groups from the right. Every product
-needs its `*`, so `2x` is refused, and so is `xy` in a list that has x and y.
+needs its `*`, so `2x` is refused, and so is `xy` in a list that has x and y. A negative number to a
+power that isn't whole, such as `(-8)^(1/3)`, is refused as undefined, and so is `0^0`.
 
 Values are shown to six significant digits. **The rule for rounding noise** is that each result
 carries a bound on its rounding error, and stands for the shortest decimal within that bound. So
@@ -83,6 +85,28 @@ carries a bound on its rounding error, and stands for the shortest decimal withi
   five, noise can show in theirs.
 - A size below about `10^-308` is 0. One above about `10^308` is refused, and so is a result that
   would be all noise, such as `sin(10^20)`.
+
+## Constants
+
+A ladder of length L slides down a wall:
+
+    $ tmp/main --text "y = sqrt(L^2 - x^2)" "x on t" "constant L" "find dy/dt" \
+        "at L = 10, x = 6, dx/dt = 2"
+    dy/dt = dy/dx · dx/dt
+    y = 8
+    dy/dx = -x/sqrt(L^2 - x^2) = -0.75
+    dy/dt = (-x/sqrt(L^2 - x^2)) · dx/dt
+    dy/dt = (-0.75) · 2 = -1.5
+
+A constant keeps its letter in the formulas and their derivatives, but it isn't an input. So it's in
+neither picture and in no subscript, and doesn't turn a d into ∂. The worksheet lists the constants
+below the formulas. With a point, each needs a value, and any total is the same as with those values
+typed into the formulas. A derivative has to be defined as it's shown, so `n*x^(n - 1)` is refused at
+n = 1 and x = 0.
+
+Each constant has to be in a formula, and each formula needs a variable too. A constant can't be
+listed with `on`. One-letter constants count in the check for a missing `*`, so `kx` is refused beside
+k and x.
 
 ## Refusals and limits
 
@@ -102,16 +126,18 @@ long formula is too large.
 At the limits, `--text` took up to 5 seconds, and a worksheet up to 1.2 GB of memory for a 250 MB SVG.
 A network with hundreds of long branches that cross can take minutes to draw. The worst formulas
 tried, 200 towers of 100 powers each, took 3 seconds as text, and a minute and 5.3 GB for a 1 GB SVG.
+With a constant at each level, whose value had 196 characters, they took 46 seconds as text.
 
 ## How sure it is
 
 **Proved,** one stage after another. Each item also says where its proof stops.
-- **The list.** If it's accepted, the problem has just the dependencies, held variables and question
-  that its lines state, and only blank lines and comments were skipped. Each variable of a formula is
-  an input of its function, and a function with `on` statements has no inputs but those. No variable
-  depends on itself, directly or through others. No file is written until the statements have been
-  read and accepted. What a single line states is only tested, including which variables a formula
-  has, and so is gathering the lines from the file and the arguments.
+- **The list.** If it's accepted, the problem has just the dependencies, held variables, constants
+  and question that its lines state, and only blank lines and comments were skipped. Each name in a
+  formula is an input of its function unless it's a constant, and a function with `on` statements has
+  no inputs but those. No constant is among the variables, so none is an input, is held or is in the
+  question. No variable depends on itself, directly or through others. No file is written until the
+  statements have been read and accepted. What a single line states is only tested, including which
+  names a formula has, and so is gathering the lines from the file and the arguments.
 - **The terms.** Each path gives exactly one term, and there are no others. No term passes through a
   held variable, or through any variable twice. The search for them never enters a dead end.
 - **The signs.** A branch's derivative names its own function and input, and is partial exactly when
@@ -150,6 +176,8 @@ name return.
   Random formulas are compared with a model that uses no algebra, and random exercises, with rates and
   held variables, with a separate calculation in Python. Typeset formulas are read back from where
   their marks are, and have to give the same values.
+- That a total is the same as with the constants' values typed in, on random formulas and exercises.
+  That the page lists the constants, and that its pictures are those of the list without them.
 - That the finished page shows the same formulas, that both pictures have a labeled line for each
   branch, and that a path keeps its number and color. These are read back from where the marks are.
 - That no text on the page is covered by other text or a shape, crossed by a line or cut off.
