@@ -30,11 +30,11 @@ Misuse is Shown {
     match self {
       :second_formula(function) => "{function} already has a formula"
       :second_entry(quantity) => "the point already gives {quantity}"
-      :own_word(
-        name, is_constant,
-      ) => "{expressions.constant_called(name)?.name else name.base} has its own meaning in a list "
-        + "with a formula or point, so it can't be "
-        + if is_constant { "one of your constants" } else { "a variable" }
+      :own_word(name, is_constant) => {
+        word = expressions.constant_called(name)?.name else name.base
+        use = if is_constant { "one of your constants" } else { "a variable" }
+        "{word} has its own meaning in a list with a formula or point, so it can't be {use}"
+      }
       :joined(name, parts) => "'{name}' looks like a product; write "
         + "{parts.map(part => "{part}").join("*")}, or give the variable another name"
       :unlisted_input(function, input) =>
