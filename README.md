@@ -130,40 +130,45 @@ With a constant at each level, whose value had 196 characters, they took 46 seco
 
 ## How sure it is
 
-**Proved,** one stage after another. Each item also says where its proof stops.
-- **The list.** If it's accepted, the problem has just the dependencies, held variables, constants
-  and question that its lines state, and only blank lines and comments were skipped. Each name in a
-  formula is an input of its function unless it's a constant, and a function with `on` statements has
-  no inputs but those. No constant is among the variables, so none is an input, is held or is in the
-  question. No variable depends on itself, directly or through others. No file is written until the
-  statements have been read and accepted. What a single line states is only tested, including which
-  names a formula has, and so is gathering the lines from the file and the arguments.
+**Proved,** one stage after another. Each item also says where its proof stops. No derivative that's
+worked out from your formulas is proved, and no value or total is.
+- **The list.** If it's accepted, the program has just the dependencies, held variables, constants
+  and question that its lines state. A line that can't be read is never skipped. What a single line
+  states is only tested, including which names a formula has, and so is gathering the lines from the
+  file and the arguments.
+- **The variables.** Each name in a formula is an input of its function unless it's a constant, and a
+  function with `on` statements has no inputs but those. A constant is never a variable, so it's never
+  an input, held or in the question. No variable depends on itself, directly or through others.
 - **The terms.** Each path gives exactly one term, and there are no others. No term passes through a
-  held variable, or through any variable twice. The search for them never enters a dead end.
-- **The signs.** A branch's derivative names its own function and input, and is partial exactly when
-  that function has several inputs. Spelling it out, as text or as a fraction, is only tested.
+  held variable, or through any variable twice. The search for them never follows a route that gives
+  no term.
+- **The signs.** A branch's derivative names its own function and input, and has ∂ exactly when that
+  function has several inputs. Spelling it out, as text or as a fraction, is only tested.
 - **The factored form.** It expands to the same terms, each as often. That it's offered whenever two
   terms share a factor, and leaves no common factor, is only tested.
-- **Its parentheses.** Written from left to right, a formula's parentheses match, and multiplying
-  them out gives its terms. A printed formula has each of those pieces once and in order. So has the
-  drawing of the factored form, where each + is a + and each parenthesis is a curve that bends the
-  right way. Where the marks go on the page, and how each piece is spelled in print, is only tested.
+- **The factored form's parentheses.** They match, and multiplying them out gives its terms. Both the
+  text and the worksheet have each of its derivatives, plus signs and parentheses once and in order.
+  On the worksheet, each + is a + and each parenthesis bends the right way. Where they go on the page,
+  and how they're spelled in the text, is only tested. So are the parentheses in your own formulas
+  and in the working.
 - **The limits.** The terms are never searched for if they'd have more than 100,000 derivatives, and
   no picture is laid out if its count of branches is over 1,000. No exercise is worked out with more
-  than 200 derivatives. The check of size refuses just those lists. No list is accepted with over a
-  million dependencies. That a picture has as many branches as were counted is only tested, and so
-  are the messages and the limit of 200 characters.
-- **No crash in the mathematics.** Finding the terms and factoring them always end, and never panic,
+  than 200 derivatives. The check of those three limits refuses nothing that's within them. No list
+  is accepted with over a million dependencies. That a picture has as many branches as were counted is
+  only tested, and so are the messages and the limit of 200 characters.
+- **No file after a refusal.** Nothing is written until the statements have been read and found to
+  fit together. The proof leaves out the refusals that come after that: a formula or picture that's
+  too large, and a value that's missing or can't be worked out at the point.
+- **No crash while finding or factoring the terms.** Those two steps always end, and never crash,
   unless the stack or the memory runs out, or a count of derivatives passes 2^63. That isn't proved
-  of reading, choosing subscripts, working an exercise out or drawing.
+  of reading, choosing subscripts, differentiating, finding values or drawing.
 - **Room in a picture.** When a row is laid out, each label and variable in it is given a space of
   the size that it asks for, which overlaps no other in that row. Keeping the rows apart is only
   tested, and so is measuring labels and variables and drawing them there.
 
-Apart from the one about crashes, these cover the runs that don't panic. None of them holds because
-the program checks its own answer. The proof that there's no circle takes the claims of Stet's graph
-library as given, and those about lines, printing and drawing suppose that the functions which they
-name return.
+Apart from the one about crashes, these cover the runs that don't crash or hang. None of them holds
+because the program checks its own answer. The proof that no variable depends on itself trusts the
+claims of Stet's graph library.
 
 **Only tested,** besides what's named above:
 - That a list which makes sense is accepted, and that any other is refused with the right reason.
