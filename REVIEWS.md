@@ -64,3 +64,58 @@ These follow README.md or NOTES.md, but could hurt a user.
   k = 0 and x = 1, though `y = sqrt(0*x)` gives 0.
 - **`cat FILE | tmp/main -f - -o FILE` replaces the statements,** as NOTES.md says.
 - **A tangled network is slow.** One with 500 variables and 998 branches took 65 seconds to draw.
+
+## 2027-01-08, a second look, at commit 16fe3a9
+
+**Tried** what the review above didn't dwell on.
+- About 34,000 whole exercises of two to four formulas, with repeated parts, held variables and a
+  constant, at points such as 0 and pi/2. Values, branches and totals were compared with arithmetic
+  with 120 digits. They differed only by fewer digits, or by the cancelling that's listed above.
+- 40,000 lists with typing slips and odd characters. None crashed, every SVG was well-formed, and
+  `--text` always had the same exit code as the worksheet.
+- 21 large lists, such as sparse networks, 300,000 formulas, constants or rates, and a million held
+  variables. The slowest took 5 seconds.
+- Formulas that are undefined everywhere, ways of parting a point's entries, byte order marks, pipes,
+  and `-o` through links. Four worksheets with nested fractions and powers, subscripts and other
+  alphabets were read in a browser.
+
+The three bugs above are still there, and both of the new ones are smaller.
+
+### Bugs, worst first
+
+**4. Without a point, a formula that's undefined everywhere gets a derivative.**
+
+    tmp/main --text "y = x*0^0" "find dy/dx"
+
+- Right: a refusal with exit code 1. README.md says that `0^0` and `(-8)^(1/3)` are "refused as
+  undefined", and doesn't say that this takes a point. With `at x = 1` it is refused.
+- It printed `dy/dx = 1` and exited with 0. Without `--text` it drew the worksheet.
+- Likewise `y = (-8)^(1/3)*x` gives `dy/dx = (-8)^(1/3)`, `y = x/(2 - 2)` gives `dy/dx = 1/0`, and
+  `y = 0*x/0` gives `dy/dx = 0`.
+
+**5. A point is refused for an `and` that a list of names accepts.**
+
+    tmp/main --text "z = x*y" "find dz/dx" "at x = 1 and" "at y = 2"
+    tmp/main --text "z = x*y" "find dz/dx" $'at x = 1\tand y = 2'
+
+- Right: `∂z/∂x = y = 2`, as with a comma there. NOTES.md says that a point's entries are parted like
+  names, and that a spare `and` is passed over. `z on x and y and` is accepted, with a tab too.
+- Each exited with 1. The first said `nothing joins '1' and 'and'; put * between them if they're
+  multiplied`, and the second much the same.
+- A no-break space beside `and`, as in pasted text, is refused too. So are `at and x = 1` and `and and`.
+
+### For the owner to decide
+
+These follow SPEC.md, README.md or NOTES.md, but could hurt a user. Each exits with 0.
+
+- **A missing `*` loses a term when the letters spell a Greek one.** `E = mu^2/2 + m*g*h`, with
+  `constants m, g` and `u, h on t`, gives `∂E/∂t = m*g · dh/dt` and no du/dt, since `mu` is μ. Should
+  it be refused beside m and u? This belongs with `πr` above.
+- **A rate written with d is taken for the partial one.** With `P = 2*T`, `T on h, t` and `h on t`,
+  `at T = 300, dT/dt = -1, dT/dh = -0.5, dh/dt = 2` gives `dP/dt = -4`. A tutor who meant T's whole
+  rate expects -2. The only hint is that the output writes ∂T/∂t.
+- **Holding a computed variable doesn't give a textbook's constrained derivative.** With `z = x^2*y`,
+  `x = r*cos(theta)`, `y = r*sin(theta)` and `hold y`, at r = 1 and θ = 1, it shows
+  `(∂z/∂r)_{y,θ} = 0.491295`. But r can't move while both y and θ stay still, and (∂z/∂r)ᵧ is 1.68294.
+- **On the worksheet, `a*tan(x)` looks almost like `atan(x)`.** They differ only by an italic a and a
+  hair of space, and `x = a*tan(theta)` is a common exercise.
