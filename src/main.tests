@@ -461,3 +461,32 @@ test "a mistake with a constant is refused by name" with scenarios {
     expect run_command("--text {arguments}") == failure(1, reason)
   })
 }
+
+test "a missing * is refused, though the letters aren't all variables" with scenarios {
+  (arguments, word) = each(
+    ("'w = xe^(y/z)' 'x = t^2' 'y = 1 - t' 'z = 1 + 2*t'", "xe"),
+    ("'w = πr^2*h' 'r, h on t'", "πr"),
+    ("'w = x*siny' 'x, y on t'", "siny"),
+    ("'w = v_0t + g*t^2/2' 'constant g'", "v_0t"),
+    ("'w = prce*q' 'price, q on t'", "prce"),
+  )
+  reason = "'{word}' is only on the right of formulas; add the * if it's a product, "
+    + "or else list it with 'on' or 'constant'"
+  with_tool(() => {
+    expect run_command("--text {arguments} 'find dw/dt'") == failure(1, reason)
+  })
+}
+
+test "a word that's listed is accepted, and one letter needs no listing" with scenarios {
+  printed = """
+    ∂P/∂t = ∂P/∂price · dprice/dt + ∂P/∂q · dq/dt
+    ∂P/∂price = q
+    ∂P/∂q = price
+    ∂P/∂t = q · dprice/dt + price · dq/dt\n
+    """
+  with_tool(() => {
+    expect run_command(
+      "--text 'P = price*q - cost + theta*x1' 'price, q on t' 'constant cost' 'find dP/dt'"
+    ) == CommandResult { stdout: printed }
+  })
+}
