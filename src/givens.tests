@@ -59,6 +59,53 @@ test "other long names are variables" {
   expect refusal_of("{text}; find dz/dx") == "accepted"
 }
 
+// Each name is given with how many letters it has.
+const sample_names: List<(Text, Int)> = [
+  ("u", 1),
+  ("u1", 1),
+  ("v_0", 1),
+  ("u''", 1),
+  ("theta", 1),
+  ("Omega'_12", 1),
+  ("\u{b5}", 1),
+  ("e\u{301}", 1),
+  ("温", 1),
+  ("ue", 2),
+  ("u_k", 2),
+  ("v_0t", 2),
+  ("uv'", 2),
+  ("uv1", 2),
+  ("πr", 2),
+  ("u_phi", 2),
+  ("eˣ", 2),
+  ("温度", 2),
+  ("sinu", 4),
+  ("thetas", 6),
+]
+
+test "a name of several letters has to stand somewhere besides the right of formulas" {
+  (name, letters) = sample_names[each(0..sample_names.size)]
+  start = "z = x*{name}; x on t"
+  for place in ["", "w = {name}^2", "title {name}", "# {name} on t"] {
+    verdict = refusal_of("{start}; {place}; find dz/dt")
+    expect if letters > 1 { verdict.contains("add the *") } else { verdict == "accepted" }
+  }
+
+  for place in [
+    "{name} on t",
+    "z on x, {name}",
+    "{name} = t",
+    "constant {name}",
+    "hold {name}",
+    "at {name} = 1",
+  ] {
+    expect refusal_of("{start}; {place}; find dz/dt") == "accepted"
+    expect refusal_of("{place}; {start}; find dz/dt") == "accepted"
+  }
+
+  expect refusal_of("{start}; find dz/d{name}") == "accepted"
+}
+
 test "a point gives each value and rate once, and only where there's no formula" {
   (point, verdict) = each(
     ("at x = 1, t = 2; at dx/dt = 3, dt/ds1 = 4, s1 = 5", "accepted"),

@@ -48,6 +48,12 @@ pub spec fn any_calls_constant(lines: [Line], name: Name) -> Bool {
   }
 }
 
+pub spec fn any_introduces(lines: [Line], name: Name) -> Bool {
+  any line in lines {
+    statements.parse(line.text) returns some(said) and said.introduces(name)
+  }
+}
+
 pub spec fn any_finds(lines: [Line], question: (Name, Name)) -> Bool {
   any line in lines {
     statements.parse(line.text) returns some(:find(function, variable))
@@ -77,6 +83,15 @@ pub fn read(lines: [Line]) -> Problem {
   // A constant is never a variable, so it can't be an input, be held or be in the question.
   claim if succeeds {
     every variable in result.variables { not any_calls_constant(lines, variable.name) }
+  }
+
+  // No word becomes a variable just by standing on the right of a formula.
+  claim if succeeds {
+    every f: Name {
+      every x: Name {
+        if any_uses(lines, f, x) and x.is_word() { any_introduces(lines, x) }
+      }
+    }
   }
 
   // A function with `on` statements has no other inputs.

@@ -40,6 +40,25 @@ pub spec fn Statement.calls_constant(self, name: Name) -> Bool {
   self is :constants(listed) and listed.has(name)
 }
 
+pub spec fn Quantity.mentions(self, name: Name) -> Bool {
+  match self {
+    :value(variable) => variable == name
+    :rate(function, input) => function == name or input == name
+  }
+}
+
+// Whether the name stands anywhere in it but on the right of a formula.
+pub spec fn Statement.introduces(self, name: Name) -> Bool {
+  match self {
+    :depend(functions, inputs) => functions.has(name) or inputs.has(name)
+    :define(function, _) => function == name
+    :at(entries) => any entry in entries { entry.quantity.mentions(name) }
+    :find(function, variable) => function == name or variable == name
+    :hold(listed) | :constants(listed) => listed.has(name)
+    :title(_) => false
+  }
+}
+
 pub type Unreadable =
   | unknown_form
   | not_a_name(Text)
