@@ -22,6 +22,7 @@
     any. So it may still have variables called `e`, `pi`, `sin` or `constants`.
 12. A constant is never drawn as a variable, and never counts as an input.
 13. Any total shown is the same as with each constant's value typed into the formulas.
+14. No word becomes a variable just by standing on the right of a formula.
 
 ## Other rules
 - The wanted derivative is written with `d` when nothing else has to stay constant, and `∂` otherwise.
@@ -70,6 +71,9 @@
 - A name is taken for a product, like `xy`, only on the right of a formula, and only if it has no
   prime or subscript. A Greek letter counts as one letter however it's spelled, so `rtheta` is refused
   beside r and θ. Constants count as variables do, both as the product and as its parts.
+- A word in a formula counts as listed if it also has a formula, or is in `on`, `constant`, `find`,
+  `hold` or `at`. One that doesn't is reported after a product like `xy`, and before any mistake with
+  constants or inputs.
 - A derivative's numbers are exact. They're decimals if its formula has a decimal point and they come
   out even, and fractions otherwise. A long power, such as `10^23`, stays a power.
 - A derivative is said of the points where its formula is defined, so `x/x` gives 0. Its value is that

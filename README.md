@@ -74,6 +74,12 @@ as variables. Angles are in radians, `-x^2` is `-(x^2)`, and `^` groups from the
 needs its `*`, so `2x` is refused, and so is `xy` in a list that has x and y. A negative number to a
 power that isn't whole, such as `(-8)^(1/3)`, is refused as undefined, and so is `0^0`.
 
+**The rule for a missing `*`** is that a name with two or more letters, counting those in its
+subscript, is refused if it stands nowhere but on the right of formulas. That catches `xe^y`, `πr^2`,
+`siny`, `v_0t`, and `prce` for `price`. If you meant the name, list it with `on` or `constant`. Titles
+and comments don't count as places. A Greek letter is one letter however it's spelled, so `x1`, `v_0`
+and `theta` need no listing. **Its limit** is that `mu` is always μ, even beside m and u.
+
 Values are shown to six significant digits. **The rule for rounding noise** is that each result
 carries a bound on its rounding error, and stands for the shortest decimal within that bound. So
 `sin(pi)` and `0.1+0.2-0.3` are 0 and `tan(pi/2)` is undefined, while `10^-20` stays as it is.
@@ -138,7 +144,9 @@ worked out from your formulas is proved, and no value or total is.
   file and the arguments.
 - **The variables.** Each name in a formula is an input of its function unless it's a constant, and a
   function with `on` statements has no inputs but those. A constant is never a variable, so it's never
-  an input, held or in the question. No variable depends on itself, directly or through others.
+  an input, held or in the question. No variable depends on itself, directly or through others. A
+  word on the right of a formula also stands somewhere else. Which names are words, by having two or
+  more letters, is only tested.
 - **The terms.** Each path gives exactly one term, and there are no others. No term passes through a
   held variable, or through any variable twice. The search for them never follows a route that gives
   no term.

@@ -18,6 +18,7 @@ pub type Misuse =
   | second_entry(Quantity)
   | own_word(Name, is_constant: Bool)
   | joined(name: Name, parts: List<Name>)
+  | stray_word(Name)
   | unlisted_input(function: Name, input: Name)
   | has_formula(Quantity, function: Name)
   | not_a_branch(function: Name, input: Name)
@@ -37,6 +38,9 @@ Misuse is Shown {
       }
       :joined(name, parts) => "'{name}' looks like a product; write "
         + "{parts.map(part => "{part}").join("*")}, or give the variable another name"
+      :stray_word(name) =>
+        "'{name}' is only on the right of formulas; add the * if it's a product, "
+          + "or else list it with 'on' or 'constant'"
       :unlisted_input(function, input) =>
         "the formula for {function} uses {input}, which isn't one of the inputs listed with 'on'"
       :has_formula(quantity, function) =>
@@ -86,15 +90,7 @@ pub fn Givens.add_entries(edit self, entries: [Entry]) {
 }
 
 pub fn Givens.names_at_point(self) -> List<Name> {
-  var found = List<Name>()
-  for quantity, _ in @point {
-    match quantity {
-      :value(variable) => found.push(variable)
-      :rate(function, input) => found.extend([function, input])
-    }
-  }
-
-  found
+  @point.keys().flat_map(quantity => quantity.names())
 }
 
 // The names that have their own meaning, once there's a formula or point.
@@ -137,6 +133,21 @@ pub fn Givens.check_names(self, listed: [Name]) {
           and parts.size > 1 {
         fail Misuse.joined(name, parts)
       }
+    }
+  }
+}
+
+// A word that isn't `introduced` anywhere else may be a product without its *, or a misspelling.
+pub fn Givens.check_words(self, introduced: Set<Name>) {
+  claim succeeds == every f: Name {
+    every x: Name {
+      if @uses(f, x) and x.is_word() { introduced.has(x) }
+    }
+  }
+
+  for _, formula in @formulas {
+    for name in formula.variables {
+      if name.is_word() and not introduced.has(name) { fail Misuse.stray_word(name) }
     }
   }
 }

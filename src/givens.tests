@@ -47,12 +47,12 @@ test "one-letter variables that are run together are refused, before the mistake
   expect refusal_of("{text}; find dz/dt").contains("looks like a product; write {product},")
 }
 
-test "other long names are variables" {
+test "other long names are variables, once they're listed" {
   text = each(
-    "z = xu*y*x",
-    "z = x_y*x*y",
-    "z = xy1*x*y",
-    "z = xy'*x*y",
+    "z = xu*y*x; xu on s",
+    "z = x_y*x*y; x_y on s",
+    "z = xy1*x*y; xy1 on s",
+    "z = xy'*x*y; xy' on s",
     "z = tau*t*a*u*x",
     "z = x*y; xy = x",
   )

@@ -133,6 +133,10 @@ pub fn read(lines: [Line]) -> Problem {
       draft.givens.constants.has(name) == any_calls_constant(lines[..done], name)
     }
 
+    invariant every name: Name {
+      if draft.words.has(name) { any_introduces(lines[..done], name) }
+    }
+
     invariant every asked: (Name, Name) {
       (draft.question == asked) == any_finds(lines[..done], asked)
     }

@@ -355,8 +355,9 @@ test "a point at which something has no value is refused" with scenarios {
   with_tool(() => {
     expect run_command("--text 'z = sqrt(x)' 'x = t^2 - 4' 'find dz/dt' 'at t = 2'")
       == failure(1, "at this point, dz/dx is undefined or infinite")
-    expect run_command("--text 'z = x*y' 'x = t^2' 'y = speed*t' 'find dz/dt' 'at t = 1'")
-      == failure(1, "the point has no value for speed; give one with 'at'")
+    expect run_command(
+      "--text 'z = x*y' 'x = t^2' 'y on speed, t' 'y = speed*t' 'find dz/dt' 'at t = 1'"
+    ) == failure(1, "the point has no value for speed; give one with 'at'")
   })
 }
 

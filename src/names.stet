@@ -47,9 +47,7 @@ pub fn Name.spellings(self) -> List<Text> {
 }
 
 // Whether it has two or more letters, with those in its subscript.
-pub fn Name.is_word(self) -> Bool {
-  "{self}".char_list().count(c => unicode.is_letter(c)) > 1
-}
+pub fn Name.is_word(self) -> Bool { "{self}".char_list().count(c => unicode.is_letter(c)) > 1 }
 
 // Unicode has some letters twice: an equation editor writes italics, and a keyboard's µ is the
 // micro sign. NFKC can't be used on the whole name, since it would also merge ϕ with φ, or ℓ with

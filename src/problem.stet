@@ -138,6 +138,7 @@ pub type Draft {
   pub readonly question: (Name, Name)? = none,
   pub readonly held: List<Name> = [],
   pub readonly givens: Givens = Givens.new(),
+  pub readonly words: Set<Name> = Set(),  // those that stand anywhere but on the right of a formula
 }
   // Nothing is marked as held until `finish`, since a `hold` may come before its variable.
   claim every variable in @variables { not variable.is_held }
@@ -170,7 +171,7 @@ spec fn Draft.has_no_constants(self) -> Bool {
 }
 
 pub fn Draft.new() -> Draft {
-  claim result.givens.constants.is_empty()
+  claim result.givens.constants.is_empty() and result.words.is_empty()
   claim result.question is none and result.held.is_empty() and result.givens.formulas.is_empty()
   claim every function: Name {
     every input: Name { not result.lists(function, input) }
@@ -238,6 +239,10 @@ pub fn Draft.add(edit self, statement: Statement) {
     @held.has(name) == ((old @held).has(name) or statement.holds(name))
   }
 
+  claim every name: Name {
+    @words.has(name) == ((old @words).has(name) or (statement.introduces(name) and name.is_word()))
+  }
+
   claim if succeeds {
     if statement is :find(function, variable) {
       old @question is none and @question == (function, variable)
@@ -246,6 +251,7 @@ pub fn Draft.add(edit self, statement: Statement) {
     }
   }
 
+  @words.extend(statement.introduced().filter(name => name.is_word()))
   match statement {
     :depend(functions, inputs) => for row, function in functions {
       invariant every f: Name {
@@ -478,8 +484,17 @@ pub fn Draft.finish(take self) -> Problem {
     old @question == result.question() and identical(result.givens, old @givens)
   }
 
-  // This comes first, since a wrong name can be the cause of the other mistakes.
+  claim if succeeds {
+    every f: Name {
+      every x: Name {
+        if (old @givens).uses(f, x) and x.is_word() { (old @words).has(x) }
+      }
+    }
+  }
+
+  // These come first, since a wrong name can be the cause of the other mistakes.
   @check_names()
+  @givens.check_words(@words)
   @givens.check_constants()
   @drop_constants()
 

@@ -15,6 +15,13 @@ Quantity is Shown {
   }
 }
 
+pub fn Quantity.names(self) -> List<Name> {
+  match self {
+    :value(variable) => [variable]
+    :rate(function, input) => [function, input]
+  }
+}
+
 pub data Entry { quantity: Quantity, amount: Formula }
 
 pub type Statement =
@@ -56,6 +63,19 @@ pub spec fn Statement.introduces(self, name: Name) -> Bool {
     :find(function, variable) => function == name or variable == name
     :hold(listed) | :constants(listed) => listed.has(name)
     :title(_) => false
+  }
+}
+
+pub fn Statement.introduced(self) -> List<Name> {
+  claim every name: Name { result.has(name) == @introduces(name) }
+
+  match self {
+    :depend(functions, inputs) => functions + inputs
+    :define(function, _) => [function]
+    :at(entries) => entries.flat_map(entry => entry.quantity.names())
+    :find(function, variable) => [function, variable]
+    :hold(listed) | :constants(listed) => listed
+    :title(_) => []
   }
 }
 
