@@ -491,3 +491,18 @@ test "a word that's listed is accepted, and one letter needs no listing" with sc
     ) == CommandResult { stdout: printed }
   })
 }
+
+test "a derivative whose exact numbers have hundreds of digits is worked out" with scenarios {
+  printed = """
+    dy/dx = dy/dx
+    y = 92.0387
+    dy/dx = 1/g^21 = 0.920387\n
+    """
+  with_tool(() => {
+    expect run_command(
+      "--text 'y = x{"/g".repeat(21)}' 'constant g' 'find dy/dx' 'at x = 100, g = 1.003958333333333'"
+    ) == CommandResult { stdout: printed }
+    expect run_command("--text 'y = x{"*10^16".repeat(20)}' 'find dy/dx' 'at x = 0'")
+      == failure(1, "at this point, dy/dx is too large to work out")
+  })
+}
