@@ -122,3 +122,34 @@ test "a total is the same as with the constant's value typed in" (seed: u64) {
     expect total_for("{top.replace("y", "({amount})")}; {rest}") == total
   }
 }
+
+const extremes: List<Text> = [
+  "0",
+  "-1",
+  "1/3",
+  "pi/2",
+  "2^53",
+  "10^16",
+  "10^-16",
+  "10^308",
+  "-10^-308",
+  "10^-400",
+  "exp(-10^20)",
+  "1.003958333333333",
+  "9".repeat(60),
+  "0.{"0".repeat(60)}7",
+]
+
+test "no formula or value crashes the working, however extreme" (seed: u64) {
+  var rng = random.new(seed)
+  for amount in extremes {
+    for operator in ["+", "-", "*", "/", "^"] {
+      operand = if rng.below(2) == 0 { "y" } else { "({sample_formulas.expression(edit rng, 2)})" }
+      step = operator + operand
+      formula = "x{step.repeat(min(1 + rng.below(40), 190 / step.size))} + y"
+      point = "at y = {amount}, x = {extremes[rng.below(extremes.size)]}"
+      verdict = refusal_of("z = {formula}; constant y; find dz/dx; {point}")
+      expect verdict == "accepted" or verdict.starts_with("at this point, ")
+    }
+  }
+}
