@@ -103,7 +103,7 @@ fn Value.through(self, function: Function) -> Value {
 pub fn of(expression: Expression, known: Map<Name, Value>) -> Value {
   match expression {
     :number(digits) => {
-      amount = digits.to_float() else panic("it's a decimal number")
+      amount = digits.to_float() else fail NoValue.too_large
       rounded(amount, is_exact: not digits.has('.') and amount < wholes_end)
     }
     :constant(:pi) => rounded(math.pi)

@@ -54,7 +54,14 @@ fn slope_of(problem: Problem, point: Point, line: BranchLine) -> Value {
   as_shown = point.value_of(line.derivative, what)
   typed =
     problem.givens.with_constants_typed(problem.name(line.branch.function)) else return as_shown
-  point.value_of(calculus.derivative(typed, problem.name(line.branch.input)), what)
+
+  // The exact numbers may be too long for a float, though their quotient isn't.
+  point.value_of(
+    calculus.derivative(typed, problem.name(line.branch.input)),
+    what,
+  ) catch Gap.no_value(_, :too_large) {
+    as_shown
+  }
 }
 
 // The total comes from the branches' full values, and not from the rounded ones that are shown.
