@@ -93,6 +93,29 @@ test "a total that's too large is refused" {
     == "at this point, dz/dt is too large to work out"
 }
 
+// Takes x0 to the variable with the number `steps`.
+fn logistic(rate: Str, start: Str, steps: Int) -> Text {
+  chain = List.filled_by(steps, at => "x{at + 1} = {rate}*x{at}*(1 - x{at})")
+  "{chain.join("; ")}; at x0 = {start}; find dx{steps}/dx0"
+}
+
+test "a long chain of formulas has the right digits" {
+  (rate, steps, last, total) = each(
+    ("3.9", 20, "0.292551", "38190.3"),
+    ("3.9", 50, "0.368233", "4.44977*10^12"),
+    ("2.5", 100, "0.6", "2.36658*10^-30"),
+  )
+  lines = added(logistic(rate, "0.2", steps))
+  expect lines[steps - 1] == "x_{steps} = {last}"
+  expect lines[lines.size - 1].ends_with(" = {total}")
+}
+
+test "a formula doesn't make wrong digits out of another's small difference" {
+  energy = "g = 1/sqrt(1 - v^2/c^2) - 1; K = m*c^2*g; find dK/dv; at m = 1, c = 299792458, v = 100"
+  expect added(energy)[..2] == ["g = 5.56325*10^-14", "K = 5000"]
+  expect added("{logistic("2.5", "0.3", 30)}; g = x30 - 0.6")[30] == "g = 9.29388*10^-11"
+}
+
 test "constants that nearly cancel lose no more digits than typed numbers do" {
   (values, total) =
     each(("a = 10^16 + 1, b = 10^16", "1"), ("a = 1.00000000000123456, b = 1", "1.23456*10^-12"))
