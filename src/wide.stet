@@ -100,3 +100,74 @@ pub fn Wide.nearest_whole(self) -> Int? {
   if not (rough.abs() <= F64(most_whole)) { return none }
   try (rough + @minus(of(rough)).to_float().round()).to_int()
 }
+
+pub const pi: Wide = joined(3.141592653589793, 1.2246467991473532e-16, 0)
+const half_pi: Wide = pi.over(of(2.0))
+const ln_2: Wide = joined(0.6931471805599453, 2.3190468138462996e-17, 0)
+
+// 1/n! for each n in steps of `stride`, as far as the series below need.
+fn series(first: Int, stride: Int, last: Int) -> List<Wide> {
+  var coefficients = List<Wide>(), factorial = one
+  for n in 0..=last {
+    if n >= first and (n - first) % stride == 0 { coefficients.push(one.over(factorial)) }
+    factorial = factorial.times(of(F64(n + 1)))
+  }
+
+  coefficients
+}
+
+const exp_series: List<Wide> = series(first: 0, stride: 1, last: 23)
+const sin_series: List<Wide> = series(first: 1, stride: 2, last: 27)
+const cos_series: List<Wide> = series(first: 0, stride: 2, last: 28)
+
+fn polynomial(coefficients: [Wide], x: Wide) -> Wide {
+  var total = zero
+  for coefficient in reverse coefficients { total = total.times(x).plus(coefficient) }
+  total
+}
+
+// Each function's error is no more than a change in the 31st digit of its argument and of its
+// result would make.
+pub fn Wide.exp(self) -> Wide {
+  doublings = @over(ln_2).nearest_whole()
+    else return joined(0.5, 0.0, if @is_negative() { -most_exponent } else { most_exponent })
+
+  rest = polynomial(exp_series, @minus(ln_2.times(of(F64(doublings)))))
+  joined(rest.high, rest.low, rest.exponent + doublings)
+}
+
+// One step of Newton's method doubles the digits of a float's answer, here and in `atan`.
+pub fn Wide.ln(self) -> Wide {
+  require not @is_zero() and not @is_negative()
+
+  guess = of(@high.ln())
+  correction = Wide { ..self, exponent: 0 }.times(guess.negated().exp()).minus(one)
+  guess.plus(correction).plus(ln_2.times(of(F64(@exponent))))
+}
+
+pub fn Wide.atan(self) -> Wide {
+  guess = of(@to_float().atan())
+  (sine, cosine) = (guess.sin(), guess.cos())
+  guess.plus(@times(cosine).minus(sine).over(cosine.plus(@times(sine))))
+}
+
+// Whether `sin` and `cos` can take it.
+pub fn Wide.is_angle(self) -> Bool { @over(half_pi).nearest_whole() is not none }
+
+fn Wide.sin_after(self, quarter_turns: Int) -> Wide {
+  turns = @over(half_pi).nearest_whole() else panic("it's an angle")
+  rest = @minus(half_pi.times(of(F64(turns))))
+  quarter = (turns + quarter_turns).floor_mod(4)
+  negative_square = rest.times(rest).negated()
+  found = if quarter % 2 == 0 {
+    rest.times(polynomial(sin_series, negative_square))
+  } else {
+    polynomial(cos_series, negative_square)
+  }
+
+  if quarter < 2 { found } else { found.negated() }
+}
+
+pub fn Wide.sin(self) -> Wide { @sin_after(quarter_turns: 0) }
+
+pub fn Wide.cos(self) -> Wide { @sin_after(quarter_turns: 1) }
