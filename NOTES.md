@@ -23,6 +23,9 @@
 12. A constant is never drawn as a variable, and never counts as an input.
 13. Any total shown is the same as with each constant's value typed into the formulas.
 14. No word becomes a variable just by standing on the right of a formula.
+15. In any value shown, only the last digit may be off, however many formulas lead to it. The one
+    exception is that a difference beyond about 16 digits may be taken for noise.
+16. No formula or value crashes the program.
 
 ## Other rules
 - The wanted derivative is written with `d` when nothing else has to stay constant, and `∂` otherwise.

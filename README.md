@@ -80,17 +80,17 @@ subscript, is refused if it stands nowhere but on the right of formulas. That ca
 and comments don't count as places. A Greek letter is one letter however it's spelled, so `x1`, `v_0`
 and `theta` need no listing. **Its limit** is that `mu` is always μ, even beside m and u.
 
-Values are shown to six significant digits. **The rule for rounding noise** is that each result
-carries a bound on its rounding error, and stands for the shortest decimal within that bound. So
-`sin(pi)` and `0.1+0.2-0.3` are 0 and `tan(pi/2)` is undefined, while `10^-20` stays as it is.
+Values are shown to six significant digits, of which only the last may be off. The arithmetic has
+about 32, and rounding errors are followed from each formula to the next. A value that has lost too
+many digits is refused by name. That happens to `sin(10^20)`, and after about 90 steps of
+`x1 = 3.9*x0*(1 - x0)`, since each step magnifies an error. A chain that settles down may be of any
+length.
 
-**Its limit** is that the arithmetic has about 16 digits.
-- A real difference beyond those is taken for noise, so `1 + 10^-16 - 1` is 0. One that's nearly so
-  small gets fewer digits, of which the last may be off: `1 + pi/10^12 - 1` is `3.1415*10^-12`.
-- Each formula's value is trusted to at least 11 digits by the others, so if it has lost more than
-  five, noise can show in theirs.
-- A size below about `10^-308` is 0. One above about `10^308` is refused, and so is a result that
-  would be all noise, such as `sin(10^20)`.
+**The rule for rounding noise** is that a difference beyond about 16 digits is 0. So `sin(pi)` and
+`0.1+0.2-0.3` are 0 and `tan(pi/2)` is undefined, while `10^-20` stays as it is. **Its limit** is that
+a real difference so small is taken for noise too, so `1 + 10^-16 - 1` is 0, in later formulas as well.
+
+A size below about `10^-308` is 0. One above about `10^308` is refused.
 
 ## Constants
 
@@ -189,6 +189,10 @@ claims of Stet's graph library.
   Random formulas are compared with a model that uses no algebra, and random exercises, with rates and
   held variables, with a separate calculation in Python. Typeset formulas are read back from where
   their marks are, and have to give the same values.
+- That only a value's last digit may be off. Long chains and small differences are compared with
+  arithmetic that has 200 digits, and may be refused only if 17 wouldn't do. The program finds the
+  digits that are lost by repeating each step with exaggerated errors, which gives an estimate with a
+  wide margin, and not a bound.
 - That a total is the same as with the constants' values typed in, on random formulas and exercises.
   That the page lists the constants, and that its pictures are those of the list without them.
 - That the finished page shows the same formulas, that both pictures have a labeled line for each

@@ -27,7 +27,7 @@ pub type Point {
 
 // `what` names the expression, in case it has no value.
 pub fn Point.value_of(self, expression: Expression, what: Str) -> Value {
-  values.of(expression, @variables) catch cause { fail Gap.no_value(what, cause) }
+  values.of(expression, @variables).checked() catch cause { fail Gap.no_value(what, cause) }
 }
 
 fn rate_of(problem: Problem, branch: Branch) -> Quantity {
@@ -79,8 +79,7 @@ pub fn of(problem: Problem) -> Point? {
   for variable in problem.inputs_first {
     name = problem.name(variable)
     formula = problem.givens.formulas.get(name) else continue
-    value = point.value_of(formula.expression(), "{name}")
-    point.variables[name] = value.passed_on()
+    point.variables[name] = point.value_of(formula.expression(), "{name}")
   }
 
   point

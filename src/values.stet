@@ -1,112 +1,209 @@
-// Works expressions out in floats, and keeps rounding noise from showing. Each value carries a
-// bound on its rounding error, and stands for the shortest decimal within that bound, such as 0.
-import math
+// Works expressions out, and finds how many of their digits can be trusted. Each step is also taken
+// in a few trials, with far more rounding error than it really has, put in at random. The trials go
+// through every later formula, so they grow apart just where errors grow, and close up where those
+// cancel. A bound for each value couldn't do that, and would soon outgrow a value that's accurate.
+import arrays
+import random
 import ./expressions { Expression, Function }
 import ./names { Name }
+import ./wide { Wide }
 
-// Either it's exactly 0, or its error is less than its size.
-pub type Value { amount: F64, error: F64 = 0.0 }
+// Either the trials are near the amount, or they're all 0 and the amount is just a bound on the
+// value's size. Such a value is vague. It has no digits, but may be too small to matter in a sum.
+pub type Value { amount: Wide, trials: [Wide; 3] }
 
 pub table NoValue | reason: Str {
   undefined       | "is undefined or infinite"
   too_large       | "is too large to work out"
-  too_inexact     | "loses all its digits to rounding"
+  too_inexact     | "loses too many digits to rounding"
 }
 
-pub const zero: Value = Value { amount: 0.0 }
-pub const one: Value = Value { amount: 1.0 }
+fn exactly(amount: Wide) -> Value { Value { amount, trials: [amount; 3] } }
 
-// Floats have every whole number below this.
-const wholes_end = 9_007_199_254_740_992.0
+fn whole(number: Int) -> Value { exactly(wide.of(F64(number))) }
+
+pub const zero: Value = whole(0)
+pub const one: Value = whole(1)
+
+// The share by which a trial may move each operand and result. It's at least 100 times their error.
+const most_nudge = 1e-29
+
+// The shares by which the trials may differ from a value that's shown, and from one that isn't
+// vague.
+const most_shown_spread = 1e-7
+const most_spread = 0.01
+
+// A difference that's a smaller share of its terms than this is beyond about 16 digits. It's taken
+// for noise if the terms are known that well, which their trials show at about 100 times the share.
+const noise = F64.epsilon() / 2.0
+const most_noise_spread = 1e-14
 
 // An angle that's less certain than this has no sine worth showing.
-const most_angle_error = 0.001
+const most_angle_spread = 0.001
 
-// `carried` is the error that comes from the operands.
-fn rounded(amount: F64, carried: F64 = 0.0, is_exact: Bool = false) -> Value {
-  if not amount.is_finite() { fail NoValue.too_large }
-  if amount.abs() < F64.smallest_normal() { return zero }
-  error = carried + if is_exact { 0.0 } else { amount.abs() * F64.epsilon() }
-  if not (error < amount.abs()) { fail NoValue.too_inexact }
-  Value { amount, error }
-}
+fn Value.is_zero(self) -> Bool { @amount.is_zero() }
 
-// Like `rounded`, for a step that can give 0 though none of its operands is 0.
-fn rounded_or_zero(amount: F64, carried: F64, is_exact: Bool = false) -> Value {
-  if amount.abs() * (1.0 - F64.epsilon()) <= carried {
-    zero
-  } else {
-    rounded(amount, carried, is_exact)
+fn Value.is_vague(self) -> Bool { @trials[0].is_zero() and not @is_zero() }
+
+// How far the trials are from the amount, as a share of `scale`.
+fn Value.spread(self, scale: Wide) -> F64 {
+  var most = 0.0
+  for trial in @trials {
+    most = max(most, trial.minus(@amount).over(scale).to_float().abs())
   }
+
+  most
 }
 
-fn Value.negated(self) -> Value { Value { ..self, amount: -@amount } }
+fn larger_size(a: Wide, b: Wide) -> Wide {
+  if a.abs().minus(b.abs()).is_negative() { b.abs() } else { a.abs() }
+}
+
+// Takes a step in the amount and in each trial. The result has yet to be `settled`.
+fn tried(a: Value, b: Value, may_be_exact: Bool, step: fn(Wide, Wide) -> Wide) -> Value {
+  amount = step(a.amount, b.amount)
+  is_exact = may_be_exact and a.amount.is_short() and b.amount.is_short() and amount.is_short()
+  reach = if is_exact { 0.0 } else { most_nudge }
+
+  // A step that's repeated has the same error each time, and so it has the same nudges.
+  var rng = random.new(amount.mixed_into(a.amount.mixed_into(b.amount.mixed_into(0))))
+  var value = exactly(amount)
+  for at, edit trial in value.trials {
+    (left, right) = (nudged(a.trials[at], reach, edit rng), nudged(b.trials[at], reach, edit rng))
+    trial = nudged(step(left, right), reach, edit rng)
+  }
+
+  value
+}
+
+fn nudged(number: Wide, reach: F64, edit rng: random.Rng) -> Wide {
+  number.nudged(reach * (2.0 * rng.float() - 1.0))
+}
+
+fn Value.tried(self, step: fn(Wide) -> Wide) -> Value {
+  tried(self, zero, may_be_exact: false, (x, _) => step(x))
+}
+
+fn vague(bound: Wide) -> Value {
+  if not bound.to_float().is_finite() { fail NoValue.too_inexact }
+  if bound.to_float() < F64.smallest_normal() { zero } else { Value { ..zero, amount: bound } }
+}
+
+// Makes the value vague if its trials don't agree.
+fn Value.settled(self) -> Value {
+  if @is_zero() or @spread(@amount) > most_spread {
+    var size = @amount
+    for trial in @trials { size = larger_size(size, trial) }
+    return vague(size.times(wide.of(4.0)))
+  }
+
+  size = @amount.to_float().abs()
+  if not size.is_finite() { fail NoValue.too_large }
+  if size < F64.smallest_normal() { zero } else { self }
+}
+
+// Like `settled`, for a step that's a difference between terms of the size `scale`.
+fn Value.settled_or_zero(self, scale: Wide) -> Value {
+  is_noise = @amount.over(scale).to_float().abs() < noise and @spread(scale) < most_noise_spread
+  if is_noise { zero } else { @settled() }
+}
+
+fn Value.negated(self) -> Value {
+  if @is_vague() { return self }
+  Value { amount: @amount.negated(), trials: arrays.map(@trials, trial => trial.negated()) }
+}
 
 pub fn Value.plus(self, other: Value) -> Value {
-  sum = @amount + other.amount
-  is_exact = sum - @amount == other.amount and sum - other.amount == @amount
-  rounded_or_zero(sum, @error + other.error, is_exact)
+  if @is_zero() { return other }
+  if other.is_zero() { return self }
+  sum = tried(self, other, may_be_exact: true, (a, b) => a.plus(b))
+  sum.settled_or_zero(scale: larger_size(@amount, other.amount))
 }
 
 pub fn Value.times(self, other: Value) -> Value {
-  product = @amount * other.amount
-  carried = @error * other.amount.abs() + other.error * @amount.abs() + @error * other.error
-  rounded(product, carried, is_exact: @amount.mul_add(other.amount, -product) == 0.0)
+  tried(self, other, may_be_exact: true, (a, b) => a.times(b)).settled()
 }
 
 fn Value.over(self, other: Value) -> Value {
-  if other.amount == 0.0 { fail NoValue.undefined }
-  quotient = @amount / other.amount
-  carried = (@error + other.error * quotient.abs()) / (other.amount.abs() - other.error)
-  rounded(quotient, carried, is_exact: quotient.mul_add(other.amount, -@amount) == 0.0)
+  if other.is_zero() { fail NoValue.undefined }
+  if other.is_vague() { fail NoValue.too_inexact }
+  tried(self, other, may_be_exact: true, (a, b) => a.over(b)).settled()
 }
 
-// How far off the logarithm of its size may be.
-fn Value.log_error(self) -> F64 { -(-@error / @amount.abs()).log1p() }
+// Multiplying a power out is quicker, and may be exact. A higher one could magnify an error so much
+// that the trials only show it in the logarithm.
+const most_multiplied_out = 1000
 
 fn Value.raised(self, exponent: Value) -> Value {
-  if @amount == 0.0 {
-    if exponent.amount <= 0.0 { fail NoValue.undefined }
-    return zero
+  if self == one { return one }
+  if @is_zero() or @is_vague() {
+    is_positive = not exponent.is_zero() and not exponent.amount.is_negative()
+    if exponent.is_vague() or (@is_vague() and not is_positive) { fail NoValue.too_inexact }
+    if not is_positive { fail NoValue.undefined }
+    return if @is_zero() { zero } else { vague(@amount.ln().times(exponent.amount).exp()) }
   }
 
-  count = exponent.amount.round()
-  if @amount < 0.0 {
-    if (count - exponent.amount).abs() > exponent.error { fail NoValue.undefined }
-    if exponent.error >= 0.5 { fail NoValue.too_inexact }
-    size = @negated().raised(Value { amount: count })
-    return if count.floor_mod(2.0) == 0.0 { size } else { size.negated() }
+  nearest = exponent.amount.nearest_whole()
+  if nearest is some(count) and exponent == whole(count) and count.abs() <= most_multiplied_out {
+    return tried(self, exponent, may_be_exact: true, (x, _) => x.power(count)).settled()
   }
 
-  power = @amount.pow(exponent.amount)
-  log_error =
-    (exponent.amount.abs() + exponent.error) * @log_error() + @amount.ln().abs() * exponent.error
-  is_exact = @amount == @amount.round() and exponent.amount == count and 1.0 <= power < wholes_end
-  rounded(power, power * log_error.expm1(), is_exact)
+  if @amount.is_negative() {
+    count = nearest else fail NoValue.too_inexact
+    rest = exponent.plus(whole(-count))
+    if rest.is_vague() { fail NoValue.too_inexact }
+    if not rest.is_zero() { fail NoValue.undefined }
+    size = @negated().raised(whole(count))
+    return if count % 2 == 0 { size } else { size.negated() }
+  }
+
+  @tried(x => x.ln()).settled().times(exponent).through(:exp)
+}
+
+// `wave` is the sine or the cosine.
+fn Value.as_angle(self, wave: fn(Wide) -> Wide) -> Value {
+  is_known = @spread(wide.one) <= most_angle_spread
+  if not is_known or not @amount.is_angle() or not @trials.all(trial => trial.is_angle()) {
+    fail NoValue.too_inexact
+  }
+
+  // Near 0, it's the angle's difference from a multiple of π/2. If all of a huge angle counted as
+  // that difference's size, any result would be noise.
+  scale = if @amount.to_float().abs() < 1000.0 { @amount } else { wide.of(1000.0) }
+  @tried(wave).settled_or_zero(scale)
 }
 
 fn Value.through(self, function: Function) -> Value {
-  if function is :sin | :cos and @error > most_angle_error { fail NoValue.too_inexact }
-  if function == :ln and @amount <= 0.0 { fail NoValue.undefined }
   match function {
-    :sin => rounded_or_zero(@amount.sin_full_range(), @error)
-    :cos => rounded_or_zero(@amount.cos_full_range(), @error)
+    :sin | :atan if @is_zero() => zero
+    :cos | :exp if @is_zero() => one
+    :sin => @as_angle(x => x.sin())
+    :cos => @as_angle(x => x.cos())
     :tan => @through(:sin).over(@through(:cos))
-    :atan => rounded(@amount.atan(), @error / (1.0 + (@amount.abs() - @error).powi(2)))
-    :exp => rounded(@amount.exp(), @amount.exp() * @error.expm1())
-    :ln => rounded_or_zero(@amount.ln(), @log_error())
-    :sqrt => @raised(Value { amount: 0.5 })
+    :atan => @tried(x => x.atan()).settled()
+    :exp => @tried(x => x.exp()).settled()
+    :ln if @is_zero() or @amount.is_negative() => fail NoValue.undefined
+    :ln if @is_vague() => fail NoValue.too_inexact
+    :ln => @tried(x => x.ln()).settled_or_zero(scale: wide.one)
+    :sqrt => @raised(exactly(wide.of(0.5)))
   }
+}
+
+fn of_decimal(digits: Str) -> Value {
+  var value = zero
+  for digit in digits.bytes {
+    if digit.to_digit(10) is some(last) { value = value.times(whole(10)).plus(whole(last)) }
+  }
+
+  (_, some(places)) = digits.cut('.') else return value
+  value.over(whole(10).raised(whole(places.size)))
 }
 
 // `known` has to have every variable in the expression.
 pub fn of(expression: Expression, known: Map<Name, Value>) -> Value {
   match expression {
-    :number(digits) => {
-      amount = digits.to_float() else fail NoValue.too_large
-      rounded(amount, is_exact: not digits.has('.') and amount < wholes_end)
-    }
-    :constant(:pi) => rounded(math.pi)
+    :number(digits) => of_decimal(digits)
+    :constant(:pi) => exactly(wide.pi).tried(x => x)
     :constant(:e) => one.through(:exp)
     :variable(name) => known.get(name) else panic("every variable has a value")
     :call(function, argument) => of(argument, known).through(function)
@@ -117,6 +214,17 @@ pub fn of(expression: Expression, known: Map<Name, Value>) -> Value {
     :sum(left, right) => of(left, known).plus(of(right, known))
     :difference(left, right) => of(left, known).plus(of(right, known).negated())
   }
+}
+
+// Why it can't be shown.
+fn Value.flaw(self) -> NoValue? {
+  if @is_zero() or @spread(@amount) <= most_shown_spread { none } else { :too_inexact }
+}
+
+// Fails unless it can be shown.
+pub fn Value.checked(self) -> Value {
+  if @flaw() is some(flaw) { fail flaw }
+  self
 }
 
 // A size of `digits` × 10^`exponent`.
@@ -133,40 +241,21 @@ fn Digits.rounded_to(self, kept: Int) -> Digits {
   Digits { digits: (@digits + unit / 2) / unit, exponent: @exponent + dropped }
 }
 
-fn Value.shortest(self) -> Digits {
-  (digits, exponent) = @amount.abs().decimal_digits() else panic("a value is finite")
-  all = Digits { digits, exponent }
-  for kept in 1..all.count() {
-    if (all.rounded_to(kept).amount() - @amount.abs()).abs() <= @error {
-      return all.rounded_to(kept)
-    }
-  }
-
-  all
-}
-
-// The bounds are worst cases, so down a long chain of formulas they could outgrow a value that's
-// really accurate, and turn it into 0. So no more than this share of error is passed on.
-const most_passed_on = 0.000_000_000_01
-
-// The value as other formulas get it.
-pub fn Value.passed_on(self) -> Value {
-  most = @amount.abs() * most_passed_on
-  if @error <= most { return self }
-  Value { amount: @shortest().amount().copysign(@amount), error: most }
-}
-
 fn signed(take size: Expression, is_negative: Bool) -> Expression {
   if is_negative { :negative(size) } else { size }
 }
 
 // It has six significant digits, without trailing zeros.
 pub fn Value.shown(self) -> Expression {
-  six = @shortest().rounded_to(6)
+  require @flaw() is none
+
+  amount = @amount.to_float()
+  (all, exponent) = amount.abs().decimal_digits() else panic("a value is finite")
+  six = Digits { digits: all, exponent }.rounded_to(6)
   magnitude = six.exponent + six.count() - 1
   is_plain = -4 <= magnitude < 6
   scaled = Digits { ..six, exponent: six.exponent - if is_plain { 0 } else { magnitude } }
-  digits = signed(:number("{scaled.amount()}"), @amount < 0.0)
+  digits = signed(:number("{scaled.amount()}"), amount < 0.0)
   if is_plain { return digits }
   :product(digits, :power(:number("10"), signed(:number("{magnitude.abs()}"), magnitude < 0)))
 }

@@ -8,7 +8,7 @@ type HasVariables {}
 fn value_of(text: Str) -> Value {
   formula = formulas.parse(text)
   if not formula.variables.is_empty() { fail HasVariables {} }
-  of(formula.expression(), Map())
+  of(formula.expression(), Map()).checked()
 }
 
 fn shown(text: Str) -> Text { "{value_of(text).shown()}" }
@@ -69,9 +69,29 @@ test "a small value isn't noise" {
 
 test "the rule has the limits that README.md gives" {
   expect shown(each("1 + 10^-16 - 1", "exp(-1000)")) == "0"
-  expect shown("1 + pi/10^12 - 1") == "3.1415*10^-12"
+  expect shown("1 + pi/10^12 - 1") == "3.14159*10^-12"
+  expect shown("(1 + 10^-17)^10^17") == "2.71828"
   expect value_of(each("exp(1000)", "9^9^9", "10^308 + 10^308")) fails :too_large
-  expect value_of(each("sin(10^20)", "(1 + 10^-17)^10^17", "(-1)^3^40")) fails :too_inexact
+  expect value_of(each("sin(10^20)", "(1 + 10^-27)^10^27", "(-1)^3^40")) fails :too_inexact
+}
+
+test "a difference is noise only if its terms are known well enough" {
+  expect shown(each("1 + 10^-12 - 1 - 10^-12", "sin(10^12*pi)")) == "0"
+  expect value_of("(1 + 10^-25)^10^25 - 2.718281828") fails :too_inexact
+  expect value_of("(1 + 10^-40)^10^40 - 1") fails :too_inexact
+}
+
+test "a power never magnifies noise into 0, or into a size that's too large" {
+  count = each(2..40)
+  expect value_of("(sqrt({count})^2/{count})^10^40") fails :too_inexact
+}
+
+test "a part that has lost its digits matters only if it's large enough to" {
+  lost = "(exp(10^-14) - 1 - 10^-14)"
+  expect shown(each("1 + {lost}", "1 - {lost}^2", "cos({lost})", "2^{lost}")) == "1"
+  expect value_of(
+    each(lost, "1 + 10^28*{lost}", "1/{lost}", "ln({lost})", "{lost}^-1", "0^{lost}", "(-1)^{lost}")
+  ) fails :too_inexact
 }
 
 test "what's undefined has no value, even by noise" {
@@ -94,9 +114,7 @@ test "what's undefined has no value, even by noise" {
 test "a long chain of formulas doesn't lose a value that's accurate" {
   step = formulas.parse("2.5*x*(1 - x)").expression()
   var x = value_of("0.1")
-  for _ in 0..200 {
-    x = of(step, Map.of_pairs([(Name { base: "x" }, x)])).passed_on()
-  }
+  for _ in 0..200 { x = of(step, Map.of_pairs([(Name { base: "x" }, x)])) }
 
   expect "{x.shown()}" == "0.6"
 }
@@ -107,14 +125,16 @@ test "what's shown is what the model finds, to six digits" (seed: u64) {
     expression = sample_formulas.expression(edit rng, depth: 4)
     for (x, y) in sample_formulas.points {
       model = sample_formulas.slope_at(expression, x, y) else continue
-      known = Map.of_pairs([(Name { base: "x" }, rounded(x)), (Name { base: "y" }, rounded(y))])
+      known =
+        Map.of([("x", x), ("y", y)], ((base, amount)) => (Name { base }, value_of("{amount}")))
       found = of(expression, known) catch reason {
         // The model takes 0^0 to be 1.
         expect reason == :undefined and "{expression}".has('^')
         continue
       }
 
-      expect value_of("{found.shown()}").amount.is_near(model.value, model.value.abs() * 0.000005)
+      read_back = value_of("{found.shown()}").amount.to_float()
+      expect read_back.is_near(model.value, model.value.abs() * 0.000005)
     }
   }
 }

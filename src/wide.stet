@@ -47,6 +47,23 @@ pub fn Wide.is_at_ceiling(self) -> Bool { @exponent == most_exponent }
 // The true size may be any smaller one.
 pub fn Wide.is_at_floor(self) -> Bool { @exponent == -most_exponent }
 
+// Whether it's just a float of moderate size. Arithmetic that takes two of those to a third is
+// exact.
+pub fn Wide.is_short(self) -> Bool { @low == 0.0 and @exponent.abs() < 400 }
+
+// Adds a share of itself, which has to be too small for a float to notice.
+pub fn Wide.nudged(self, share: F64) -> Wide { joined(@high, @low + @high * share, @exponent) }
+
+// Mixes it into a seed for random numbers.
+pub fn Wide.mixed_into(self, seed: u64) -> u64 {
+  var mixed = seed
+  for part in [@high.bits(), @low.bits(), u64.wrap(@exponent)] {
+    mixed = (mixed ^ (mixed >> 32) ^ part) *% 0x9e37_79b9_7f4a_7c15
+  }
+
+  mixed
+}
+
 pub fn Wide.negated(self) -> Wide { Wide { high: -@high, low: -@low, exponent: @exponent } }
 
 pub fn Wide.abs(self) -> Wide {

@@ -90,7 +90,7 @@ fn Working.add_numbers(edit self, problem: Problem, terms: [Term], point: Point)
     if not slopes.has(branch) { slopes[branch] = point.rate(problem, branch) }
   }
 
-  total = total_of(terms, slopes).shown() catch cause {
+  total = total_of(terms, slopes).checked().shown() catch cause {
     fail Gap.no_value("{notation.of_question(problem)}", cause)
   }
 

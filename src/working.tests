@@ -110,6 +110,12 @@ test "a long chain of formulas has the right digits" {
   expect lines[lines.size - 1].ends_with(" = {total}")
 }
 
+test "a chain that loses too many digits is refused, but one that's exact loses none" {
+  expect refusal_of(logistic("3.9", "0.2", 200))
+    == "at this point, x_90 loses too many digits to rounding"
+  expect added(logistic("4", "0.75", 200)).last()?.ends_with(" = 1.60694*10^60") == true
+}
+
 test "a formula doesn't make wrong digits out of another's small difference" {
   energy = "g = 1/sqrt(1 - v^2/c^2) - 1; K = m*c^2*g; find dK/dv; at m = 1, c = 299792458, v = 100"
   expect added(energy)[..2] == ["g = 5.56325*10^-14", "K = 5000"]
