@@ -122,6 +122,21 @@ test "a formula doesn't make wrong digits out of another's small difference" {
   expect added("{logistic("2.5", "0.3", 30)}; g = x30 - 0.6")[30] == "g = 9.29388*10^-11"
 }
 
+test "a derivative of ordinary size isn't 0 because a part of it is tiny" {
+  (power, point, slope) =
+    each((102, "x = 0.00089, a = 0.001", "0.788843"), (12, "x = 10^-29, a = 10^-25", "1.2*10^-18"))
+  expect added("y = (x/a)^{power}; find dy/dx; at {point}").last()
+    == "∂y/∂x = {power}*x^{power - 1}/a^{power} = {slope}"
+}
+
+test "a value that's itself tiny is 0, and doesn't stop a sum" {
+  x = each("40", "10^10", "10^100")
+  expect added("y = x + exp(-x^2); find dy/dx; at x = {x}").last()
+    == "dy/dx = 1 - 2*x*exp(-x^2) = 1"
+  expect added("y = x*exp(-x^2); find dy/dx; at x = {x}")
+    == ["y = 0", "dy/dx = exp(-x^2) - 2*x^2*exp(-x^2) = 0"]
+}
+
 test "constants that nearly cancel lose no more digits than typed numbers do" {
   (values, total) =
     each(("a = 10^16 + 1, b = 10^16", "1"), ("a = 1.00000000000123456, b = 1", "1.23456*10^-12"))
