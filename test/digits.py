@@ -130,3 +130,14 @@ for count in range(20, 100, 4):
     last = solve(formulas, point, "t", 200)[-2]
     for places in 3, 8, 13:
         check(formulas | {"z": f"t*(x{count} - {last:.{places}f})"}, point, "t")
+
+# A part is far smaller than a float can hold, in a formula, a derivative, a value or a term.
+for _ in range(60):
+    places, power = rng.randrange(3, 150), rng.randrange(3, 200)
+    point = {"x": f"{between(0.5, 2)}/10^{places}", "a": f"10^-{places}"}
+    check({"y": f"(x/a)^{power}"}, point, "x")
+    check({"y": f"x^{power}/a^{power}"}, point, "x")
+    check({"y": f"ln(x^{power}) + sqrt(a*x^3)"}, point, "x")
+    check({"u": "x^3*a", "v": "u/a^2", "y": "v/a^2"}, point, "x")
+    check({"u": "x*a^2", "v": "u/a^2", "w": "v*a^2", "y": "w/a^2"}, point, "x")
+    check({"y": "exp(-x^2)/exp(-a^2)"}, {"x": f"{power}.01", "a": f"{power}"}, "x")
