@@ -90,7 +90,8 @@ length.
 `0.1+0.2-0.3` are 0 and `tan(pi/2)` is undefined, while `10^-20` stays as it is. **Its limit** is that
 a real difference so small is taken for noise too, so `1 + 10^-16 - 1` is 0, in later formulas as well.
 
-A size below about `10^-308` is 0. One above about `10^308` is refused.
+A value below about `10^-308` is shown as 0, but keeps its real size for whatever uses it. A value
+above about `10^308` is refused, and so is a part of your formula that's so large at the point.
 
 ## Constants
 
@@ -189,8 +190,8 @@ claims of Stet's graph library.
   Random formulas are compared with a model that uses no algebra, and random exercises, with rates and
   held variables, with a separate calculation in Python. Typeset formulas are read back from where
   their marks are, and have to give the same values.
-- That only a value's last digit may be off. Long chains and small differences are compared with
-  arithmetic that has 200 digits, and may be refused only if 17 wouldn't do. The program finds the
+- That only a value's last digit may be off. Long chains, small differences and tiny parts are
+  compared with arithmetic that has 200 digits, and may be refused only if 17 wouldn't do. The program finds the
   digits that are lost by repeating each step with exaggerated errors, which gives an estimate with a
   wide margin, and not a bound.
 - That a total is the same as with the constants' values typed in, on random formulas and exercises.

@@ -6,7 +6,7 @@ import ./notation
 import ./paths
 import ./problem { Branch, Problem }
 import ./statements { Quantity }
-import ./values { NoValue, Value }
+import ./values { NoValue, Parts, Value }
 
 // Each `what` is a variable or a derivative, as it's printed.
 pub type Gap = missing(what: List<Text>) | no_value(what: Text, NoValue)
@@ -26,8 +26,8 @@ pub type Point {
 }
 
 // `what` names the expression, in case it has no value.
-pub fn Point.value_of(self, expression: Expression, what: Str) -> Value {
-  values.of(expression, @variables).checked() catch cause { fail Gap.no_value(what, cause) }
+pub fn Point.value_of(self, expression: Expression, what: Str, parts: Parts) -> Value {
+  values.of(expression, @variables, parts).checked() catch cause { fail Gap.no_value(what, cause) }
 }
 
 fn rate_of(problem: Problem, branch: Branch) -> Quantity {
@@ -68,7 +68,7 @@ pub fn of(problem: Problem) -> Point? {
 
   var point = Point {}
   for quantity, amount in problem.givens.point {
-    value = point.value_of(amount.expression(), "{quantity}")
+    value = point.value_of(amount.expression(), "{quantity}", :limited)
     match quantity {
       :value(variable) => point.variables[variable] = value
       :rate(_, _) => point.rates[quantity] = value
@@ -79,7 +79,7 @@ pub fn of(problem: Problem) -> Point? {
   for variable in problem.inputs_first {
     name = problem.name(variable)
     formula = problem.givens.formulas.get(name) else continue
-    point.variables[name] = point.value_of(formula.expression(), "{name}")
+    point.variables[name] = point.value_of(formula.expression(), "{name}", :limited)
   }
 
   point

@@ -85,21 +85,21 @@ fn Value.tried(self, step: fn(Wide) -> Wide) -> Value {
 }
 
 fn vague(bound: Wide) -> Value {
-  if not bound.to_float().is_finite() { fail NoValue.too_inexact }
-  if bound.to_float() < F64.smallest_normal() { zero } else { Value { ..zero, amount: bound } }
+  if bound.is_at_ceiling() { fail NoValue.too_inexact }
+  Value { ..zero, amount: bound }
 }
 
-// Makes the value vague if its trials don't agree.
+// Makes the value vague unless its trials agree. However small it is, it doesn't become 0, since a
+// later step could make it large again.
 fn Value.settled(self) -> Value {
-  if @is_zero() or @spread(@amount) > most_spread {
+  if @is_zero() or @amount.is_at_floor() or @spread(@amount) > most_spread {
     var size = @amount
     for trial in @trials { size = larger_size(size, trial) }
     return vague(size.times(wide.of(4.0)))
   }
 
-  size = @amount.to_float().abs()
-  if not size.is_finite() { fail NoValue.too_large }
-  if size < F64.smallest_normal() { zero } else { self }
+  if @amount.is_at_ceiling() { fail NoValue.too_large }
+  self
 }
 
 // Like `settled`, for a step that's a difference between terms of the size `scale`.
@@ -199,26 +199,39 @@ fn of_decimal(digits: Str) -> Value {
   value.over(whole(10).raised(whole(places.size)))
 }
 
+// How large the parts of an expression may be. What the tutor types has to stay within 10^308, but
+// the parts of a derivative are the program's own choice.
+pub type Parts = limited | any_size
+
 // `known` has to have every variable in the expression.
-pub fn of(expression: Expression, known: Map<Name, Value>) -> Value {
-  match expression {
+pub fn of(expression: Expression, known: Map<Name, Value>, parts: Parts) -> Value {
+  value = match expression {
     :number(digits) => of_decimal(digits)
     :constant(:pi) => exactly(wide.pi).tried(x => x)
     :constant(:e) => one.through(:exp)
     :variable(name) => known.get(name) else panic("every variable has a value")
-    :call(function, argument) => of(argument, known).through(function)
-    :power(base, exponent) => of(base, known).raised(of(exponent, known))
-    :negative(inner) => of(inner, known).negated()
-    :product(left, right) => of(left, known).times(of(right, known))
-    :quotient(left, right) => of(left, known).over(of(right, known))
-    :sum(left, right) => of(left, known).plus(of(right, known))
-    :difference(left, right) => of(left, known).plus(of(right, known).negated())
+    :call(function, argument) => of(argument, known, parts).through(function)
+    :power(base, exponent) => of(base, known, parts).raised(of(exponent, known, parts))
+    :negative(inner) => of(inner, known, parts).negated()
+    :product(left, right) => of(left, known, parts).times(of(right, known, parts))
+    :quotient(left, right) => of(left, known, parts).over(of(right, known, parts))
+    :sum(left, right) => of(left, known, parts).plus(of(right, known, parts))
+    :difference(left, right) => of(left, known, parts).plus(of(right, known, parts).negated())
   }
+
+  if parts == :limited and value.is_too_large() { fail NoValue.too_large }
+  value
 }
+
+fn Value.is_too_large(self) -> Bool { not @is_vague() and not @amount.to_float().is_finite() }
+
+fn Value.is_shown_as_zero(self) -> Bool { @amount.to_float().abs() < F64.smallest_normal() }
 
 // Why it can't be shown.
 fn Value.flaw(self) -> NoValue? {
-  if @is_zero() or @spread(@amount) <= most_shown_spread { none } else { :too_inexact }
+  if @is_shown_as_zero() { return none }
+  if @is_too_large() { return :too_large }
+  if @spread(@amount) > most_shown_spread { :too_inexact } else { none }
 }
 
 // Fails unless it can be shown.
@@ -249,7 +262,7 @@ fn signed(take size: Expression, is_negative: Bool) -> Expression {
 pub fn Value.shown(self) -> Expression {
   require @flaw() is none
 
-  amount = @amount.to_float()
+  amount = if @is_shown_as_zero() { 0.0 } else { @amount.to_float() }
   (all, exponent) = amount.abs().decimal_digits() else panic("a value is finite")
   six = Digits { digits: all, exponent }.rounded_to(6)
   magnitude = six.exponent + six.count() - 1

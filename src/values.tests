@@ -8,7 +8,7 @@ type HasVariables {}
 fn value_of(text: Str) -> Value {
   formula = formulas.parse(text)
   if not formula.variables.is_empty() { fail HasVariables {} }
-  of(formula.expression(), Map()).checked()
+  of(formula.expression(), Map(), :limited).checked()
 }
 
 fn shown(text: Str) -> Text { "{value_of(text).shown()}" }
@@ -67,6 +67,19 @@ test "a small value isn't noise" {
   expect shown("sin(10^15)") == "0.858273"
 }
 
+test "a tiny part keeps its digits, or at least a bound on its size" {
+  expect shown(each("10^-400*10^200*10^200", "exp(-10^6)/exp(-10^6)", "10^200*sqrt(10^-400)"))
+    == "1"
+  expect shown("ln(exp(-1000))") == "-1000"
+  expect value_of(each("sqrt(-10^-400)", "(-2)^10^-400")) fails :undefined
+  expect value_of(each("1/10^-400", "10^400/10^399")) fails :too_large
+
+  faint = "exp(-10^20)"
+  expect shown(each(faint, "sqrt({faint})", "10^300*sin({faint})", "{faint} - {faint}^2")) == "0"
+  expect shown(each("1 - {faint}", "2^{faint}")) == "1"
+  expect value_of(each("{faint}/{faint}^2", "ln({faint})", "{faint}^10^-20")) fails :too_inexact
+}
+
 test "the rule has the limits that README.md gives" {
   expect shown(each("1 + 10^-16 - 1", "exp(-1000)")) == "0"
   expect shown("1 + pi/10^12 - 1") == "3.14159*10^-12"
@@ -114,7 +127,9 @@ test "what's undefined has no value, even by noise" {
 test "a long chain of formulas doesn't lose a value that's accurate" {
   step = formulas.parse("2.5*x*(1 - x)").expression()
   var x = value_of("0.1")
-  for _ in 0..200 { x = of(step, Map.of_pairs([(Name { base: "x" }, x)])) }
+  for _ in 0..200 {
+    x = of(step, Map.of_pairs([(Name { base: "x" }, x)]), :limited)
+  }
 
   expect "{x.shown()}" == "0.6"
 }
@@ -127,7 +142,7 @@ test "what's shown is what the model finds, to six digits" (seed: u64) {
       model = sample_formulas.slope_at(expression, x, y) else continue
       known =
         Map.of([("x", x), ("y", y)], ((base, amount)) => (Name { base }, value_of("{amount}")))
-      found = of(expression, known) catch reason {
+      found = of(expression, known, :limited) catch reason {
         // The model takes 0^0 to be 1.
         expect reason == :undefined and "{expression}".has('^')
         continue

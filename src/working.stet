@@ -51,17 +51,10 @@ fn slope_of(problem: Problem, point: Point, line: BranchLine) -> Value {
   what = "{notation.of_branch(problem, line.branch)}"
 
   // Either way, the derivative that's shown has to be defined.
-  as_shown = point.value_of(line.derivative, what)
+  as_shown = point.value_of(line.derivative, what, :any_size)
   typed =
     problem.givens.with_constants_typed(problem.name(line.branch.function)) else return as_shown
-
-  // The exact numbers may be too long for a float, though their quotient isn't.
-  point.value_of(
-    calculus.derivative(typed, problem.name(line.branch.input)),
-    what,
-  ) catch Gap.no_value(_, :too_large) {
-    as_shown
-  }
+  point.value_of(calculus.derivative(typed, problem.name(line.branch.input)), what, :any_size)
 }
 
 // The total comes from the branches' full values, and not from the rounded ones that are shown.

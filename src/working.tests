@@ -88,6 +88,13 @@ test "a branch that's in no term needs no value" {
   expect added("z = t^n; find dz/dt; at t = -2, n = 3").last() == "∂z/∂t = n*t^(n - 1) = 12"
 }
 
+test "a derivative or a term may have a part that's too large to show" {
+  expect added("y = (x/a)^102; find dy/dx; at x = 8900, a = 10000").last()
+    == "∂y/∂x = 102*x^101/a^102 = 7.88843*10^-8"
+  rates = "dz/dx = 10^200, dx/du = 10^200, du/dt = 10^-300"
+  expect added("z on x; x on u; u on t; find dz/dt; at {rates}")[0].ends_with(" = 1*10^100")
+}
+
 test "a total that's too large is refused" {
   expect refusal_of("z on x; x on t; find dz/dt; at dz/dx = 10^200, dx/dt = 10^200")
     == "at this point, dz/dt is too large to work out"
