@@ -506,3 +506,17 @@ test "a derivative whose exact numbers have hundreds of digits is worked out" wi
       == failure(1, "at this point, dy/dx is too large to work out")
   })
 }
+
+test "a formula that's undefined is refused, with or without a point" with scenarios {
+  (formula, flaw) = each(
+    ("x/(2 - 2)", "divides by 2 - 2, which is 0"),
+    ("x*0^0", "has 0^0"),
+    ("(-8)^(1/3)*x", "has (-8)^(1/3)"),
+    ("0*x/0", "divides by 0"),
+  )
+  rest = each("", "--text", "--text 'at x = 1'")
+  with_tool(() => {
+    expect run_command("'y = {formula}' 'find dy/dx' {rest}")
+      == failure(1, "y is undefined, since its formula {flaw}")
+  })
+}
