@@ -1,3 +1,4 @@
+import random
 import ./samples { problem_of }
 
 fn refusal_of(text: Str) -> Text {
@@ -169,4 +170,73 @@ test "a constant's name is checked as a variable's is" {
     == "e has its own meaning in a list with a "
       + "formula or point, so it can't be one of your constants"
   expect refusal_of("z = omega*k1*t; constants ω, k_1; find dz/dt") == "accepted"
+}
+
+// Puts the part at a random depth of a formula that's otherwise defined for some x.
+fn around(part: Str, edit rng: random.Rng) -> Text {
+  frames: List<Text> = [
+    "0*#", "x - #", "-#", "x^#", "#^x", "#^3", "x/(x + #)", "atan(#)", "(x - x)*#", "k*#",
+    "10^400 + #", "sin(10^20)*#", "# - 9^9^9^9",
+  ]
+  var formula: Text = part
+  for _ in 0..rng.below(4) {
+    formula = frames[rng.below(frames.size)].replace("#", "({formula})")
+  }
+
+  "w = {formula} + k*x; constant k; z = x^2; find dz/dx"
+}
+
+test "a fixed part that's undefined, or a divisor that's 0, is refused wherever it is" (seed: u64) {
+  var rng = random.new(seed)
+  for part in [
+    "0^0",
+    "0^-pi",
+    "(-8)^(1/3)",
+    "(-2)^pi",
+    "sqrt(-1)",
+    "ln(0)",
+    "ln(1 - e)",
+    "tan(pi/2)",
+    "1/0",
+    "ln(-10^400)",
+    "sqrt(-10^-400)",
+    "sqrt(1 - (1 + 10^-40))",
+    "x/0",
+    "k/-0.0",
+    "x/sin(pi)",
+    "x/ln(1)",
+    "x/(0.1 + 0.2 - 0.3)",
+    "x/(sqrt(2)^2 - 2)",
+    "x/(10^400 - 10^400)",
+    "x/(0*9^9^9^9)",
+    "sin(10^20)/0",
+  ] {
+    expect refusal_of(around(part, edit rng)).starts_with("w is undefined, since its formula ")
+  }
+}
+
+test "any other is accepted, however large or small" (seed: u64) {
+  var rng = random.new(seed)
+  for part in [
+    "0^2",
+    "0/2",
+    "sqrt(0)",
+    "(-8)^(6/3)",
+    "10^400",
+    "9^9^9^9",
+    "x/10^400",
+    "x/10^-400",
+    "ln(10^-400)",
+    "(10^-400)^0",
+    "x/exp(-10^20)",
+    "x/sin(10^20)",
+    "x/(1 + 10^-40 - 1)",
+    "ln(10^20 + 1 - 10^20)",
+    "x/(x - x)",
+    "x/(0*k)",
+    "ln(k - k)",
+    "0^x",
+  ] {
+    expect refusal_of(around(part, edit rng)) == "accepted"
+  }
 }
