@@ -1,9 +1,7 @@
 # Notes
 
 ## Open questions about the spec
-- **Should a total be given where only a constant's letter makes a derivative undefined?** With
-  `y = x^n`, `n*x^(n - 1)` has `0^0` in it at n = 1 and x = 0. That's refused, though typing 1 for n
-  gives a total of 1.
+None.
 
 ## Rules that must always hold
 1. Every path from my function to my variable gives exactly one term, and there are no other terms.
@@ -82,6 +80,10 @@
 - A derivative is said of the points where its formula is defined, so `x/x` gives 0. Its value is that
   of the expression that's shown. So `sqrt(x^4)` is refused at 0, though its slope there is 0, and
   `x^1.5` gets its one-sided slope.
+- Every formula is checked for an undefined part, even one that's on no path. The part's numbers are
+  combined exactly first, so without a point `x/(1 + 10^-20 - 1)` is accepted. The rule for noise
+  applies to what's left, so `x/sin(pi)` is refused, and so is `x/ln(1 + 10^-20)`. A part that can't be
+  worked out, such as `ln(sin(10^20))` or `ln(-9^9^9^9)`, is refused only at a point.
 - A step is left out as a repeat if the same left side has already been given it, and a line goes with
   its last step. So nothing follows `dy/dx = 2*x = 6` when that branch is the whole answer, and
   `dz/dt = 2 · 3` is followed by `dz/dt = 6`.

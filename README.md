@@ -71,8 +71,12 @@ With a point, every formula and every branch of a term needs a value, or the lis
 A formula has decimal numbers, names, parentheses, `+ - * / ^`, `pi`, `e`, and `sin`, `cos`, `tan`,
 `atan`, `exp`, `ln` and `sqrt` with parentheses. A list with a formula or point can't use those words
 as variables. Angles are in radians, `-x^2` is `-(x^2)`, and `^` groups from the right. Every product
-needs its `*`, so `2x` is refused, and so is `xy` in a list that has x and y. A negative number to a
-power that isn't whole, such as `(-8)^(1/3)`, is refused as undefined, and so is `0^0`.
+needs its `*`, so `2x` is refused, and so is `xy` in a list that has x and y.
+
+With or without a point, a formula is refused if a part of it that has no variable or named constant
+is undefined, or is a divisor equal to 0, as in `x/(2 - 2)`. `0^0` is undefined, and so is a negative
+number to a power that isn't whole, such as `(-8)^(1/3)`. Others, such as `x/(x - x)`, are caught only
+at a point. Without one, a part that's only very large or small, such as `10^400`, is accepted.
 
 **The rule for a missing `*`** is that a name with two or more letters, counting those in its
 subscript, is refused if it stands nowhere but on the right of formulas. That catches `xe^y`, `πr^2`,
@@ -194,6 +198,7 @@ claims of Stet's graph library.
   compared with arithmetic that has 200 digits, and may be refused only if 17 wouldn't do. The program finds the
   digits that are lost by repeating each step with exaggerated errors, which gives an estimate with a
   wide margin, and not a bound.
+- That a formula with an undefined part is refused, and that no formula or value crashes the program.
 - That a total is the same as with the constants' values typed in, on random formulas and exercises.
   That the page lists the constants, and that its pictures are those of the list without them.
 - That the finished page shows the same formulas, that both pictures have a labeled line for each

@@ -3,6 +3,7 @@ import ./expressions { Constant, Function }
 import ./formulas { Formula }
 import ./names { Name }
 import ./statements { Entry, Quantity }
+import ./undefined { Flaw }
 
 // What only a variable can do.
 pub table Role | phrase: Str {
@@ -25,6 +26,7 @@ pub type Misuse =
   | not_a_variable(constant: Name, Role)
   | unused_constant(Name)
   | only_constants(function: Name)
+  | undefined(function: Name, Flaw)
 
 Misuse is Shown {
   fn text(self) -> Text {
@@ -51,6 +53,7 @@ Misuse is Shown {
       :unused_constant(constant) => "{constant} is listed as a constant, but no formula uses it"
       :only_constants(function) => "the formula for {function} has constants but no variable; "
         + "write it out where {function} is used, or make {function} a constant instead"
+      :undefined(function, flaw) => "{function} is undefined, since its formula {flaw}"
     }
   }
 }
@@ -167,6 +170,12 @@ pub fn Givens.check_constants(self) {
 
   for name in @constants {
     if unused.has(name) { fail Misuse.unused_constant(name) }
+  }
+}
+
+pub fn Givens.check_defined(self) {
+  for function, formula in @formulas {
+    if undefined.find(formula.expression()) is some(flaw) { fail Misuse.undefined(function, flaw) }
   }
 }
 

@@ -519,6 +519,7 @@ pub fn Draft.finish(take self) -> Problem {
   }
 
   @check_point()
+  @givens.check_defined()
   @to_problem()
 }
 

@@ -3,6 +3,7 @@ import math
 import random
 import ./expressions { Expression, Function }
 import ./names { Name }
+import ./undefined
 
 const numbers: List<Text> = ["0", "1", "1", "2", "2", "3", "10", "0.5", "1.25"]
 
@@ -29,6 +30,14 @@ pub fn expression(edit rng: random.Rng, depth: Int) -> Expression {
     6 => :power(left, leaf(edit rng))
     7 => :negative(left)
     else => :call(Function.all[rng.below(Function.all.size)], left)
+  }
+}
+
+// Like `expression`, but never one that the program refuses as undefined at every point.
+pub fn defined_expression(edit rng: random.Rng, depth: Int) -> Expression {
+  loop {
+    drawn = expression(edit rng, depth)
+    if undefined.find(drawn) is none { return drawn }
   }
 }
 

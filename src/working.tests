@@ -1,4 +1,5 @@
 import random
+import ./givens
 import ./plain_text
 import ./point
 import ./sample_formulas
@@ -158,7 +159,7 @@ test "a derivative with a constant has to be defined as it's shown" {
 }
 
 fn total_for(text: Str) -> Expression? {
-  problem = problem_of(text)
+  problem = problem_of(text) catch givens.Misuse.undefined(_, _) { return none }
   of(problem, point.of(problem)).total catch _ { none }
 }
 
@@ -200,7 +201,9 @@ test "no formula or value crashes the working, however extreme" (seed: u64) {
       formula = "x{step.repeat(min(1 + rng.below(40), 190 / step.size))} + y"
       point = "at y = {amount}, x = {extremes[rng.below(extremes.size)]}"
       verdict = refusal_of("z = {formula}; constant y; find dz/dx; {point}")
-      expect verdict == "accepted" or verdict.starts_with("at this point, ")
+      expect verdict == "accepted"
+        or verdict.starts_with("at this point, ")
+        or verdict.starts_with("z is undefined, ")
     }
   }
 }

@@ -194,8 +194,8 @@ test "with no point, the page ends with the derivatives" {
 
 test "nothing on a worked page is covered or cut off, and it has no * or ^" (seed: u64) {
   var rng = random.new(seed)
-  top = sample_formulas.expression(edit rng, depth: 4)
-  inner = "{sample_formulas.expression(edit rng, depth: 3)}".replace("y", "g_j")
+  top = sample_formulas.defined_expression(edit rng, depth: 4)
+  inner = "{sample_formulas.defined_expression(edit rng, depth: 3)}".replace("y", "g_j")
   listed = "z on x, y; z = {top} + x; y = {inner} - g_j; x on g_j; find dz/dg_j"
   problem = problem_of("{listed}; at x = 1/3, g_j = sqrt(2), dx/dg_j = -2^-30")
   sheet = worked_page(problem) catch _ { worked_page(problem_of(listed)) }

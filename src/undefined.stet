@@ -1,0 +1,77 @@
+// Finds a part of a formula that makes it undefined at every point. It looks only at fixed parts,
+// which have no variable or named constant.
+import ./algebra
+import ./expressions { Expression, Function }
+import ./tidying { Style }
+import ./values
+
+pub type Flaw = no_value(part: Expression) | zero_divisor(Expression)
+
+// It follows "its formula".
+Flaw is Shown {
+  fn text(self) -> Text {
+    match self {
+      :no_value(part) => "has {part}"
+      :zero_divisor(:number(digits)) => "divides by {digits}"
+      :zero_divisor(divisor) => "divides by {divisor}, which is 0"
+    }
+  }
+}
+
+// Combines its numbers exactly, so that a small difference between them isn't taken for noise. That
+// could hide a flaw, so the part has to have been checked.
+fn combined(part: Expression) -> Expression { Style.fractions.sum(algebra.of(part)) }
+
+// A part that's too large or too inexact to work out may well be defined.
+fn is_undefined(step: Expression) -> Bool {
+  _ = values.of(step, Map(), :any_size) catch cause { return cause == :undefined }
+  false
+}
+
+// It's safe in any step, which spares most formulas the arithmetic.
+fn is_positive_number(part: Expression) -> Bool {
+  part is :constant(_) or (part is :number(digits) and digits.bytes.any(c => c is '1'..='9'))
+}
+
+fn check_call(function: Function, argument: Expression) {
+  if not is_positive_number(argument) and is_undefined(:call(function, combined(argument))) {
+    fail Flaw.no_value(:call(function, argument))
+  }
+}
+
+fn check_power(base: Expression, exponent: Expression) {
+  if not is_positive_number(base) and is_undefined(:power(combined(base), combined(exponent))) {
+    fail Flaw.no_value(:power(base, exponent))
+  }
+}
+
+fn check_divisor(divisor: Expression) {
+  if not is_positive_number(divisor) and is_undefined(:quotient(:number("1"), combined(divisor))) {
+    fail Flaw.zero_divisor(divisor)
+  }
+}
+
+// Fails with the innermost flaw. Otherwise, it says whether the part is fixed.
+fn check(part: Expression) -> Bool {
+  match part {
+    :number(_) | :constant(_) => true
+    :variable(_) => false
+    :negative(inner) => check(inner)
+    :call(function, argument) => {
+      is_fixed = check(argument)
+      if is_fixed { check_call(function, argument) }
+      is_fixed
+    }
+    :power(a, b) | :product(a, b) | :quotient(a, b) | :sum(a, b) | :difference(a, b) => {
+      (is_a_fixed, is_b_fixed) = (check(a), check(b))
+      if part is :quotient(_, _) and is_b_fixed { check_divisor(b) }
+      if part is :power(_, _) and is_a_fixed and is_b_fixed { check_power(a, b) }
+      is_a_fixed and is_b_fixed
+    }
+  }
+}
+
+pub fn find(formula: Expression) -> Flaw? {
+  _ = check(formula) catch flaw { return flaw }
+  none
+}
