@@ -122,25 +122,40 @@ pub const pi: Wide = joined(3.141592653589793, 1.2246467991473532e-16, 0)
 const half_pi: Wide = pi.over(of(2.0))
 const ln_2: Wide = joined(0.6931471805599453, 2.3190468138462996e-17, 0)
 
-// 1/n! for each n in steps of `stride`, as far as the series below need.
-fn series(first: Int, stride: Int, last: Int) -> List<Wide> {
-  var coefficients = List<Wide>(), factorial = one
+// The two floats that add up to it.
+fn Wide.unscaled(self) -> (F64, F64) { (@high.ldexp(@exponent), @low.ldexp(@exponent)) }
+
+// 1/n! for each n in steps of `stride`, as far as the functions below need.
+fn series(first: Int, stride: Int, last: Int) -> List<(F64, F64)> {
+  var coefficients = List<(F64, F64)>(), factorial = one
   for n in 0..=last {
-    if n >= first and (n - first) % stride == 0 { coefficients.push(one.over(factorial)) }
+    if n >= first and (n - first) % stride == 0 {
+      coefficients.push(one.over(factorial).unscaled())
+    }
+
     factorial = factorial.times(of(F64(n + 1)))
   }
 
   coefficients
 }
 
-const exp_series: List<Wide> = series(first: 0, stride: 1, last: 23)
-const sin_series: List<Wide> = series(first: 1, stride: 2, last: 27)
-const cos_series: List<Wide> = series(first: 0, stride: 2, last: 28)
+const exp_series = series(first: 0, stride: 1, last: 23)
+const sin_series = series(first: 1, stride: 2, last: 27)
+const cos_series = series(first: 0, stride: 2, last: 28)
 
-fn polynomial(coefficients: [Wide], x: Wide) -> Wide {
-  var total = zero
-  for coefficient in reverse coefficients { total = total.times(x).plus(coefficient) }
-  total
+// The size of x is below 1 and the sum is near 1, so this needs no exponents, and is several times
+// as fast as `times` and `plus` would be.
+fn polynomial(coefficients: [(F64, F64)], x: Wide) -> Wide {
+  (x_high, x_low) = x.unscaled()
+  var high = 0.0, low = 0.0
+  for (term_high, term_low) in reverse coefficients {
+    product = high * x_high
+    (sum, rest) = split_sum(product, term_high)
+    low = rest + term_low + high.mul_add(x_high, -product) + (high * x_low + low * x_high)
+    high = sum
+  }
+
+  joined(high, low, 0)
 }
 
 // Each function's error is no more than a change in the 31st digit of its argument and of its
