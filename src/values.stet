@@ -33,9 +33,10 @@ const most_nudge = 1e-29
 const most_shown_spread = 1e-7
 const most_spread = 0.01
 
-// A difference that's a smaller share of its terms than this is beyond about 16 digits. It's taken
-// for noise if the terms are known that well, which their trials show at about 100 times the share.
+// A difference that's a smaller share of its terms than this is beyond about 16 digits.
 const noise = F64.epsilon() / 2.0
+
+// It's taken for noise only if it's known that well. The trials exaggerate, so they get more room.
 const most_noise_spread = 1e-14
 
 // An angle that's less certain than this has no sine worth showing.
@@ -189,14 +190,29 @@ fn Value.through(self, function: Function) -> Value {
   }
 }
 
+fn ten_to(power: Int) -> Value { whole(10).raised(whole(power)) }
+
+// A float holds a group of digits exactly, and three groups are more than a wide one does.
+const group_size = 15
+
 fn of_decimal(digits: Str) -> Value {
+  (before, after) = digits.cut('.')
+  all = before + (after else "")
+  first = all.bytes.skip(0, "0")
+  kept = all.bytes[first..].first_items(3 * group_size)
   var value = zero
-  for digit in digits.bytes {
-    if digit.to_digit(10) is some(last) { value = value.times(whole(10)).plus(whole(last)) }
+  for group in kept.chunks(group_size) {
+    number = group.to_int() else panic("it's a decimal number")
+    value = if value.is_zero() {
+      whole(number)
+    } else {
+      value.times(ten_to(group.size)).plus(whole(number))
+    }
   }
 
-  (_, some(places)) = digits.cut('.') else return value
-  value.over(whole(10).raised(whole(places.size)))
+  shift = before.size - first - kept.size
+  if shift == 0 { return value }
+  if shift > 0 { value.times(ten_to(shift)) } else { value.over(ten_to(-shift)) }
 }
 
 // How large the parts of an expression may be. What the tutor types has to stay within 10^308, but

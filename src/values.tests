@@ -31,6 +31,9 @@ test "a value has six significant digits, and a power of ten if it's very large 
     ("1.234565", "1.23457"),
     ("1.234555 + 0.00001", "1.23457"),
     ("1.797693*10^308", "1.79769*10^308"),
+    ("00{"123456789".repeat(20)}.5", "1.23457*10^179"),
+    ("0.{"0".repeat(60)}{"987654321".repeat(9)}", "9.87654*10^-61"),
+    ("1.0000000000000012345678900000000000000000000000009 - 1", "1.23457*10^-15"),
   ] {
     expect shown(text) == expected
   }
