@@ -2,7 +2,6 @@
 // in a few trials, with far more rounding error than it really has, put in at random. The trials go
 // through every later formula, so they grow apart just where errors grow, and close up where those
 // cancel. A bound for each value couldn't do that, and would soon outgrow a value that's accurate.
-import arrays
 import random
 import ./expressions { Expression, Function }
 import ./names { Name }
@@ -111,7 +110,9 @@ fn Value.settled_or_zero(self, scale: Wide) -> Value {
 
 fn Value.negated(self) -> Value {
   if @is_vague() { return self }
-  Value { amount: @amount.negated(), trials: arrays.map(@trials, trial => trial.negated()) }
+  var value = Value { ..self, amount: @amount.negated() }
+  for edit trial in value.trials { trial = trial.negated() }
+  value
 }
 
 pub fn Value.plus(self, other: Value) -> Value {
