@@ -87,6 +87,8 @@ None.
 - A step is left out as a repeat if the same left side has already been given it, and a line goes with
   its last step. So nothing follows `dy/dx = 2*x = 6` when that branch is the whole answer, and
   `dz/dt = 2 · 3` is followed by `dz/dt = 6`.
+- A value is shown with all six digits or refused, and never with fewer. A part that has lost its
+  digits stops nothing if it's too small to change them. An angle above about 10^16 is refused.
 - A value that's halfway is rounded away from 0, and its size is judged after rounding, so 999999.5
   is `1*10^6`.
 - A derivative that's the whole of a line isn't a factor, and gets no parentheses.

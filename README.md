@@ -137,7 +137,8 @@ long formula is too large.
 At the limits, `--text` took up to 5 seconds, and a worksheet up to 1.2 GB of memory for a 250 MB SVG.
 A network with hundreds of long branches that cross can take minutes to draw. The worst formulas
 tried, 200 towers of 100 powers each, took 3 seconds as text, and a minute and 5.3 GB for a 1 GB SVG.
-With a constant at each level, whose value had 196 characters, they took 46 seconds as text.
+At a point they took 6 seconds as text, or two and a half minutes with a constant at every other
+level whose value was itself such a tower.
 
 ## How sure it is
 
@@ -195,9 +196,9 @@ claims of Stet's graph library.
   held variables, with a separate calculation in Python. Typeset formulas are read back from where
   their marks are, and have to give the same values.
 - That only a value's last digit may be off. Long chains, small differences and tiny parts are
-  compared with arithmetic that has 200 digits, and may be refused only if 17 wouldn't do. The program finds the
-  digits that are lost by repeating each step with exaggerated errors, which gives an estimate with a
-  wide margin, and not a bound.
+  compared with arithmetic that has 200 digits, and may be refused only if 17 wouldn't do. The program
+  finds how many digits are lost by repeating each step with exaggerated errors. That gives an
+  estimate with a wide margin, and not a bound.
 - That a formula with an undefined part is refused, and that no formula or value crashes the program.
 - That a total is the same as with the constants' values typed in, on random formulas and exercises.
   That the page lists the constants, and that its pictures are those of the list without them.
