@@ -1,12 +1,8 @@
 import random
 import ./sample_formulas
+import ./samples { refusal_of }
 
 fn tree(text: Str) -> Expression { read_all(text).0 }
-
-fn refusal_of(text: Str) -> Text {
-  _ = parse(text) catch e { return "{e}" }
-  "accepted"
-}
 
 test "operators group as in a textbook" {
   (bare, grouped) = each(
@@ -31,12 +27,12 @@ test "the variables are in order of first appearance, however they're spelled" {
 test "a product without its * is refused, with advice" {
   text =
     each("2x", "x y", "2 3", "2(x)", "x(y + 1)", "(x)(y)", "(x)2", "2pi", "pi(x)", "x2y", "1e5")
-  expect refusal_of(text).contains("put * ")
-  expect refusal_of("1 + 2 x")
+  expect refusal_of(parse, text).contains("put * ")
+  expect refusal_of(parse, "1 + 2 x")
     == "nothing joins '1 + 2' and 'x'; put * between them if they're multiplied"
 }
 
-test "any other mistake says what it is" {
+test "a formula that can't be read is refused with the kind of mistake" {
   expect parse(each("", "x +", "x^", "-", "sin(")) fails :unfinished
   expect parse(each("(x", "sin((x)")) fails :unclosed
   expect parse(
@@ -50,12 +46,12 @@ test "any other mistake says what it is" {
 
 test "a formula may have 200 characters, however many bytes they take" {
   full = "θ+".repeat(99) + "10"
-  expect refusal_of("  {full} ") == "accepted"
+  expect refusal_of(parse, "  {full} ") == "accepted"
   expect parse("{full}0") fails :too_long
-  expect refusal_of("(".repeat(99) + "xy" + ")".repeat(99)) == "accepted"
+  expect refusal_of(parse, "(".repeat(99) + "xy" + ")".repeat(99)) == "accepted"
 }
 
-test "no text causes a panic" (text: Text) {
+test "no text crashes the reading of a formula" (text: Text) {
   _ = parse(text) catch _ {}
 }
 

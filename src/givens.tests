@@ -1,10 +1,5 @@
 import random
-import ./samples { problem_of }
-
-fn refusal_of(text: Str) -> Text {
-  _ = problem_of(text) catch e { return "{e}" }
-  "accepted"
-}
+import ./samples { problem_of, refusal_of }
 
 test "a formula's inputs are its variables, in order of first appearance" {
   expect problem_of("z = y^2*x + y; y = s*t; x on t; find dz/dt").variables
@@ -15,26 +10,29 @@ test "'on' statements give the inputs instead, before or after the formula" {
   text = each("z on y; z on x; z = x^2", "z = x^2; z on y, x", "z on y; z = x^2; z on x")
   problem = problem_of("{text}; find dz/dy")
   expect problem.variables[problem.top].inputs.map(input => problem.name(input).base) == ["y", "x"]
-  expect refusal_of("{text.replace("^2", "*u")}; find dz/dy")
+  expect refusal_of(problem_of, "{text.replace("^2", "*u")}; find dz/dy")
     == "the formula for z uses u, which isn't one of the inputs listed with 'on'"
 }
 
 test "a function has one formula, which can't go in a circle" {
-  expect refusal_of("x1 = t; x_1 = t") == "x_1 already has a formula"
-  expect refusal_of("z = z + t; find dz/dt") == "the dependencies go in a circle: z on z"
+  expect refusal_of(problem_of, "x1 = t; x_1 = t") == "x_1 already has a formula"
+  expect refusal_of(problem_of, "z = z + t; find dz/dt")
+    == "the dependencies go in a circle: z on z"
 }
 
 test "a formula's own words are variables only in a list with no formula" {
   word = each("pi", "e", "sin", "cos", "tan", "atan", "exp", "ln", "sqrt")
-  expect refusal_of("z on t, {word}; find dz/dt") == "accepted"
+  expect refusal_of(problem_of, "z on t, {word}; find dz/dt") == "accepted"
   for use in ["w on {word}", "{word} on t", "{word} = t", "hold {word}"] {
-    expect refusal_of("z = t; {use}; find dz/dt").starts_with("{word} has its own meaning")
+    expect refusal_of(problem_of, "z = t; {use}; find dz/dt")
+      .starts_with("{word} has its own meaning")
   }
 }
 
 test "a formula's names can't look like each other, or like its own words" {
-  expect refusal_of("z = x*\u{445}; find dz/dx").starts_with("x and \u{445} look alike")
-  expect refusal_of("z = e^x + \u{435}; find dz/dx").starts_with("\u{435} and e look alike")
+  expect refusal_of(problem_of, "z = x*\u{445}; find dz/dx").starts_with("x and \u{445} look alike")
+  expect refusal_of(problem_of, "z = e^x + \u{435}; find dz/dx")
+    .starts_with("\u{435} and e look alike")
 }
 
 test "one-letter variables that are run together are refused, before the mistakes that follow" {
@@ -45,10 +43,11 @@ test "one-letter variables that are run together are refused, before the mistake
     ("z = rtheta; w on r, θ", "r*θ"),
     ("z = at; a = t", "a*t"),
   )
-  expect refusal_of("{text}; find dz/dt").contains("looks like a product; write {product},")
+  expect refusal_of(problem_of, "{text}; find dz/dt")
+    .contains("looks like a product; write {product},")
 }
 
-test "other long names are variables, once they're listed" {
+test "a long name that isn't a product of variables is a variable, once it's listed" {
   text = each(
     "z = xu*y*x; xu on s",
     "z = x_y*x*y; x_y on s",
@@ -57,7 +56,7 @@ test "other long names are variables, once they're listed" {
     "z = tau*t*a*u*x",
     "z = x*y; xy = x",
   )
-  expect refusal_of("{text}; find dz/dx") == "accepted"
+  expect refusal_of(problem_of, "{text}; find dz/dx") == "accepted"
 }
 
 // Each name is given with how many letters it has.
@@ -88,7 +87,7 @@ test "a name of several letters has to stand somewhere besides the right of form
   (name, letters) = sample_names[each(0..sample_names.size)]
   start = "z = x*{name}; x on t"
   for place in ["", "w = {name}^2", "title {name}", "# {name} on t"] {
-    verdict = refusal_of("{start}; {place}; find dz/dt")
+    verdict = refusal_of(problem_of, "{start}; {place}; find dz/dt")
     expect if letters > 1 { verdict.contains("add the *") } else { verdict == "accepted" }
   }
 
@@ -100,11 +99,11 @@ test "a name of several letters has to stand somewhere besides the right of form
     "hold {name}",
     "at {name} = 1",
   ] {
-    expect refusal_of("{start}; {place}; find dz/dt") == "accepted"
-    expect refusal_of("{place}; {start}; find dz/dt") == "accepted"
+    expect refusal_of(problem_of, "{start}; {place}; find dz/dt") == "accepted"
+    expect refusal_of(problem_of, "{place}; {start}; find dz/dt") == "accepted"
   }
 
-  expect refusal_of("{start}; find dz/d{name}") == "accepted"
+  expect refusal_of(problem_of, "{start}; find dz/d{name}") == "accepted"
 }
 
 test "a point gives each value and rate once, and only where there's no formula" {
@@ -119,13 +118,15 @@ test "a point gives each value and rate once, and only where there's no formula"
     ("at q = 1", "q isn't in any of the dependencies"),
     ("at dx/dq = 1", "q isn't in any of the dependencies"),
   )
-  expect refusal_of("{point}; z = x^2; x on t; t on s1; find dz/dt") == verdict
+  expect refusal_of(problem_of, "{point}; z = x^2; x on t; t on s1; find dz/dt") == verdict
 }
 
-test "a point's names are checked too, even with no formula" {
-  expect refusal_of("z on e; at dz/de = 1; find dz/de").starts_with("e has its own meaning")
-  expect refusal_of("z on x; at \u{445} = 1; find dz/dx").starts_with("x and \u{445} look alike")
-  expect refusal_of("z = xy; at x = 1, y = 2; find dz/dx").contains("write x*y")
+test "a point's names are checked, even with no formula" {
+  expect refusal_of(problem_of, "z on e; at dz/de = 1; find dz/de")
+    .starts_with("e has its own meaning")
+  expect refusal_of(problem_of, "z on x; at \u{445} = 1; find dz/dx")
+    .starts_with("x and \u{445} look alike")
+  expect refusal_of(problem_of, "z = xy; at x = 1, y = 2; find dz/dx").contains("write x*y")
 }
 
 test "a constant is no variable, wherever it's named, and the others keep their order" {
@@ -151,25 +152,30 @@ test "a constant can't do what a variable does" {
     ("at dk/dt = 0; find dz/dt", "be part of a derivative"),
     ("at dx/dk = 0; find dz/dt", "be part of a derivative"),
   )
-  expect refusal_of("z = k*x; x on t; {text}; constant k")
+  expect refusal_of(problem_of, "z = k*x; x on t; {text}; constant k")
     == "k is a constant, so it can't {reason}"
 }
 
 test "a constant needs a formula, and a formula needs a variable" {
-  expect refusal_of("{each("z on t", "z = t", "z = t; at k = 1")}; constant k; find dz/dt")
-    == "k is listed as a constant, but no formula uses it"
-  expect refusal_of("z = w*t; {each("w = m*g", "w on t; w = m*g")}; constants m, g; find dz/dt")
-    .starts_with("the formula for w has constants but no variable")
+  expect refusal_of(
+    problem_of,
+    "{each("z on t", "z = t", "z = t; at k = 1")}; constant k; find dz/dt",
+  ) == "k is listed as a constant, but no formula uses it"
+  expect refusal_of(
+    problem_of,
+    "z = w*t; {each("w = m*g", "w on t; w = m*g")}; constants m, g; find dz/dt",
+  ).starts_with("the formula for w has constants but no variable")
 }
 
 test "a constant's name is checked as a variable's is" {
-  expect refusal_of("z = kx; x on t; constant k; find dz/dt").contains("write k*x")
-  expect refusal_of("z = nR*t; constants n, R; find dz/dt").contains("write n*R")
-  expect refusal_of("z = P*t; constant Rho; find dz/dt").starts_with("P and \u{3a1} look alike")
-  expect refusal_of("z = e*t; constant e; find dz/dt")
+  expect refusal_of(problem_of, "z = kx; x on t; constant k; find dz/dt").contains("write k*x")
+  expect refusal_of(problem_of, "z = nR*t; constants n, R; find dz/dt").contains("write n*R")
+  expect refusal_of(problem_of, "z = P*t; constant Rho; find dz/dt")
+    .starts_with("P and \u{3a1} look alike")
+  expect refusal_of(problem_of, "z = e*t; constant e; find dz/dt")
     == "e has its own meaning in a list with a "
       + "formula or point, so it can't be one of your constants"
-  expect refusal_of("z = omega*k1*t; constants ω, k_1; find dz/dt") == "accepted"
+  expect refusal_of(problem_of, "z = omega*k1*t; constants ω, k_1; find dz/dt") == "accepted"
 }
 
 // Puts the part at a random depth of a formula that's otherwise defined for some x.
@@ -211,11 +217,12 @@ test "a fixed part that's undefined, or a divisor that's 0, is refused wherever 
     "x/(0*9^9^9^9)",
     "sin(10^20)/0",
   ] {
-    expect refusal_of(around(part, edit rng)).starts_with("w is undefined, since its formula ")
+    expect refusal_of(problem_of, around(part, edit rng))
+      .starts_with("w is undefined, since its formula ")
   }
 }
 
-test "any other is accepted, however large or small" (seed: u64) {
+test "a part that isn't surely undefined is accepted, however large or small" (seed: u64) {
   var rng = random.new(seed)
   for part in [
     "0^2",
@@ -237,6 +244,6 @@ test "any other is accepted, however large or small" (seed: u64) {
     "ln(k - k)",
     "0^x",
   ] {
-    expect refusal_of(around(part, edit rng)) == "accepted"
+    expect refusal_of(problem_of, around(part, edit rng)) == "accepted"
   }
 }

@@ -123,7 +123,7 @@ test "each kind of flaw is noticed" {
   expect flaw(Drawing { width: 40, height: 40, marks: [word, each(word, slash)] }) is not none
 }
 
-test "so is text that a plate hides" {
+test "text that a plate hides is noticed as a flaw" {
   start = Point { x: 0, y: 20 }
   word = drawing.Mark.lettering(Lettering {
     text: "x",

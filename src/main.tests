@@ -54,7 +54,7 @@ test "a mistake in the statements exits with 1, and says where it is" with scena
   })
 }
 
-test "each other kind of mistake has its reason too, and gets no formula" with scenarios {
+test "an unreadable statement or a wrong question gets its reason, and no formula" with scenarios {
   (arguments, reason) = each(
     ("'z of x'", "statement 1: expected a statement like 'z on x and y', 'find dz/dt' or 'hold y'"),
     (
@@ -219,7 +219,7 @@ test "a short list can be too large, and --text is suggested only if it works" w
   })
 }
 
-test "any other mistake is reported before the size" with scenarios {
+test "a mistake in the statements is reported before the size" with scenarios {
   (statement, reason) = each(
     ("p on", "statement 1: a variable's name is missing"),
     ("L on a1", "statement 1: L is already listed as depending on a_1"),
@@ -361,7 +361,8 @@ test "a point at which something has no value is refused" with scenarios {
   })
 }
 
-test "so it is before the list is called too large" with scenarios {
+test "a value that's missing or undefined is reported before the list is called too large"
+    with scenarios {
   with_tool(() => {
     expect run_command("-f - 'u = w*k' 'at w = 1'", input: layers()).stderr
       .contains("for k, ∂L/∂a_1,")
@@ -372,7 +373,7 @@ test "so it is before the list is called too large" with scenarios {
   })
 }
 
-test "the worksheet has the working too" with scenarios {
+test "a worksheet with a point has the formulas and the total" with scenarios {
   with_tool(() => {
     printed = run_command("'z = x^2*y' 'x = 3*t' 'y = t^2' 'find dz/dt' 'at t = 2'").stdout
     expect printed.contains(">The formulas</text>") and printed.contains(">288</text>")

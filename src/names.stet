@@ -91,7 +91,7 @@ test "spellings that look alike are one name" {
   expect parse("e\u{301}") == parse("é")
 }
 
-test "other spellings stay apart" {
+test "names that differ by case, a prime or a letter stay apart" {
   expect parse("X") != parse("x")
   expect parse("x'") != parse("x")
   expect parse("thetas") == Name { base: "thetas" }

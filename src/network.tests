@@ -71,6 +71,6 @@ test "each dependency is one line with its own label, and all is legible" (sampl
   expect flaw(diagram.draw(cells)) is none
 }
 
-test "long names get the room that they need" {
+test "long names get the room that they need in the network" {
   expect flaw(diagram.draw(network_of(problem_of(samples.long_names)))) is none
 }

@@ -21,7 +21,7 @@ test "held variables are a subscript, and still count as inputs" {
   expect expanded("z on x; x on t; hold x; find dz/dt") == `(∂z/∂t)_{x} = 0`
 }
 
-test "what's behind a constant isn't named too" {
+test "a subscript leaves out what's behind a variable that it names" {
   expect expanded("z on x, y; x on t; y on s, t; hold y; find dz/dt")
     == `(∂z/∂t)_{y} = ∂z/∂x · dx/dt`
   expect expanded("z on x, y, w; x, y on t; w on s; hold y; find dz/dt")
@@ -134,9 +134,7 @@ test "each printed term is a chain from a to g, with the right signs" (sample: S
 }
 
 test "the most tangled sample has all of its 32 terms in both forms" {
-  problem = problem_of(
-    "a on b,c,d,e,f,g; b on c,d,e,f,g; c on d,e,f,g; d on e,f,g; e on f,g; f on g; find da/dg"
-  )
+  problem = problem_of(samples.tangled)
   text = chain_rule(problem)
   [long, short] = text.lines() else panic("there are two forms")
   expect read_terms(long, is_factored: false).size == 32

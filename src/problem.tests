@@ -1,9 +1,4 @@
-import ./samples { problem_of }
-
-fn refusal_of(text: Str) -> Text {
-  _ = problem_of(text) catch e { return "{e}" }
-  "accepted"
-}
+import ./samples { problem_of, refusal_of }
 
 test "statements may come in any order, and a function's inputs add up" {
   problem = problem_of("hold y; find dz/dt; x on t; z on x; z on y; title Heat")
@@ -17,24 +12,25 @@ test "statements may come in any order, and a function's inputs add up" {
 }
 
 test "a circle is refused, even one that the derivative doesn't touch" {
-  expect refusal_of("z on z, t; find dz/dt") == "the dependencies go in a circle: z on z"
-  expect refusal_of("z on t; a on b; b on c; c on a; find dz/dt")
+  expect refusal_of(problem_of, "z on z, t; find dz/dt")
+    == "the dependencies go in a circle: z on z"
+  expect refusal_of(problem_of, "z on t; a on b; b on c; c on a; find dz/dt")
     == "the dependencies go in a circle: a on b on c on a"
 }
 
 test "an input can't be counted twice, however it's spelled" {
-  expect refusal_of("z on x1, x_1") == "z is already listed as depending on x_1"
-  expect refusal_of("z on theta; z on θ") == "z is already listed as depending on θ"
+  expect refusal_of(problem_of, "z on x1, x_1") == "z is already listed as depending on x_1"
+  expect refusal_of(problem_of, "z on theta; z on θ") == "z is already listed as depending on θ"
 }
 
 test "there's one question, about two related variables" {
   expect problem_of(each("", "z on t")) fails Refusal.no_question
   expect problem_of("z on t; find dz/dt; find dz/dt") fails Refusal.second_question
   expect problem_of("title A; title B") fails Refusal.second_title
-  expect refusal_of("z on t; find dz/ds") == "s isn't in any of the dependencies"
+  expect refusal_of(problem_of, "z on t; find dz/ds") == "s isn't in any of the dependencies"
   expect problem_of("z on t; find dz/dz") fails Refusal.by_itself(_)
-  expect refusal_of("z on t; find dt/dz") == "t doesn't depend on z by any path"
-  expect refusal_of("x, y on t; find dy/dx") == "y doesn't depend on x by any path"
+  expect refusal_of(problem_of, "z on t; find dt/dz") == "t doesn't depend on z by any path"
+  expect refusal_of(problem_of, "x, y on t; find dy/dx") == "y doesn't depend on x by any path"
 }
 
 test "only a variable that the function depends on can be held" {
@@ -138,7 +134,7 @@ test "two names are refused just when they differ by a letter's twin" {
         "accepted"
       }
 
-      expect refusal_of("top on {first}, {second}; find dtop/d{first}") == expected
+      expect refusal_of(problem_of, "top on {first}, {second}; find dtop/d{first}") == expected
     }
   }
 }
@@ -152,21 +148,23 @@ test "a look-alike is named as the mistake, wherever it is" {
     "z on x, t; hold \u{445}; find dz/dt",
     "z on t; hold x, \u{445}",
   )
-  expect refusal_of(text).starts_with("x and \u{445} look alike")
+  expect refusal_of(problem_of, text).starts_with("x and \u{445} look alike")
 }
 
-test "the message has each pair of letters that differ, once" {
-  expect refusal_of("z on Tau_oxo, \u{422}_\u{43e}x\u{43e}")
+test "the message on look-alikes has each pair of letters that differ, once" {
+  expect refusal_of(problem_of, "z on Tau_oxo, \u{422}_\u{43e}x\u{43e}")
     .ends_with("alphabet: Greek \u{3a4} and Cyrillic \u{422}, Latin o and Cyrillic \u{43e}")
 }
 
 test "a Greek letter that's spelled out has look-alikes too" {
-  expect refusal_of("z on chi', \u{441}hi'").starts_with("chi′ and \u{441}hi′ look alike")
-  expect refusal_of("z on v_Rh\u{43e}, v_Rho").starts_with("v_Rh\u{43e} and v_Rho look alike")
-  expect refusal_of("z on P, Rh\u{43e}; find dz/dP") == "accepted"
+  expect refusal_of(problem_of, "z on chi', \u{441}hi'")
+    .starts_with("chi′ and \u{441}hi′ look alike")
+  expect refusal_of(problem_of, "z on v_Rh\u{43e}, v_Rho")
+    .starts_with("v_Rh\u{43e} and v_Rho look alike")
+  expect refusal_of(problem_of, "z on P, Rh\u{43e}; find dz/dP") == "accepted"
 }
 
 test "names that differ in more than their alphabets are accepted" {
   other = each("\u{445}'", "\u{445}1", "\u{425}", "\u{445}x", "x_\u{445}")
-  expect refusal_of("z on x, {other}; find dz/dx") == "accepted"
+  expect refusal_of(problem_of, "z on x, {other}; find dz/dx") == "accepted"
 }

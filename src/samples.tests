@@ -12,8 +12,18 @@ pub fn problem_of(text: Str) -> Problem {
   draft.finish()
 }
 
+// Returns the message with which `stage` refuses the text, or else "accepted".
+pub fn refusal_of<T, E: Shown>(stage: fn(Str) -> T fails E, text: Str) -> Text {
+  _ = stage(text) catch e { return "{e}" }
+  "accepted"
+}
+
 // Two routes to u, and two more from there to t.
 pub const diamonds = "z on x, y; x, y on u; u on p, q; p, q on t; find dz/dt"
+
+// Each variable from a to g depends on all the later ones, which gives 32 paths.
+pub const tangled =
+  "a on b,c,d,e,f,g; b on c,d,e,f,g; c on d,e,f,g; d on e,f,g; e on f,g; f on g; find da/dg"
 
 // Labels of very different widths, one of which has a subscript.
 pub const long_names = """

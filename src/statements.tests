@@ -1,3 +1,5 @@
+import ./samples { refusal_of }
+
 fn named(base: Str) -> Name { Name { base } }
 
 test "a dependency may be written in several ways" {
@@ -20,7 +22,7 @@ test "a derivative may have either sign" {
   expect parse("find dd/dtheta") == :find(named("d"), named("θ"))
 }
 
-test "held variables, titles and comments" {
+test "held variables and titles are read, and comments are passed over" {
   expect parse(each("hold x, y", "hold x and y fixed")) == :hold([named("x"), named("y")])
   expect parse("title Exercise #3,  on heat") == :title("Exercise #3, on heat")
   expect parse(each("", "  ", "# z on x")) is none
@@ -89,17 +91,13 @@ test "every name that's written is read, on its own side" (left: Listing, right:
     == :find(left.first.meaning(), right.first.meaning())
 }
 
-fn refusal_of(line: Str) -> Text {
-  _ = parse(line) catch e { return "{e}" }
-  "accepted"
-}
-
 test "space alone never parts two names, wherever they are" (before: Listing, after: Listing) {
   last = before.rest.last().map(((_, name)) => name) else before.first
   for space in [" ", "   ", "\t", "\u{a0}", "\u{2009}", "\u{3000}"] {
     listed = "{before.written()}{space}{after.written()}"
     for line in ["{listed} on t", "{listed} depend on t", "z on {listed}", "hold {listed} fixed"] {
-      expect refusal_of(line).starts_with("'{last.written}' and '{after.first.written}' have no")
+      expect refusal_of(parse, line)
+        .starts_with("'{last.written}' and '{after.first.written}' have no")
     }
   }
 }
@@ -111,7 +109,7 @@ test "held names need a comma or an 'and' between them, whatever else is there" 
   if between.has(",") or between.has("and") {
     expect parse(line) == :hold([named("x"), named("y")])
   } else {
-    expect refusal_of(line).starts_with("'x' and 'y' have no comma")
+    expect refusal_of(parse, line).starts_with("'x' and 'y' have no comma")
   }
 }
 
@@ -120,7 +118,7 @@ test "a formula has one name on its left, and a variable on its right" {
   expect parse("title z = x") == :title("z = x")
   expect parse("= x") fails :missing_names
   expect parse(each("f(x) = x", "on = x", "z = 2*fixed", "z on x = t")) fails :not_a_name(_)
-  expect refusal_of("t = pi/2")
+  expect refusal_of(parse, "t = pi/2")
     == "a formula needs a variable; to give a value, write 'at t = pi/2'"
 }
 
@@ -138,14 +136,15 @@ test "a point has values and rates" {
     == :at([entry(:value(named("t")), "pi/2"), entry(:rate(named("r"), named("t")), "-1.8")])
 }
 
-test "a point has nothing else" {
+test "a point's entry that isn't a value or a rate is refused" {
   expect parse(
     each("at t = 1,5", "at t, s = 1", "at r/t = 1", "at t s = 1", "at t = 1, = 2")
   ) fails :not_an_entry(_)
   expect parse(
     each("at t =", "at t = 1 s = 2", "at t = 2pi", "at t = {"1".repeat(201)}")
   ) fails :malformed(_)
-  expect refusal_of("at dx/dt = 2*t") == "the value of dx/dt can't have a variable in it, but has t"
+  expect refusal_of(parse, "at dx/dt = 2*t")
+    == "the value of dx/dt can't have a variable in it, but has t"
 }
 
 test "'at' can still be a variable" {
@@ -154,7 +153,7 @@ test "'at' can still be a variable" {
   expect parse("at at = 1") == :at([entry(:value(named("at")), "1")])
 }
 
-test "either word lists one constant or several" (listed: Listing) {
+test "'constant' or 'constants' lists one constant or several" (listed: Listing) {
   word = each("constant", "constants")
   expect parse("{word} {listed.written()}") == :constants(listed.meaning())
   expect parse(word) fails :missing_names

@@ -51,7 +51,7 @@ test "the labels above each numbered leaf are that term, and all is legible" (sa
   expect flaw(diagram.draw(cells)) is none
 }
 
-test "long names get the room that they need" {
+test "long names get the room that they need in the tree" {
   problem = problem_of(samples.long_names)
   expect flaw(diagram.draw(tree_of(problem))) is none
 }

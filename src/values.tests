@@ -57,7 +57,7 @@ test "rounding noise is 0" {
   expect shown(text) == "0"
 }
 
-test "nor does it show in the last digits, or make a whole power undefined" {
+test "rounding noise doesn't show in the last digits, or make a whole power undefined" {
   expect shown("1 + 10^-12 - 1") == "1*10^-12"
   expect shown("(-2)^(0.1*3*10)") == "-8"
   expect shown("(-1)^{each("(2/1.83*10*1.83)", "(2/1.83*(10*1.83))")}") == "1"
@@ -83,7 +83,7 @@ test "a tiny part keeps its digits, or at least a bound on its size" {
   expect value_of(each("{faint}/{faint}^2", "ln({faint})", "{faint}^10^-20")) fails :too_inexact
 }
 
-test "the rule has the limits that README.md gives" {
+test "values have the limits on noise, size and digits that README.md gives" {
   expect shown(each("1 + 10^-16 - 1", "exp(-1000)")) == "0"
   expect shown("1 + pi/10^12 - 1") == "3.14159*10^-12"
   expect shown("(1 + 10^-17)^10^17") == "2.71828"

@@ -84,7 +84,7 @@ test "the functions undo each other" (seed: u64) {
   }
 }
 
-test "they take sizes that a float can't hold" {
+test "the functions take sizes that a float can't hold" {
   (large, small) = (of(10.0).power(400), of(10.0).power(-400))
   for found in [small.sin(), small.atan(), of(10.0).ln().times(of(-400.0)).exp()] {
     expect found.is_within(1e-28, small)

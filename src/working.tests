@@ -3,7 +3,7 @@ import ./givens
 import ./plain_text
 import ./point
 import ./sample_formulas
-import ./samples { problem_of }
+import ./samples { problem_of, refusal_of }
 
 // What --text prints after the chain rule.
 fn added(text: Str) -> List<Text> {
@@ -40,7 +40,7 @@ test "the long formula isn't given again if nothing is new" {
   expect added("z = x - t; x = t; hold x; find dz/dt") == ["∂z/∂t = -1", `(∂z/∂t)_{x} = -1`]
 }
 
-test "nor is a number" {
+test "a value or a total is left out if it only repeats an earlier step" {
   expect added("y = x^2; find dy/dx; at x = 3") == ["y = 9", "dy/dx = 2*x = 6"]
   expect added("y on x; find dy/dx; at dy/dx = -1/4") == ["dy/dx = -0.25"]
   expect added("z = x^2; x = t; hold x; find dz/dt; at t = 2") == ["z = 4", "x = 2"]
@@ -58,16 +58,13 @@ test "the total is rounded only when it's shown, and has no noise" {
   expect added("{rates}; at dz/dx = 0.1 + 0.2, dz/dy = 0.3") == ["dz/dt = 0.3 · 1 + 0.3 · (-1) = 0"]
 }
 
-fn refusal_of(text: Str) -> Text {
-  _ = added(text) catch e { return "{e}" }
-  "accepted"
-}
-
 test "all that's missing is named, and nothing that isn't needed" {
-  expect refusal_of("z = x*y; x, y on t; x on s; w = k*z; find dz/dt; at y = 1, dy/dt = 1")
+  expect refusal_of(added, "z = x*y; x, y on t; x on s; w = k*z; find dz/dt; at y = 1, dy/dt = 1")
     == "the point has no value for x, k, ∂x/∂t; give one with 'at'"
-  expect refusal_of("z on x, y; x, y on t; t on s; hold y; find dz/dt; at dz/dx = 1, dx/dt = 1")
-    == "accepted"
+  expect refusal_of(
+    added,
+    "z on x, y; x, y on t; t on s; hold y; find dz/dt; at dz/dx = 1, dx/dt = 1",
+  ) == "accepted"
 }
 
 test "what's undefined is named, whether or not a term has it" {
@@ -81,7 +78,7 @@ test "what's undefined is named, whether or not a term has it" {
     ("z = x^t; at x = -2, t = 2", "∂z/∂t"),
     ("z = x^(1/3); x = t^3; at t = 0", "dz/dx"),
   )
-  expect refusal_of("{text}; find dz/dt") == "at this point, {what} is undefined or infinite"
+  expect refusal_of(added, "{text}; find dz/dt") == "at this point, {what} is undefined or infinite"
 }
 
 test "a branch that's in no term needs no value" {
@@ -97,7 +94,7 @@ test "a derivative or a term may have a part that's too large to show" {
 }
 
 test "a total that's too large is refused" {
-  expect refusal_of("z on x; x on t; find dz/dt; at dz/dx = 10^200, dx/dt = 10^200")
+  expect refusal_of(added, "z on x; x on t; find dz/dt; at dz/dx = 10^200, dx/dt = 10^200")
     == "at this point, dz/dt is too large to work out"
 }
 
@@ -119,7 +116,7 @@ test "a long chain of formulas has the right digits" {
 }
 
 test "a chain that loses too many digits is refused, but one that's exact loses none" {
-  expect refusal_of(logistic("3.9", "0.2", 200))
+  expect refusal_of(added, logistic("3.9", "0.2", 200))
     == "at this point, x_90 loses too many digits to rounding"
   expect added(logistic("4", "0.75", 200)).last()?.ends_with(" = 1.60694*10^60") == true
 }
@@ -155,7 +152,8 @@ test "constants that nearly cancel lose no more digits than typed numbers do" {
 test "a derivative with a constant has to be defined as it's shown" {
   power = "z = t^n; constant n; find dz/dt"
   expect added("{power}; at t = -2, n = 1 + 2").last() == "dz/dt = n*t^(n - 1) = 12"
-  expect refusal_of("{power}; at t = 0, n = 1") == "at this point, dz/dt is undefined or infinite"
+  expect refusal_of(added, "{power}; at t = 0, n = 1")
+    == "at this point, dz/dt is undefined or infinite"
 }
 
 fn total_for(text: Str) -> Expression? {
@@ -200,7 +198,7 @@ test "no formula or value crashes the working, however extreme" (seed: u64) {
       step = operator + operand
       formula = "x{step.repeat(min(1 + rng.below(40), 190 / step.size))} + y"
       point = "at y = {amount}, x = {extremes[rng.below(extremes.size)]}"
-      verdict = refusal_of("z = {formula}; constant y; find dz/dx; {point}")
+      verdict = refusal_of(added, "z = {formula}; constant y; find dz/dx; {point}")
       expect verdict == "accepted"
         or verdict.starts_with("at this point, ")
         or verdict.starts_with("z is undefined, ")

@@ -35,11 +35,11 @@ test "the page's formulas read just as the printed ones do" (sample: Sample) {
   expect_printed_formulas(sample.problem() else return)
 }
 
-test "so they do with subscripts, long names, and parentheses that span lines" {
+test "the page has the printed formulas with subscripts, long names and parentheses over lines" {
   text = each(
     samples.diamonds,
     samples.long_names,
-    "a on b,c,d,e,f,g; b on c,d,e,f,g; c on d,e,f,g; d on e,f,g; e on f,g; f on g; find da/dg",
+    samples.tangled,
     "z on x1, y', t; x1 on y', s_2, t; y' on t; find dz/dt",
   )
   expect_printed_formulas(problem_of(text))
@@ -131,11 +131,11 @@ test "nothing on a page is covered or cut off" (sample: Sample) {
   expect flaw(page(problem)) is none
 }
 
-test "nor is it with long names, a long title or many terms" {
+test "nothing is covered or cut off on a page with long names, a long title or many terms" {
   text = each(
     samples.long_names,
     "z on t; find dz/dt; title {"A very long title. ".repeat(20)}",
-    "a on b,c,d,e,f,g; b on c,d,e,f,g; c on d,e,f,g; d on e,f,g; e on f,g; f on g; find da/dg",
+    samples.tangled,
     "y_q on g_j, p_y, t; g_j, p_y on t, s_g; hold g_j; find dy_q/dt",
   )
   expect flaw(page(problem_of(text))) is none
