@@ -156,6 +156,29 @@ test "a constant can't do what a variable does" {
     == "k is a constant, so it can't {reason}"
 }
 
+test "of several mistakes, the same one is always reported first" {
+  // Each is reported while it's there, though those after it are there too, and are listed first.
+  mistakes: List<(Text, Text)> = [
+    ("hold P, Rho", "P and \u{3a1} look alike"),
+    ("hold sin", "sin has its own meaning"),
+    ("a = xt", "'xt' looks like a product"),
+    ("b = word", "'word' is only on the right"),
+    ("c = k", "the formula for c has constants but no variable"),
+    ("constant m", "m is listed as a constant, but"),
+    ("x on k", "k is a constant, so it can't be listed as an input"),
+    ("k on t", "k is a constant, so it can't depend on anything"),
+    ("f on x; f = t", "the formula for f uses t"),
+    ("at z = 1", "the point can't give z"),
+    ("g = t/0", "g is undefined"),
+    ("h on h", "the dependencies go in a circle"),
+    ("hold q", "q isn't in any of the dependencies"),
+  ]
+  first = each(0..mistakes.size)
+  listed = mistakes[first..].reversed().map(((text, _)) => text).join("; ")
+  expect refusal_of(problem_of, "z = x*k; x on t; constant k; find dz/dt; {listed}")
+    .starts_with(mistakes[first].1)
+}
+
 test "a constant needs a formula, and a formula needs a variable" {
   expect refusal_of(
     problem_of,

@@ -16,9 +16,9 @@ pub fn failure(exit_code: Int, message: Str) -> CommandResult {
   CommandResult { exit_code, stderr: "chainrule: {message}\n" }
 }
 
-pub fn expect_text(arguments: Str, printed: Str) {
+pub fn expect_text(arguments: Str, printed: Str, input: Str = "") {
   with_tool(() => {
-    expect run_command("--text {arguments}") == CommandResult { stdout: printed }
+    expect run_command("--text {arguments}", input) == CommandResult { stdout: printed }
   })
 }
 

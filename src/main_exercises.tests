@@ -180,3 +180,65 @@ test "a formula may use constants that 'on' doesn't list" with scenarios {
     printed,
   )
 }
+
+test "with no formula, e and pi are variables" with scenarios {
+  printed = """
+    dz/dt = ∂z/∂x · dx/du · ∂u/∂π · dπ/dt + ∂z/∂x · dx/du · ∂u/∂q · dq/dt + ∂z/∂e · de/du · ∂u/∂π · dπ/dt + ∂z/∂e · de/du · ∂u/∂q · dq/dt
+    dz/dt = (∂z/∂x · dx/du + ∂z/∂e · de/du) · (∂u/∂π · dπ/dt + ∂u/∂q · dq/dt)\n
+    """
+  input = "# A comment\r\nz on x, e\r\nx, e on u\r\n\r\nu on pi, q\r\npi, q on t\r\n"
+  expect_text("-f - 'find dz/dt'", printed, input)
+}
+
+test "a subscript has a formula's other variables, but not the constant before them"
+    with scenarios {
+  printed = """
+    (∂z/∂t)_\{s,r} = ∂z/∂x · ∂x/∂t + (∂z/∂t)_\{x}
+    x = 25
+    z = 100
+    ∂z/∂x = t = 4
+    ∂x/∂t = k*s = 6
+    (∂z/∂t)_\{x} = x = 25
+    (∂z/∂t)_\{s,r} = t · k*s + x
+    (∂z/∂t)_\{s,r} = 4 · 6 + 25 = 49\n
+    """
+  expect_text(
+    "'x = k*s*t + r' 'z = x*t' 'find dz/dt' 'constant k' 'at k = 2, r = 1, s = 3, t = 4'",
+    printed,
+  )
+}
+
+test "the total stands alone if its numbers have just been given" with scenarios {
+  printed = """
+    dz/dt = dz/dx · dx/dt
+    z = 6
+    x = 3
+    dz/dx = 2
+    dx/dt = 3
+    dz/dt = 2 · 3
+    dz/dt = 6\n
+    """
+  expect_text("'z = 2*x' 'x = 3*t' 'find dz/dt' 'at t = 1'", printed)
+}
+
+test "with every path blocked, the values are given and the 0 isn't repeated" with scenarios {
+  printed = """
+    (∂z/∂t)_\{x} = 0
+    z = 0
+    x = 1*10^6\n
+    """
+  expect_text("'z = cos(pi*x)' 'x = t + 0.5' 'hold x' 'find dz/dt' 'at t = 999999'", printed)
+}
+
+test "a rate is one branch's, even when it's typed with d" with scenarios {
+  printed = """
+    dP/dt = dP/dT · ∂T/∂h · dh/dt + dP/dT · ∂T/∂t
+    dP/dt = dP/dT · (∂T/∂h · dh/dt + ∂T/∂t)
+    P = 600
+    dP/dT = 2
+    dP/dt = 2 · ∂T/∂h · dh/dt + 2 · ∂T/∂t
+    dP/dt = 2 · (-0.5) · 2 + 2 · (-1) = -4\n
+    """
+  point = "at T = 300, dT/dt = -1, dT/dh = -0.5, dh/dt = 2"
+  expect_text("'P = 2*T' 'T on h, t' 'h on t' 'find dP/dt' '{point}'", printed)
+}

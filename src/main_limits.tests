@@ -51,6 +51,8 @@ test "with a formula, the long one may have 200 derivatives, and no more" with s
     expect run_command("--text -f wide 'w = t'").exit_code == 0
     expect run_command("--text -f wide 'z on t'").exit_code == 0
     expect run_command("--text -f wide 'z on t' 'w = t'") == failure(1, too_large)
+    expect run_command("--text -f wide 'z on t' 'w = t' 'at t = 1'").stderr
+      .starts_with("chainrule: the point has no value for ∂z/∂x_1,")
     expect run_command("-f - 'u = w'", input: layers())
       == failure(1, "{too_large}, and a picture would have more than 1,000 branches")
   })

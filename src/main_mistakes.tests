@@ -85,6 +85,10 @@ test "a mistake with a constant is refused by name" with scenarios {
       "the point has no value for mass; give one with 'at'",
     ),
     (
+      "'z on x, k' 'z = k*x' 'x on t' 'find dz/dt' 'constant k'",
+      "k is a constant, so it can't be listed as an input with 'on'",
+    ),
+    (
       "'F = k*x^3 + kx' 'x on t' 'constant k' 'find dF/dt'",
       "'kx' looks like a product; write k*x, or give the variable another name",
     ),

@@ -147,7 +147,15 @@ test "a point's entry that isn't a value or a rate is refused" {
     == "the value of dx/dt can't have a variable in it, but has t"
 }
 
-test "'at' can still be a variable" {
+test "in a point, 'and' needs a comma or a plain space of its own on each side" {
+  expect parse(each("at x = 1 and,y = 2", "at ,x = 1, and, y = 2 and,")) == parse("at x = 1, y = 2")
+  expect parse(each("at and x = 1", "at x = 1 and and y = 2")) fails :not_an_entry(_)
+  expect parse(
+    each("at x = 1 and", "at x = 1\tand y = 2", "at x = 1 and\u{a0}y = 2")
+  ) fails :malformed(_)
+}
+
+test "'at' can be a variable" {
   expect parse("at on t") == :depend([named("at")], [named("t")])
   expect parse("at = t") == :define(named("at"), formulas.parse("t"))
   expect parse("at at = 1") == :at([entry(:value(named("at")), "1")])
@@ -161,7 +169,7 @@ test "'constant' or 'constants' lists one constant or several" (listed: Listing)
   expect parse("{word} L = 10") fails :unknown_form
 }
 
-test "'constants' can still be a variable" {
+test "'constants' can be a variable" {
   word = named("constants")
   expect parse(each("constants on t", "constants depends on t")) == :depend([word], [named("t")])
   expect parse("constants and x on t") == :depend([word, named("x")], [named("t")])
