@@ -6,11 +6,11 @@ algebra and no paths. Every value that's shown has to be right to within 1 in it
 program may refuse an exercise only if 17 digits aren't enough for it.
 """
 import decimal
-import os
 import random
 import re
-import subprocess
 from decimal import Decimal
+
+import program
 
 rng = random.Random(1)
 
@@ -72,8 +72,7 @@ def check(formulas, point, wanted):
     lines = [f"{name} = {text}" for name, text in formulas.items()]
     lines += [f"at {name} = {text}" for name, text in point.items()]
     lines += [f"find d{list(formulas)[-1]}/d{wanted}"]
-    command = [os.environ["PROGRAM"], "--text", "-f", "-"]
-    done = subprocess.run(command, input="\n".join(lines).encode(), capture_output=True, timeout=60)
+    done = program.run(lines, "--text")
     true, about = solve(formulas, point, wanted, 200), (lines[:2], lines[-5:], done.stderr)
     if done.returncode != 0:
         assert done.returncode == 1 and re.search(rb"at this point, \S+ loses", done.stderr), about

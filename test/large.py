@@ -6,26 +6,13 @@ number that differentiating one variable at a time gives. The SVG has to be well
 to show the same factored form, unless a picture has over 1,000 branches and is refused.
 """
 import functools
-import os
 import random
 import re
-import subprocess
 import xml.etree.ElementTree as xml
 
+import program
+
 rng = random.Random(1)
-
-
-def run(lines, *options):
-    command = [os.environ["PROGRAM"], "-f", "-", *options]
-    done = subprocess.run(command, input="\n".join(lines).encode(), stdout=subprocess.PIPE, check=True)
-    return done.stdout.decode()
-
-
-def refusal(lines, *options):
-    command = [os.environ["PROGRAM"], "-f", "-", *options]
-    done = subprocess.run(command, input="\n".join(lines).encode(), capture_output=True)
-    assert (done.returncode, done.stdout) == (1, b""), done.stderr
-    return done.stderr.decode()
 
 
 def evaluate(formula, slopes):
@@ -81,13 +68,13 @@ def check(inputs, held=()):
 
     lines = [f"{name(f)} on {', '.join(map(name, inputs[f]))}" for f in inputs]
     lines += [f"hold {name(variable)}" for variable in held] + ["find dx_0/dt"]
-    equations = run(lines, "--text").splitlines()
+    equations = program.output(lines, "--text").splitlines()
     formulas = [equation.split(" = ")[1] for equation in equations]
     assert formulas and all(evaluate(each, slopes) == derivative(0) for each in formulas), lines
     if tree_branches(0) > 1000:
-        assert "more than 1,000 branches; use --text" in refusal(lines)
+        assert "more than 1,000 branches; use --text" in program.refusal(lines)
         return formulas
-    sheet = xml.fromstring(run(lines))
+    sheet = xml.fromstring(program.output(lines))
     assert sheet.tag == "{http://www.w3.org/2000/svg}svg"
     if len(equations) == 2:
         assert drawn_short_form(sheet) == re.sub(r"[ ·_{}]", "", equations[1]), lines

@@ -2,18 +2,21 @@
 """Runs the built program, $PROGRAM, on lists of each shape that are at the limits, or past them."""
 import os
 import resource
-import subprocess
+
+import program
 
 MOST_KILOBYTES = 2_500_000
 
 
-def run(lines, *options, seconds=60):
-    command = [os.environ["PROGRAM"], "-f", "-", *options]
-    text = "\n".join([*lines, "find dz/dt"])
-    done = subprocess.run(command, input=text.encode(), capture_output=True, timeout=seconds)
+def expect_memory_fits(lines):
     used = resource.getrusage(resource.RUSAGE_CHILDREN).ru_maxrss
     assert used < MOST_KILOBYTES, f"{lines[0][:40]}... took {used} KB"
-    return done
+
+
+def output(lines, *options, question="find dz/dt"):
+    printed = program.output([*lines, question], *options)
+    expect_memory_fits(lines)
+    return printed
 
 
 def names(letter, count):
@@ -31,15 +34,14 @@ def fan(top, width, bottom):
 
 def expect_formulas(lines, *lengths):
     """`lengths` says how many derivatives each printed formula has."""
-    done = run(lines, "--text")
-    assert done.returncode == 0, (lines[0][:40], done.returncode, done.stderr)
-    assert tuple(line.count(b"/") - 1 for line in done.stdout.splitlines()) == lengths
+    printed = output(lines, "--text")
+    assert tuple(line.count("/") - 1 for line in printed.splitlines()) == lengths
 
 
 def expect_refusal(lines, reason, *options):
-    done = run(lines, *options, seconds=20)
-    assert (done.returncode, done.stdout) == (1, b""), (lines[0][:40], done.returncode)
-    assert reason in done.stderr.decode(), done.stderr
+    message = program.refusal([*lines, "find dz/dt"], *options, seconds=20)
+    expect_memory_fits(lines)
+    assert reason in message, message
 
 
 # These come first, so that code whose memory grows as the square fails before it takes it all.
@@ -55,8 +57,8 @@ expect_formulas(
     fan("z", 20_000, "t") + [f"x{at} on y{at}\ny{at} on t" for at in range(20_000)], 100_000, 80_000
 )
 
-assert run(chain("z", 1000, "t")).stdout.endswith(b"</svg>\n")
-assert run(chain("z", 398, "u") + fan("u", 250, "t"), "-o", "sheet.svg").returncode == 0
+assert output(chain("z", 1000, "t")).endswith("</svg>\n")
+output(chain("z", 398, "u") + fan("u", 250, "t"), "-o", "sheet.svg")
 os.remove("sheet.svg")
 
 expect_refusal(chain("z", 1001, "t"), "use --text")
@@ -83,3 +85,24 @@ for larger in (
     fan("z", 100_000, names("y", 100_000)),
 ):
     expect_refusal(larger, "more than 1,000,000 dependencies", "--text")
+
+# There are 200 derivatives, of the longest formulas of each shape.
+for before, after in [("x^", ""), ("(x+", ")^x"), ("x/(1+", ")"), ("sin(x*", ")"), ("sqrt(x+", ")")]:
+    count = 199 // len(before + after)
+    text = before * count + "x" + after * count
+    letters = [chr(0x4E00 + at) for at in range(201)]
+    lines = [f"{f} = {text.replace('x', x)}" for f, x in zip(letters, letters[1:])]
+    question = f"find d{letters[0]}/d{letters[-1]}"
+    assert output(lines, "--text", question=question).count("\n") == 202
+    if before == "x/(1+":
+        assert output([*lines, f"at {letters[-1]} = 1"], question=question).endswith("</svg>\n")
+
+# A million dependencies may all come from formulas, and each needs its value.
+long = [f"x{at} = x{at + 1} + y" for at in range(499_999)]
+printed = output([*long, "z = t*x0", "at t = 1, y = 1, x499999 = 1"], "--text")
+assert printed.endswith("\nz = 500000\n∂z/∂t = x_0 = 500000\n")
+
+# Constants aren't dependencies, so there may be a million besides them.
+long = [f"x{at} = x{at + 1} + k*y" for at in range(499_999)]
+printed = output([*long, "z = t*x0", "at t = 1, y = 1, k = 2, x499999 = 1", "constant k"], "--text")
+assert printed.endswith("\nz = 999999\n∂z/∂t = x_0 = 999999\n")

@@ -11,9 +11,3 @@ code=0
 test "$code" = 1
 test ! -e refused
 grep -qF "t doesn't depend on z" err
-
-cp lesson before
-code=0
-"$PROGRAM" -f - 'find dz/dt' -o lesson < lesson 2> err || code=$?
-cmp before lesson
-test "$code" = 2

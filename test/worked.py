@@ -1,27 +1,20 @@
 #!/usr/bin/env python3
-"""Runs the built program, $PROGRAM, on random exercises, and on the largest that it accepts.
+"""Runs the built program, $PROGRAM, on random exercises.
 
 Python reads each formula, and finds each derivative by nudging a variable in the imaginary
 direction. That needs no rules of differentiation and no paths, and loses no digits.
 """
 import cmath
-import os
 import random
 import re
-import subprocess
 import xml.etree.ElementTree as xml
+
+import program
 
 rng = random.Random(1)
 NUDGE = 1e-30
 FUNCTIONS = {name: getattr(cmath, name) for name in "sin cos tan atan exp sqrt".split()}
 FUNCTIONS["ln"] = cmath.log
-
-
-def run(lines, *options):
-    command = [os.environ["PROGRAM"], "-f", "-", *options]
-    done = subprocess.run(command, input="\n".join(lines).encode(), capture_output=True, timeout=60)
-    assert done.returncode == 0, (lines[:9], done.returncode, done.stderr)
-    return done.stdout.decode()
 
 
 def evaluate(text, known):
@@ -81,7 +74,7 @@ def check_random_exercise(constants):
         found = evaluate(text, point)
         assert abs(found - true) <= 5.1e-6 * abs(true) + 1e-12, (lines, text, true)
 
-    printed = [line.split(" = ") for line in run(lines, "--text").splitlines()]
+    printed = [line.split(" = ") for line in program.output(lines, "--text").splitlines()]
     question = printed[0][0]
     assert {left for left, *_ in printed} >= set(formulas), lines
     for left, *steps in printed:
@@ -95,11 +88,11 @@ def check_random_exercise(constants):
         elif not any(sign in steps[-1] for sign in "d∂"):
             expect(steps[-1], total)
     expect(printed[-1][-1] if printed[0][1] != "0" else "0", total)
-    xml.fromstring(run(lines))
+    xml.fromstring(program.output(lines))
 
     # With the values typed in, there are as many terms, with the same signs, and the same total.
     if used:
-        plain = [line.split(" = ") for line in run(typed, "--text").splitlines()]
+        plain = [line.split(" = ") for line in program.output(typed, "--text").splitlines()]
         assert plain[-1][-1] == printed[-1][-1] or printed[0][1] == "0", lines
         assert sorted(" ".join(plain[0])) == sorted(" ".join(printed[0])), lines
 
@@ -108,24 +101,3 @@ for _ in range(300):
     check_random_exercise({})
 for _ in range(200):
     check_random_exercise({"K": rng.randrange(-20, 20) / 8, "L": rng.randrange(-3, 4)})
-
-# There are 200 derivatives, of the longest formulas of each shape.
-for before, after in [("x^", ""), ("(x+", ")^x"), ("x/(1+", ")"), ("sin(x*", ")"), ("sqrt(x+", ")")]:
-    count = 199 // len(before + after)
-    text = before * count + "x" + after * count
-    letters = [chr(0x4E00 + at) for at in range(201)]
-    chain = [f"{f} = {text.replace('x', x)}" for f, x in zip(letters, letters[1:])]
-    lines = [*chain, f"find d{letters[0]}/d{letters[-1]}"]
-    assert run(lines, "--text").count("\n") == 202
-    if before == "x/(1+":
-        assert run([*lines, f"at {letters[-1]} = 1"]).endswith("</svg>\n")
-
-# A million dependencies may all come from formulas, and each needs its value.
-long = [f"x{at} = x{at + 1} + y" for at in range(499_999)]
-printed = run([*long, "z = t*x0", "at t = 1, y = 1, x499999 = 1", "find dz/dt"], "--text")
-assert printed.endswith("\nz = 500000\n∂z/∂t = x_0 = 500000\n")
-
-# Constants aren't dependencies, so there may be a million besides them.
-long = [f"x{at} = x{at + 1} + k*y" for at in range(499_999)]
-printed = run([*long, "z = t*x0", "at t = 1, y = 1, k = 2, x499999 = 1", "constant k", "find dz/dt"], "--text")
-assert printed.endswith("\nz = 999999\n∂z/∂t = x_0 = 999999\n")
