@@ -1,6 +1,6 @@
 // Expressions as sums of products, in which numbers, like terms and like factors are combined.
 // Each step keeps the value wherever that was defined, but may define more, as x/x = 1 does.
-import ./expressions { Constant, Expression, Function }
+import ./expressions { NamedNumber, Expression, Function }
 import ./fractions { Fraction, half, one, zero }
 import ./names { Name }
 
@@ -15,8 +15,8 @@ pub data Factor { base: Base, exponent: Frozen<Sum> }
 
 // Inner sums are shared, since the chain and product rules repeat them at every level.
 pub type Base =
-  | constant(Constant)
-  | variable(Name)
+  | named_number(NamedNumber)
+  | name(Name)
   | call(Function, Frozen<Sum>)
   | group(Frozen<Sum>)
 
@@ -66,7 +66,7 @@ fn Base.equals(self, other: Base) -> Bool {
   match self {
     :call(f, a) => other is :call(g, b) and f == g and are_equal(a, b)
     :group(a) => other is :group(b) and are_equal(a, b)
-    :constant(_) | :variable(_) => self == other
+    :named_number(_) | :name(_) => self == other
   }
 }
 
@@ -172,7 +172,7 @@ pub fn call(function: Function, take argument: Sum) -> Sum {
     :sin | :tan | :atan if value == zero => []
     :cos | :exp if value == zero => whole(1)
     :ln if value == one => []
-    :ln if argument == Base.constant(:e).sum() => whole(1)
+    :ln if argument == Base.named_number(:e).sum() => whole(1)
     else => Base.call(function, Frozen.of(argument)).sum()
   }
 }
@@ -180,8 +180,8 @@ pub fn call(function: Function, take argument: Sum) -> Sum {
 pub fn of(expression: Expression) -> Sum {
   match expression {
     :number(digits) => number(fractions.of_decimal(digits))
-    :constant(constant) => Base.constant(constant).sum()
-    :variable(name) => Base.variable(name).sum()
+    :named_number(named) => Base.named_number(named).sum()
+    :name(name) => Base.name(name).sum()
     :call(function, argument) => call(function, of(argument))
     :power(base, exponent) => power(of(base), of(exponent))
     :negative(inner) => times(whole(-1), of(inner))

@@ -21,8 +21,8 @@ fn of_function(function: Function, u: Sum) -> Sum {
 
 fn of_base(base: Base, by: Name) -> Sum {
   match base {
-    :constant(_) => []
-    :variable(name) => whole(if name == by { 1 } else { 0 })
+    :named_number(_) => []
+    :name(name) => whole(if name == by { 1 } else { 0 })
     :call(function, argument) => times(of_sum(argument, by), of_function(function, argument))
     :group(inner) => of_sum(inner, by)
   }

@@ -1,6 +1,6 @@
 // Draws the chain rule: each path with its product, then their sum, and then the factored form.
 import ./drawing { Color, Drawing, Glyph }
-import ./factoring { Formula }
+import ./factoring { Factored }
 import ./notation
 import ./palette
 import ./paths { Term }
@@ -146,14 +146,14 @@ fn token_picture(problem: Problem, token: Token) -> Drawing {
   }
 }
 
-pub fn factored(problem: Problem, formula: Formula) -> Drawing {
+pub fn factored(problem: Problem, form: Factored) -> Drawing {
   // Every token is drawn, once and in order, and nothing else is.
   claim result.glyphs()
     == left_side(problem).glyphs()
       + [:text("=")]
-      + tokens.of(formula).flat_map(token => token_picture(problem, token).glyphs())
+      + tokens.of(form).flat_map(token => token_picture(problem, token).glyphs())
 
-  written = tokens.of(formula)
+  written = tokens.of(form)
   var stretches: List<Stretch> = [Stretch { picture: operator("="), depth: 0 }], depth = 0
   for at, token in written {
     invariant stretches.size > 0

@@ -16,8 +16,8 @@ test "with every path blocked, the sum is 0" {
 
 test "a sum that's a factor is drawn in parentheses" {
   problem = problem_of("z on x1, y; x1, y on u; u on p, t; p on t; find dz/dt")
-  formula = factoring.shorter_form(paths.terms(problem)) else panic("the terms share factors")
-  expect lines_of(factored(problem, formula))
+  form = factoring.shorter_form(paths.terms(problem)) else panic("the terms share factors")
+  expect lines_of(factored(problem, form))
     == ["dz/dt=(∂z/∂x_1dx_1/du+∂z/∂ydy/du)(∂u/∂pdp/dt+∂u/∂t)"]
 }
 
@@ -36,8 +36,8 @@ test "the drawn equations say what the printed ones do, within the line's width"
   long = expanded(problem, terms)
   expect without(reading(long), "0123456789") == without(printed[0], "0")
   expect long.width <= line_width
-  if factoring.shorter_form(terms) is some(formula) {
-    short = factored(problem, formula)
+  if factoring.shorter_form(terms) is some(form) {
+    short = factored(problem, form)
     expect reading(short) == printed[1]
     expect short.width <= line_width
   }

@@ -1,17 +1,17 @@
-// Arithmetic on numbers and variables, as the tutor types it.
+// Arithmetic on numbers and names, as the tutor types it.
 import ./names { Name }
 
-pub table Constant | name_as_read: Str {
-  pi               | "π"
-  e                | "e"
+pub table NamedNumber | name_as_read: Str {
+  pi                  | "π"
+  e                   | "e"
 }
 
 pub type Function = sin | cos | tan | atan | exp | ln | sqrt
 
 pub type Expression =
   | number(digits: Text)  // a decimal with no sign
-  | constant(Constant)
-  | variable(Name)
+  | named_number(NamedNumber)
+  | name(Name)  // a variable, or one of the tutor's constants
   | call(Function, Expression)
   | power(base: Expression, exponent: Expression)
   | negative(Expression)
@@ -29,7 +29,7 @@ pub fn Expression.binds(self, at_least: Binding) -> Bool {
     :product(_, _) | :quotient(_, _) => :product
     :negative(_) => :sign
     :power(_, _) => :power
-    :number(_) | :constant(_) | :variable(_) | :call(_, _) => :whole
+    :number(_) | :named_number(_) | :name(_) | :call(_, _) => :whole
   }
 
   Int(own) >= Int(at_least)
@@ -40,15 +40,15 @@ pub fn Expression.is_sum_or_negative(self) -> Bool {
   match self {
     :sum(_, _) | :difference(_, _) | :negative(_) => true
     :product(left, _) | :quotient(left, _) => left.binds(:product) and left.is_sum_or_negative()
-    :number(_) | :constant(_) | :variable(_) | :call(_, _) | :power(_, _) => false
+    :number(_) | :named_number(_) | :name(_) | :call(_, _) | :power(_, _) => false
   }
 }
 
 // Puts each of `known` in the place of its name.
 pub fn Expression.replacing(self, known: Map<Name, Expression>) -> Expression {
   match self {
-    :number(_) | :constant(_) => self
-    :variable(name) => known.get(name) else self
+    :number(_) | :named_number(_) => self
+    :name(name) => known.get(name) else self
     :call(function, argument) => :call(function, argument.replacing(known))
     :power(base, exponent) => :power(base.replacing(known), exponent.replacing(known))
     :negative(inner) => :negative(inner.replacing(known))
@@ -68,8 +68,8 @@ Expression is Shown {
   fn text(self) -> Text {
     match self {
       :number(digits) => digits
-      :constant(constant) => constant.name
-      :variable(name) => "{name}"
+      :named_number(named) => named.name
+      :name(name) => "{name}"
       :call(function, argument) => "{function.name}({argument})"
       :power(base, exponent) => "{base.operand(:whole)}^{exponent.operand(:sign)}"
       :negative(inner) => "-{inner.operand(:sign)}"
@@ -81,9 +81,11 @@ Expression is Shown {
   }
 }
 
-// What a name stands for in a formula, if it isn't a variable.
-pub fn constant_called(name: Name) -> Constant? {
-  try Constant.all.first_where(each => name.base == each.name_as_read and name.subscript.is_empty())
+// What a name stands for in a formula, if it's one of the formula's own words.
+pub fn named_number_called(name: Name) -> NamedNumber? {
+  try NamedNumber.all.first_where(
+    each => name.base == each.name_as_read and name.subscript.is_empty()
+  )
 }
 
 pub fn function_called(name: Name) -> Function? {

@@ -8,15 +8,16 @@ import ./problem { Branch }
 
 part proofs/bundles, proofs/factoring
 
-pub type Formula = term(Term) | sum(Formula, Formula) | product(Formula, Formula)
+// Terms that are added and multiplied, as in the chain rule's shorter form.
+pub type Factored = term(Term) | sum(Factored, Factored) | product(Factored, Factored)
 
 pub spec fn products(heads: [Term], tails: [Term]) -> [Term] {
   heads.flat_map(head => tails.map(tail => head + tail))
 }
 
-// The terms that a formula multiplies out to.
-pub spec fn expansion(formula: Formula) -> [Term] {
-  match formula {
+// The terms that a form multiplies out to.
+pub spec fn expansion(form: Factored) -> [Term] {
+  match form {
     :term(term) => [term]
     :sum(left, right) => expansion(left) + expansion(right)
     :product(left, right) => products(expansion(left), expansion(right))
@@ -110,7 +111,7 @@ fn cut_at(terms: [Term], variable: Int) -> (List<Term>, List<Term>) {
   (heads.keys(), tails.keys())
 }
 
-fn factor_through(terms: [Term], variable: Int) -> Formula {
+fn factor_through(terms: [Term], variable: Int) -> Factored {
   proved require is_bundle_through(terms, variable)
   decreases (longest(terms), terms.size, 0)
   claim is_permutation(expansion(result), terms)
@@ -128,7 +129,7 @@ fn factor_through(terms: [Term], variable: Int) -> Formula {
 
 // This takes the terms, and removes those that it has used, since a copy for each part of a long
 // sum wouldn't fit in memory.
-fn factor(take terms: List<Term>, take ties: Ties) -> Formula {
+fn factor(take terms: List<Term>, take ties: Ties) -> Factored {
   proved require is_bundle(terms) and terms.size > 0
   decreases (longest(terms), terms.size, 1)
 
@@ -155,8 +156,8 @@ fn factor(take terms: List<Term>, take ties: Ties) -> Formula {
   if is_first { :sum(through, around) } else { :sum(around, through) }
 }
 
-// How many derivatives it takes to write a formula.
-fn Formula.length(self) -> Int {
+// How many derivatives it takes to write a form.
+fn Factored.length(self) -> Int {
   match self {
     :term(term) => term.size
     :sum(left, right) | :product(left, right) => left.length() + right.length()
@@ -164,16 +165,16 @@ fn Formula.length(self) -> Int {
 }
 
 // Returns the factored form, or none if the terms have no common factors.
-pub fn shorter_form(terms: [Term]) -> Formula? {
+pub fn shorter_form(terms: [Term]) -> Factored? {
   proved require is_bundle(terms)
-  claim if result is some(formula) { is_permutation(expansion(formula), terms) }
+  claim if result is some(form) { is_permutation(expansion(form), terms) }
 
   // Factoring always gives an answer, unless the stack runs out, or a count of the derivatives that
   // are in memory passes 2^63.
   claim terminates
-  claim never panics except ["deep recursion", Formula.length, prelude.Slice.sum]
+  claim never panics except ["deep recursion", Factored.length, prelude.Slice.sum]
 
   if terms.is_empty() { return none }
-  formula = factor(copy terms, Ties {})
-  if formula.length() < terms.sum(term => term.size) { formula } else { none }
+  form = factor(copy terms, Ties {})
+  if form.length() < terms.sum(term => term.size) { form } else { none }
 }

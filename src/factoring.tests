@@ -2,7 +2,7 @@ import ./samples { problem_of }
 import ./tokens
 
 // The plain way to factor, which counts all the paths again for each variable that it pulls out.
-fn plainly_factored(terms: [Term]) -> Formula {
+fn plainly_factored(terms: [Term]) -> Factored {
   if terms is [only] { return :term(only) }
 
   stops = terms.flat_map(term => term[1..].map(branch => branch.function))
@@ -17,7 +17,7 @@ fn plainly_factored(terms: [Term]) -> Formula {
     }
   }
 
-  through: Formula = :product(plainly_factored(heads), plainly_factored(tails))
+  through: Factored = :product(plainly_factored(heads), plainly_factored(tails))
   if others.is_empty() { return through }
   around = plainly_factored(others)
   if others[0] == terms[0] { :sum(around, through) } else { :sum(through, around) }
@@ -44,8 +44,8 @@ fn Web.terms(self) -> List<Term> {
 test "the short form is written just as the plain way writes it" (web: Web) {
   terms = web.terms()
   plain = plainly_factored(terms)
-  if shorter_form(terms) is some(formula) {
-    expect tokens.of(formula) == tokens.of(plain)
+  if shorter_form(terms) is some(form) {
+    expect tokens.of(form) == tokens.of(plain)
   } else {
     expect plain.length() == terms.sum(term => term.size)
   }

@@ -43,7 +43,7 @@ fn is_in_word(c: Char) -> Bool {
   not c.is_space() and c is not '(' | ')' | '*' | '+' | '-' | '/' | '^'
 }
 
-type Reader { text: Str, input: scan.Scanner, variables: List<Name> = [] }
+type Reader { text: Str, input: scan.Scanner, names: List<Name> = [] }
 
 fn Reader.peek(edit self) -> Char? {
   _ = @input.eat_chars_while(c => c.is_space())
@@ -111,35 +111,35 @@ fn Reader.operand(edit self) -> Expression {
 fn Reader.named(edit self) -> Expression {
   word: Text = @input.eat_chars_while(c => is_in_word(c))
   name = names.parse(word) else fail Malformed.not_a_name(word)
-  if expressions.constant_called(name) is some(constant) { return :constant(constant) }
+  if expressions.named_number_called(name) is some(named) { return :named_number(named) }
   if expressions.function_called(name) is some(function) {
     if not @eat("(") { fail Malformed.bare_function(word) }
     return :call(function, @enclosed())
   }
 
   if @peek() == '(' { fail Malformed.unknown_function(word) }
-  @variables.push_unique(name)
-  :variable(name)
+  @names.push_unique(name)
+  :name(name)
 }
 
 fn read_all(text: Str) -> (Expression, List<Name>) {
   var reader = Reader { text, input: scan.new(text) }
   whole = reader.sum()
   if reader.peek() is not none { fail Malformed.unexpected(reader.rest()) }
-  (whole, reader.variables)
+  (whole, reader.names)
 }
 
 // Text that has been read without a mistake. Its tree is made again when it's needed, since that's
 // a hundred times as large, and a list may have a million of them.
 pub type Formula {
   pub readonly text: Text,
-  pub readonly variables: List<Name>,  // in order of first appearance, with any constants
+  pub readonly names: List<Name>,  // its variables and constants, in order of first appearance
 }
 
 pub fn parse(written: Str) -> Formula {
   text = unicode.trim(written)
   if text.char_count() > most_characters { fail Malformed.too_long }
-  Formula { text, variables: read_all(text).1 }
+  Formula { text, names: read_all(text).1 }
 }
 
 pub fn Formula.expression(self) -> Expression {
@@ -151,6 +151,6 @@ pub fn Formula.expression(self) -> Expression {
 pub fn Formula.with_values(self, known: Map<Name, Expression>) -> Formula {
   Formula {
     text: "{@expression().replacing(known)}",
-    variables: @variables.filter(name => not known.has(name)),
+    names: @names.filter(name => not known.has(name)),
   }
 }

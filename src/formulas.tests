@@ -18,10 +18,10 @@ test "operators group as in a textbook" {
   expect tree(bare) == tree(grouped)
 }
 
-test "the variables are in order of first appearance, however they're spelled" {
+test "a formula's names are in order of first appearance, however they're spelled" {
   formula = parse("y*x1 + sin(theta)*x_1 - e^y*pi/π + θ*u' + e1*Pi")
-  expect formula.variables.map(name => "{name}") == ["y", "x_1", "θ", "u′", "e_1", "Π"]
-  expect parse("1.5 + .5 + 5. + pi").variables.is_empty()
+  expect formula.names.map(name => "{name}") == ["y", "x_1", "θ", "u′", "e_1", "Π"]
+  expect parse("1.5 + .5 + 5. + pi").names.is_empty()
 }
 
 test "a product without its * is refused, with advice" {

@@ -1,5 +1,5 @@
 // What an exercise gives besides its dependencies: the formulas, their constants, and the point.
-import ./expressions { Constant, Function }
+import ./expressions { NamedNumber, Function }
 import ./formulas { Formula }
 import ./names { Name }
 import ./statements { Entry, Quantity }
@@ -34,7 +34,7 @@ Misuse is Shown {
       :second_formula(function) => "{function} already has a formula"
       :second_entry(quantity) => "the point already gives {quantity}"
       :own_word(name, is_constant) => {
-        word = expressions.constant_called(name)?.name else name.base
+        word = expressions.named_number_called(name)?.name else name.base
         use = if is_constant { "one of your constants" } else { "a variable" }
         "{word} has its own meaning in a list with a formula or point, so it can't be {use}"
       }
@@ -66,7 +66,7 @@ pub type Givens {
 
 // Whether `function` has a formula with `input` in it.
 pub spec fn Givens.uses(self, function: Name, input: Name) -> Bool {
-  @formulas.get(function) is some(formula) and formula.variables.has(input)
+  @formulas.get(function) is some(formula) and formula.names.has(input)
 }
 
 // Whether `input` is in the formula for `function`, and isn't a constant.
@@ -97,7 +97,7 @@ pub fn Givens.names_at_point(self) -> List<Name> {
 }
 
 // The names that have their own meaning, once there's a formula or point.
-pub const own_words: List<Name> = Constant.all.map(each => Name { base: each.name_as_read })
+pub const own_words: List<Name> = NamedNumber.all.map(each => Name { base: each.name_as_read })
   + Function.all.map(each => Name { base: each.name })
 
 const longest_spelling = "epsilon".size
@@ -130,7 +130,7 @@ pub fn Givens.check_names(self, listed: [Name]) {
   }
 
   for _, formula in @formulas {
-    for name in formula.variables {
+    for name in formula.names {
       if name.subscript.is_empty()
           and parts_of(name.base, letters) is some(parts)
           and parts.size > 1 {
@@ -149,7 +149,7 @@ pub fn Givens.check_words(self, introduced: Set<Name>) {
   }
 
   for _, formula in @formulas {
-    for name in formula.variables {
+    for name in formula.names {
       if name.is_word() and not introduced.has(name) { fail Misuse.stray_word(name) }
     }
   }
@@ -164,8 +164,8 @@ pub fn Givens.check_constants(self) {
   var unused = @constants
   for function, formula in @formulas {
     @check_variable(function, :defined)
-    if formula.variables.all(name => @constants.has(name)) { fail Misuse.only_constants(function) }
-    for name in formula.variables { unused.swap_remove(name) }
+    if formula.names.all(name => @constants.has(name)) { fail Misuse.only_constants(function) }
+    for name in formula.names { unused.swap_remove(name) }
   }
 
   for name in @constants {
@@ -182,7 +182,7 @@ pub fn Givens.check_defined(self) {
 // Returns none if the function's formula has no constants. The point has to give their values.
 pub fn Givens.with_constants_typed(self, function: Name) -> Formula? {
   formula = @formulas[function]
-  used = formula.variables.filter(name => @constants.has(name))
+  used = formula.names.filter(name => @constants.has(name))
   if used.is_empty() { return none }
   formula.with_values(Map.of(used, name => (name, @point[:value(name)].expression())))
 }

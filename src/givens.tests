@@ -215,7 +215,9 @@ fn around(part: Str, edit rng: random.Rng) -> Text {
   "w = {formula} + k*x; constant k; z = x^2; find dz/dx"
 }
 
-test "a fixed part that's undefined, or a divisor that's 0, is refused wherever it is" (seed: u64) {
+test "a numeric part that's undefined, or a divisor that's 0, is refused wherever it is" (
+  seed: u64,
+) {
   var rng = random.new(seed)
   for part in [
     "0^0",

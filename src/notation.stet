@@ -7,20 +7,20 @@ pub table Sign | symbol: Str {
   partial      | "∂"
 }
 
-// `constants` are written as a subscript, as in (∂z/∂t)ᵧ, if there are any.
-pub data Derivative { sign: Sign, function: Name, variable: Name, constants: List<Name> = [] }
+// Any variables in `kept_still` are written as a subscript, as in (∂z/∂t)ᵧ.
+pub data Derivative { sign: Sign, function: Name, variable: Name, kept_still: List<Name> = [] }
 
 Derivative is Shown {
   fn text(self) -> Text {
     fraction = "{@sign.symbol}{@function}/{@sign.symbol}{@variable}"
-    subscript = @constants.map(name => "{name}").join(",")
-    if @constants.is_empty() { fraction } else { "({fraction})_\{{subscript}}" }
+    subscript = @kept_still.map(name => "{name}").join(",")
+    if @kept_still.is_empty() { fraction } else { "({fraction})_\{{subscript}}" }
   }
 }
 
-// Returns what stays constant while the wanted variable moves: the held variables, and the first
+// Returns what stays still while the wanted variable moves: the held variables, and the first
 // variable on each way down from the top that the wanted one has no effect on.
-fn constants(problem: Problem) -> List<Name> {
+fn kept_still(problem: Problem) -> List<Name> {
   dependencies = problem.graph()
   is_affected = problem.affected_by_wanted()
 
@@ -46,18 +46,18 @@ fn is_ambiguous(problem: Problem) -> Bool {
     input != problem.wanted and is_affected[input] and not problem.variables[input].is_held
   })
 
-  inputs.has(problem.wanted) and has_detour and not constants(problem).is_empty()
+  inputs.has(problem.wanted) and has_detour and not kept_still(problem).is_empty()
 }
 
 // The derivative that the tutor asked for.
 pub fn of_question(problem: Problem) -> Derivative {
-  constant = constants(problem)
+  still = kept_still(problem)
   needs_subscript = problem.variables.any(variable => variable.is_held) or is_ambiguous(problem)
   Derivative {
-    sign: if constant.is_empty() { :ordinary } else { :partial },
+    sign: if still.is_empty() { :ordinary } else { :partial },
     function: problem.name(problem.top),
     variable: problem.name(problem.wanted),
-    constants: if needs_subscript { constant } else { [] },
+    kept_still: if needs_subscript { still } else { [] },
   }
 }
 
@@ -72,7 +72,7 @@ pub fn of_branch(problem: Problem, branch: Branch) -> Derivative {
     sign: if inputs.size > 1 { :partial } else { :ordinary },
     function: problem.name(branch.function),
     variable: problem.name(branch.input),
-    constants: if is_direct and is_ambiguous(problem) {
+    kept_still: if is_direct and is_ambiguous(problem) {
       inputs.filter(input => input != branch.input).map(input => problem.name(input))
     } else {
       []

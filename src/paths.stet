@@ -195,7 +195,7 @@ pub fn terms(problem: Problem) -> List<Term> {
     every j in 0..i { result[j] != result[i] }
   }
 
-  // The formula's size is known without finding its terms.
+  // The long form's size is known without finding its terms.
   claim result.sum(term => term.size) == derivative_count(problem, problem.top, skipped: 0)
 
   // No term passes through a held variable.

@@ -1,5 +1,5 @@
 // The chain rule as lines of text, with no pictures.
-import ./factoring { Formula }
+import ./factoring { Factored }
 import ./notation
 import ./paths
 import ./problem { Problem }
@@ -22,14 +22,14 @@ spec fn dot_before(written: [Token], at: Int) -> [u8] {
   if ends and begins { " · " } else { "" }
 }
 
-fn formula_text(problem: Problem, formula: Formula) -> Text {
+fn form_text(problem: Problem, form: Factored) -> Text {
   // Every token is printed, once and in order, with only dots between.
-  spec all = tokens.of(formula)
+  spec all = tokens.of(form)
   claim result.bytes == range_list(0, all.size)
     .flat_map(at => dot_before(all, at) + token_text(problem, all[at]).bytes)
 
   var text = "", follows_factor = false
-  for done, token in tokens.of(formula) {
+  for done, token in tokens.of(form) {
     invariant follows_factor == (all.get(done - 1) is some(:derivative(_) | :close))
 
     if follows_factor and token is :derivative(_) | :open { text.add(" · ") }
@@ -44,10 +44,10 @@ fn formula_text(problem: Problem, formula: Formula) -> Text {
 pub fn chain_rule(problem: Problem) -> Text {
   terms = paths.terms(problem)
   question = notation.of_question(problem)
-  products = terms.map(term => formula_text(problem, :term(term)))
+  products = terms.map(term => form_text(problem, :term(term)))
   var text = "{question} = {if terms.is_empty() { "0" } else { products.join(" + ") }}\n"
-  if factoring.shorter_form(terms) is some(formula) {
-    text.add("{question} = {formula_text(problem, formula)}\n")
+  if factoring.shorter_form(terms) is some(form) {
+    text.add("{question} = {form_text(problem, form)}\n")
   }
 
   text

@@ -1,5 +1,5 @@
-// The value of every variable and rate at the tutor's point. It follows no paths, so that its
-// mistakes can be reported before the problem's size is.
+// The value of every variable, constant and rate at the tutor's point. It follows no paths, so that
+// its mistakes can be reported before the problem's size is.
 import ./expressions { Expression }
 import ./names { Name }
 import ./notation
@@ -8,7 +8,7 @@ import ./problem { Branch, Problem }
 import ./statements { Quantity }
 import ./values { NoValue, Parts, Value }
 
-// Each `what` is a variable or a derivative, as it's printed.
+// Each `what` is a name or a derivative, as it's printed.
 pub type Gap = missing(what: List<Text>) | no_value(what: Text, NoValue)
 
 Gap is Shown {
@@ -21,13 +21,13 @@ Gap is Shown {
 }
 
 pub type Point {
-  pub readonly variables: Map<Name, Value> = Map(),
+  pub readonly values: Map<Name, Value> = Map(),
   rates: Map<Quantity, Value> = Map(),
 }
 
 // `what` names the expression, in case it has no value.
 pub fn Point.value_of(self, expression: Expression, what: Str, parts: Parts) -> Value {
-  values.of(expression, @variables, parts).checked() catch cause { fail Gap.no_value(what, cause) }
+  values.of(expression, @values, parts).checked() catch cause { fail Gap.no_value(what, cause) }
 }
 
 fn rate_of(problem: Problem, branch: Branch) -> Quantity {
@@ -43,7 +43,7 @@ fn missing(problem: Problem) -> List<Text> {
   givens = problem.givens
   var found = Set<Text>()
   for _, formula in givens.formulas {
-    for name in formula.variables {
+    for name in formula.names {
       if not givens.formulas.has(name) and not givens.point.has(:value(name)) {
         found.add("{name}")
       }
@@ -70,7 +70,7 @@ pub fn of(problem: Problem) -> Point? {
   for quantity, amount in problem.givens.point {
     value = point.value_of(amount.expression(), "{quantity}", :limited)
     match quantity {
-      :value(variable) => point.variables[variable] = value
+      :value(name) => point.values[name] = value
       :rate(_, _) => point.rates[quantity] = value
     }
   }
@@ -79,7 +79,7 @@ pub fn of(problem: Problem) -> Point? {
   for variable in problem.inputs_first {
     name = problem.name(variable)
     formula = problem.givens.formulas.get(name) else continue
-    point.variables[name] = point.value_of(formula.expression(), "{name}", :limited)
+    point.values[name] = point.value_of(formula.expression(), "{name}", :limited)
   }
 
   point

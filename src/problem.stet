@@ -280,7 +280,7 @@ pub fn Draft.add(edit self, statement: Statement) {
       @givens.add_formula(function, formula)
 
       // Its inputs have to wait for `finish`, since `on` and `constant` statements may still come.
-      for name in [function] + formula.variables { _ = @declare(name) }
+      for name in [function] + formula.names { _ = @declare(name) }
     }
     :at(entries) => @givens.add_entries(entries)
     :find(_, _) if @question is not none => fail Refusal.second_question
@@ -514,7 +514,7 @@ pub fn Draft.finish(take self) -> Problem {
       }
     }
 
-    used = @givens.formulas[function].variables.filter(name => not @givens.constants.has(name))
+    used = @givens.formulas[function].names.filter(name => not @givens.constants.has(name))
     @settle_inputs(function, used)
   }
 

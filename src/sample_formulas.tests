@@ -9,9 +9,9 @@ const numbers: List<Text> = ["0", "1", "1", "2", "2", "3", "10", "0.5", "1.25"]
 
 fn leaf(edit rng: random.Rng) -> Expression {
   match rng.below(12) {
-    0..=3 => :variable(Name { base: "x" })
-    4 | 5 => :variable(Name { base: "y" })
-    6 => :constant(if rng.below(2) == 0 { :pi } else { :e })
+    0..=3 => :name(Name { base: "x" })
+    4 | 5 => :name(Name { base: "y" })
+    6 => :named_number(if rng.below(2) == 0 { :pi } else { :e })
     else => :number(numbers[rng.below(numbers.size)])
   }
 }
@@ -75,12 +75,8 @@ fn raised(a: Dual, b: Dual) -> Dual {
 fn dual(expression: Expression, x: F64, y: F64, is_usable: fn(Dual) -> Bool) -> Dual? {
   found: Dual = match expression {
     :number(digits) => Dual { value: try digits.to_float() }
-    :constant(constant) => Dual { value: if constant == :pi { math.pi } else { F64(1).exp() } }
-    :variable(name) => if name.base == "x" {
-      Dual { value: x, slope: 1.0 }
-    } else {
-      Dual { value: y }
-    }
+    :named_number(named) => Dual { value: if named == :pi { math.pi } else { F64(1).exp() } }
+    :name(name) => if name.base == "x" { Dual { value: x, slope: 1.0 } } else { Dual { value: y } }
     :call(function, a) => called(function, try dual(a, x, y, is_usable))
     :negative(a) => {
       inner = try dual(a, x, y, is_usable)

@@ -74,26 +74,26 @@ fn count(problem: Problem) -> Counts {
 
 fn network_branches(problem: Problem) -> Int { problem.variables.sum(each => each.inputs.size) }
 
-pub type TooLarge = formula | picture | both
+pub type TooLarge = long_form | picture | both
 
 fn derivative_limit(problem: Problem) -> Int {
   if problem.givens.is_empty() { most_derivatives } else { most_worked_derivatives }
 }
 
 pub fn TooLarge.message(self, problem: Problem) -> Text {
-  formula =
+  long_form =
     "the formula is too large{if problem.givens.is_empty() { "" } else { " to work out" }}: "
       + "it would have more than {derivative_limit(problem).with_commas()} derivatives"
   picture = "a picture would have more than {most_branches.with_commas()} branches"
   match self {
-    :formula => formula
+    :long_form => long_form
     :picture => "the worksheet is too large: {picture}; use --text for just the formulas"
-    :both => "{formula}, and {picture}"
+    :both => "{long_form}, and {picture}"
   }
 }
 
 pub fn refusal(problem: Problem, with_pictures: Bool) -> TooLarge? {
-  claim (result is some(:formula | :both))
+  claim (result is some(:long_form | :both))
     == (derivative_count(problem, problem.top, 0)
       > if problem.givens.is_empty() { 100_000 } else { 200 })
   claim (result is some(:picture | :both))
@@ -105,7 +105,7 @@ pub fn refusal(problem: Problem, with_pictures: Bool) -> TooLarge? {
   is_picture_too_large =
     with_pictures and max(counts.tree_branches, network_branches(problem)) > most_branches
   if counts.derivatives > derivative_limit(problem) {
-    if is_picture_too_large { :both } else { :formula }
+    if is_picture_too_large { :both } else { :long_form }
   } else {
     if is_picture_too_large { :picture } else { none }
   }

@@ -49,8 +49,8 @@ test "no number of routes overflows a count" {
   many = forks(each(20, 62, 63, 64, 200))
   expect verdicts("{many}; z on t, a0; find dz/dt") == (none, :picture)
   expect verdicts("{many}; z on a0; find dz/da0") == (none, none)
-  expect verdicts("{many}; find da0/da20") == (:formula, :both)
-  expect verdicts("{forks(200)}; find da0/da200") == (:formula, :both)
+  expect verdicts("{many}; find da0/da20") == (:long_form, :both)
+  expect verdicts("{forks(200)}; find da0/da200") == (:long_form, :both)
   expect verdicts("{forks(200)}; find da0/da200; hold a199") == (none, :picture)
 }
 
@@ -59,5 +59,5 @@ test "a worksheet's formula has the limit too, even if its pictures fit" {
   fan = List.filled_by(250, at => "x{at}").join(", ")
   broom = "{chain(398)}; v398 on {fan}; {fan} on t; find dv0/dt"
   expect verdicts(broom) == (none, none)
-  expect verdicts("{broom}; v0 on t") == (:formula, :formula)
+  expect verdicts("{broom}; v0 on t") == (:long_form, :long_form)
 }

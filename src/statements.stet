@@ -3,13 +3,13 @@ import unicode
 import ./formulas { Formula }
 import ./names { Name }
 
-// What a point can give: a variable's value, or a branch's rate.
+// What a point can give: the value of a variable or a constant, or a branch's rate.
 pub type Quantity = value(Name) | rate(function: Name, input: Name)
 
 Quantity is Shown {
   fn text(self) -> Text {
     match self {
-      :value(variable) => "{variable}"
+      :value(name) => "{name}"
       :rate(function, input) => "d{function}/d{input}"
     }
   }
@@ -17,7 +17,7 @@ Quantity is Shown {
 
 pub fn Quantity.names(self) -> List<Name> {
   match self {
-    :value(variable) => [variable]
+    :value(name) => [name]
     :rate(function, input) => [function, input]
   }
 }
@@ -38,7 +38,7 @@ pub spec fn Statement.lists(self, function: Name, input: Name) -> Bool {
 }
 
 pub spec fn Statement.uses(self, function: Name, input: Name) -> Bool {
-  self is :define(defined, formula) and defined == function and formula.variables.has(input)
+  self is :define(defined, formula) and defined == function and formula.names.has(input)
 }
 
 pub spec fn Statement.holds(self, name: Name) -> Bool { self is :hold(held) and held.has(name) }
@@ -49,7 +49,7 @@ pub spec fn Statement.calls_constant(self, name: Name) -> Bool {
 
 pub spec fn Quantity.mentions(self, name: Name) -> Bool {
   match self {
-    :value(variable) => variable == name
+    :value(given) => given == name
     :rate(function, input) => function == name or input == name
   }
 }
@@ -87,9 +87,9 @@ pub type Unreadable =
   | missing_names
   | missing_title
   | malformed(formulas.Malformed)
-  | no_variables(function: Name, formula: Text)
+  | only_numbers(function: Name, formula: Text)
   | not_an_entry(Text)
-  | not_constant(Quantity, variable: Name)
+  | name_in_value(Quantity, Name)
 
 Unreadable is Shown {
   fn text(self) -> Text {
@@ -102,11 +102,11 @@ Unreadable is Shown {
       :missing_names => "a variable's name is missing"
       :missing_title => "the title is missing"
       :malformed(reason) => "{reason}"
-      :no_variables(function, formula) =>
+      :only_numbers(function, formula) =>
         "a formula needs a variable; to give a value, write 'at {function} = {formula}'"
       :not_an_entry(text) => "expected an entry like 't = 2' or 'dr/dt = 1.8', but found '{text}'"
-      :not_constant(quantity, variable) =>
-        "the value of {quantity} can't have a variable in it, but has {variable}"
+      :name_in_value(quantity, name) =>
+        "the value of {quantity} can't have a variable in it, but has {name}"
     }
   }
 }
@@ -152,7 +152,7 @@ fn parse_dependency(words: [Str]) -> Statement {
 
 fn parse_formula(text: Str) -> Formula {
   formula = formulas.parse(text) catch reason { fail Unreadable.malformed(reason) }
-  for name in formula.variables {
+  for name in formula.names {
     if keywords.has("{name}") { fail Unreadable.not_a_name("{name}") }
   }
 
@@ -162,7 +162,7 @@ fn parse_formula(text: Str) -> Formula {
 fn parse_definition(word: Str, text: Str) -> Statement {
   function = parse_name(word)
   formula = parse_formula(text)
-  if formula.variables.is_empty() { fail Unreadable.no_variables(function, formula.text) }
+  if formula.names.is_empty() { fail Unreadable.only_numbers(function, formula.text) }
   :define(function, formula)
 }
 
@@ -177,7 +177,7 @@ fn parse_entry(text: Str) -> Entry {
   }
 
   amount = parse_formula(right)
-  if amount.variables.first() is some(name) { fail Unreadable.not_constant(quantity, name) }
+  if amount.names.first() is some(name) { fail Unreadable.name_in_value(quantity, name) }
   Entry { quantity, amount }
 }
 

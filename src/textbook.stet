@@ -92,7 +92,7 @@ fn Face.power(self, base: Expression, exponent: Expression) -> Piece {
   match base {
     :call(function, argument) if function is :sin | :cos | :tan and exponent is :number(_) =>
       @applied(@raised(@word(function.name), exponent), argument)
-    :number(_) | :constant(_) | :variable(_) => @raised(@set(base), exponent)
+    :number(_) | :named_number(_) | :name(_) => @raised(@set(base), exponent)
     else => @raised(@enclosed(@set(base)), exponent)
   }
 }
@@ -111,7 +111,7 @@ fn without_minus(expression: Expression) -> Expression? {
 // with its neighbor.
 fn has_word_at(side: typeset.Side, factor: Expression) -> Bool {
   match factor {
-    :variable(name) => name.base.replace("′", "").char_count() > 1
+    :name(name) => name.base.replace("′", "").char_count() > 1
     :power(inner, _) | :negative(inner) => has_word_at(side, inner)
     :product(left, right) => has_word_at(side, if side == :left { left } else { right })
     else => false
@@ -160,8 +160,8 @@ pub fn Face.terms(self, expression: Expression) -> List<Piece> {
 pub fn Face.set(self, expression: Expression) -> Piece {
   match expression {
     :number(digits) => @word(digits)
-    :constant(constant) => level(typeset.words(constant.name_as_read, @size, @color, :italic))
-    :variable(name) => level(typeset.name_at_size(name, @size, @color))
+    :named_number(named) => level(typeset.words(named.name_as_read, @size, @color, :italic))
+    :name(name) => level(typeset.name_at_size(name, @size, @color))
     :call(:sqrt, argument) => @root(@set(argument))
     :call(function, argument) => @applied(@word(function.name), argument)
     :power(base, exponent) => @power(base, exponent)

@@ -6,30 +6,29 @@ import ./fractions { half, one }
 // How a number that isn't whole is written. One that has no exact decimal is always a fraction.
 pub type Style = fractions | decimals
 
-fn has_variables(factor: Factor) -> Bool {
+fn has_names(factor: Factor) -> Bool {
   match factor.base {
-    :variable(_) => true
-    :constant(_) => any_has_variables(factor.exponent)
-    :call(_, inner) | :group(inner) =>
-      any_has_variables(inner) or any_has_variables(factor.exponent)
+    :name(_) => true
+    :named_number(_) => any_has_names(factor.exponent)
+    :call(_, inner) | :group(inner) => any_has_names(inner) or any_has_names(factor.exponent)
   }
 }
 
-fn any_has_variables(sum: [Term]) -> Bool {
-  sum.any(term => term.factors.any(factor => has_variables(factor)))
+fn any_has_names(sum: [Term]) -> Bool {
+  sum.any(term => term.factors.any(factor => has_names(factor)))
 }
 
-// Powers of numbers come first in a product, then other constants, then variables, then the rest.
+// Powers of numbers come first in a product, then other numeric factors, then names, then the rest.
 fn rank(factor: Factor) -> Int {
-  if factor.base is :variable(_) { return 2 }
-  if has_variables(factor) { return 3 }
+  if factor.base is :name(_) { return 2 }
+  if has_names(factor) { return 3 }
   if factor.base is :group(inner) and as_number(inner) is not none { 0 } else { 1 }
 }
 
 fn Style.power(self, base: Base, exponent: [Term]) -> Expression {
   written: Expression = match base {
-    :constant(constant) => :constant(constant)
-    :variable(name) => :variable(name)
+    :named_number(named) => :named_number(named)
+    :name(name) => :name(name)
     :call(function, argument) => :call(function, @sum(argument))
     :group(inner) => @sum(inner)
   }

@@ -1,11 +1,11 @@
-// Writes a formula from left to right, with parentheses where it needs them.
-import ./factoring { Formula, expansion, products }
+// Writes a factored form from left to right, with parentheses where it needs them.
+import ./factoring { Factored, expansion, products }
 import ./paths { Term }
 import ./problem { Branch }
 
 part proofs/tokens
 
-// A piece of a formula as it's written. Pieces that stand side by side are multiplied.
+// A piece of a form as it's written. Pieces that stand side by side are multiplied.
 pub type Token = derivative(Branch) | plus | open | close
 
 // A sum that's being multiplied out. `done` comes from before its last +, and `current` from after.
@@ -44,13 +44,13 @@ pub spec fn reads_as(tokens: [Token], terms: [Term]) -> Bool {
     and work.sum.done + work.sum.current == terms
 }
 
-fn write(formula: Formula, edit tokens: List<Token>, is_factor: Bool) {
+fn write(form: Factored, edit tokens: List<Token>, is_factor: Bool) {
   proved require work_on(tokens) is some(work) and (is_factor or work.sum.current == [[]])
-  claim has_written(work_on(old tokens), work_on(tokens), expansion(formula), is_factor)
+  claim has_written(work_on(old tokens), work_on(tokens), expansion(form), is_factor)
 
   spec start = work_so_far(tokens)
-  proof one_is_neutral(expansion(formula))
-  match formula {
+  proof one_is_neutral(expansion(form))
+  match form {
     :term(term) => {
       proof one_is_neutral(start.sum.current)
       for at, branch in term {
@@ -76,11 +76,11 @@ fn write(formula: Formula, edit tokens: List<Token>, is_factor: Bool) {
   }
 }
 
-pub fn of(formula: Formula) -> List<Token> {
-  // A student who multiplies out what's written gets the formula's own terms.
-  claim reads_as(result, expansion(formula))
+pub fn of(form: Factored) -> List<Token> {
+  // A student who multiplies out what's written gets the form's own terms.
+  claim reads_as(result, expansion(form))
 
   var tokens = List<Token>()
-  write(formula, edit tokens, is_factor: false)
+  write(form, edit tokens, is_factor: false)
   tokens
 }

@@ -95,10 +95,10 @@ pub fn derivative(written: Derivative, color: Color) -> Drawing {
   above = drawing.row([sign, name(written.function, color)], gap: 1)
   below = drawing.row([sign, name(written.variable, color)], gap: 1)
   plain = fraction(above, below, color)
-  if written.constants.is_empty() { return plain }
+  if written.kept_still.is_empty() { return plain }
 
   var whole = drawing.row([parenthesis(:left, color), plain, parenthesis(:right, color)], gap: 1)
-  subscript = name_list(written.constants, color)
+  subscript = name_list(written.kept_still, color)
   whole.place(subscript, whole.width, fraction_height - subscript.height)
   whole
 }
@@ -107,7 +107,7 @@ pub fn derivative(written: Derivative, color: Color) -> Drawing {
 // middle meets the fraction.
 pub fn centered_derivative(written: Derivative, color: Color) -> Drawing {
   var whole = Drawing {}
-  whole.place(derivative(written, color), name_list(written.constants, color).width, 0)
+  whole.place(derivative(written, color), name_list(written.kept_still, color).width, 0)
   whole
 }
 

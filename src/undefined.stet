@@ -1,5 +1,5 @@
-// Finds a part of a formula that makes it undefined at every point. It looks only at fixed parts,
-// which have no variable or named constant.
+// Finds a part of a formula that makes it undefined at every point. It looks only at numeric
+// parts, which have no variable or constant.
 import ./algebra
 import ./expressions { Expression, Function }
 import ./tidying { Style }
@@ -30,7 +30,7 @@ fn is_undefined(step: Expression) -> Bool {
 
 // It's safe in any step, which spares most formulas the arithmetic.
 fn is_positive_number(part: Expression) -> Bool {
-  part is :constant(_) or (part is :number(digits) and digits.bytes.any(c => c is '1'..='9'))
+  part is :named_number(_) or (part is :number(digits) and digits.bytes.any(c => c is '1'..='9'))
 }
 
 fn check_call(function: Function, argument: Expression) {
@@ -51,27 +51,31 @@ fn check_divisor(divisor: Expression) {
   }
 }
 
-// Fails with the innermost flaw. Otherwise, it says whether the part is fixed.
-fn check(part: Expression) -> Bool {
+type Kind = numeric | with_names
+
+// Returns the part's kind, or fails with its innermost flaw. One pass does both, since a step is
+// checked only if its operands are numeric.
+fn checked_kind(part: Expression) -> Kind {
   match part {
-    :number(_) | :constant(_) => true
-    :variable(_) => false
-    :negative(inner) => check(inner)
+    :number(_) | :named_number(_) => :numeric
+    :name(_) => :with_names
+    :negative(inner) => checked_kind(inner)
     :call(function, argument) => {
-      is_fixed = check(argument)
-      if is_fixed { check_call(function, argument) }
-      is_fixed
+      kind = checked_kind(argument)
+      if kind == :numeric { check_call(function, argument) }
+      kind
     }
     :power(a, b) | :product(a, b) | :quotient(a, b) | :sum(a, b) | :difference(a, b) => {
-      (is_a_fixed, is_b_fixed) = (check(a), check(b))
-      if part is :quotient(_, _) and is_b_fixed { check_divisor(b) }
-      if part is :power(_, _) and is_a_fixed and is_b_fixed { check_power(a, b) }
-      is_a_fixed and is_b_fixed
+      (left, right) = (checked_kind(a), checked_kind(b))
+      kind: Kind = if left == :numeric and right == :numeric { :numeric } else { :with_names }
+      if part is :quotient(_, _) and right == :numeric { check_divisor(b) }
+      if part is :power(_, _) and kind == :numeric { check_power(a, b) }
+      kind
     }
   }
 }
 
 pub fn find(formula: Expression) -> Flaw? {
-  _ = check(formula) catch flaw { return flaw }
+  _ = checked_kind(formula) catch flaw { return flaw }
   none
 }

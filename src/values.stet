@@ -220,13 +220,13 @@ fn of_decimal(digits: Str) -> Value {
 // the parts of a derivative are the program's own choice.
 pub type Parts = limited | any_size
 
-// `known` has to have every variable in the expression.
+// `known` has to have every name in the expression.
 pub fn of(expression: Expression, known: Map<Name, Value>, parts: Parts) -> Value {
   value = match expression {
     :number(digits) => of_decimal(digits)
-    :constant(:pi) => exactly(wide.pi).tried(x => x)
-    :constant(:e) => one.through(:exp)
-    :variable(name) => known.get(name) else panic("every variable has a value")
+    :named_number(:pi) => exactly(wide.pi).tried(x => x)
+    :named_number(:e) => one.through(:exp)
+    :name(name) => known.get(name) else panic("every name has a value")
     :call(function, argument) => of(argument, known, parts).through(function)
     :power(base, exponent) => of(base, known, parts).raised(of(exponent, known, parts))
     :negative(inner) => of(inner, known, parts).negated()

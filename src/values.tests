@@ -2,12 +2,12 @@ import random
 import ./formulas
 import ./sample_formulas
 
-type HasVariables {}
+type HasNames {}
 
-// Like the program, this refuses a value with a variable in it.
+// Like the program, this refuses a value with a name in it.
 fn value_of(text: Str) -> Value {
   formula = formulas.parse(text)
-  if not formula.variables.is_empty() { fail HasVariables {} }
+  if not formula.names.is_empty() { fail HasNames {} }
   of(formula.expression(), Map(), :limited).checked()
 }
 

@@ -70,7 +70,7 @@ fn total_of(terms: [Term], slopes: Map<Branch, Value>) -> Value {
 }
 
 fn Working.add_numbers(edit self, problem: Problem, terms: [Term], point: Point) {
-  @values = problem.givens.formulas.map((name, _) => (name, point.variables[name].shown()))
+  @values = problem.givens.formulas.map((name, _) => (name, point.values[name].shown()))
 
   var slopes = Map<Branch, Value>()
   for edit line in @branches {

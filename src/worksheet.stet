@@ -53,7 +53,7 @@ fn steps(problem: Problem, terms: [Term]) -> Drawing {
   multiply = section("1. Multiply along each path", found, equations.path_list(problem, terms))
   add = section(
     "2. Add the paths",
-    if notation.of_question(problem).constants.is_empty() {
+    if notation.of_question(problem).kept_still.is_empty() {
       "Each path gives exactly one term."
     } else {
       "Each path gives exactly one term. A subscript names what stays constant."
@@ -61,11 +61,11 @@ fn steps(problem: Problem, terms: [Term]) -> Drawing {
     equations.expanded(problem, terms),
   )
   heading = "3. Pull out common factors"
-  shorten = if factoring.shorter_form(terms) is some(formula) {
+  shorten = if factoring.shorter_form(terms) is some(form) {
     section(
       heading,
       "Multiply this out, and you get the same {terms.size} terms.",
-      equations.factored(problem, formula),
+      equations.factored(problem, form),
     )
   } else {
     section(
