@@ -2,61 +2,9 @@
 import ./expressions { NamedNumber, Function }
 import ./formulas { Formula }
 import ./names { Name }
+import ./refusals { Refusal, Role }
 import ./statements { Entry, Quantity }
-import ./undefined { Flaw }
-
-// What only a variable can do.
-pub table Role | phrase: Str {
-  input        | "be listed as an input with 'on'"
-  function     | "depend on anything"
-  defined      | "have a formula"
-  differential | "be part of a derivative"
-  held         | "be held fixed"
-}
-
-pub type Misuse =
-  | second_formula(Name)
-  | second_entry(Quantity)
-  | own_word(Name, is_constant: Bool)
-  | joined(name: Name, parts: List<Name>)
-  | stray_word(Name)
-  | unlisted_input(function: Name, input: Name)
-  | has_formula(Quantity, function: Name)
-  | not_a_branch(function: Name, input: Name)
-  | not_a_variable(constant: Name, Role)
-  | unused_constant(Name)
-  | only_constants(function: Name)
-  | undefined(function: Name, Flaw)
-
-Misuse is Shown {
-  fn text(self) -> Text {
-    match self {
-      :second_formula(function) => "{function} already has a formula"
-      :second_entry(quantity) => "the point already gives {quantity}"
-      :own_word(name, is_constant) => {
-        word = expressions.named_number_called(name)?.name else name.base
-        use = if is_constant { "one of your constants" } else { "a variable" }
-        "{word} has its own meaning in a list with a formula or point, so it can't be {use}"
-      }
-      :joined(name, parts) => "'{name}' looks like a product; write "
-        + "{parts.map(part => "{part}").join("*")}, or give the variable another name"
-      :stray_word(name) =>
-        "'{name}' is only on the right of formulas; add the * if it's a product, "
-          + "or else list it with 'on' or 'constant'"
-      :unlisted_input(function, input) =>
-        "the formula for {function} uses {input}, which isn't one of the inputs listed with 'on'"
-      :has_formula(quantity, function) =>
-        "the point can't give {quantity}, since that comes from the formula for {function}"
-      :not_a_branch(function, input) =>
-        "the point can't give d{function}/d{input}, since {input} isn't an input of {function}"
-      :not_a_variable(constant, role) => "{constant} is a constant, so it can't {role.phrase}"
-      :unused_constant(constant) => "{constant} is listed as a constant, but no formula uses it"
-      :only_constants(function) => "the formula for {function} has constants but no variable; "
-        + "write it out where {function} is used, or make {function} a constant instead"
-      :undefined(function, flaw) => "{function} is undefined, since its formula {flaw}"
-    }
-  }
-}
+import ./undefined
 
 pub type Givens {
   pub readonly formulas: Map<Name, Formula> = Map(),
@@ -79,7 +27,7 @@ pub fn Givens.new() -> Givens { Givens {} }
 pub fn Givens.is_empty(self) -> Bool { @formulas.is_empty() and @point.is_empty() }
 
 pub fn Givens.add_formula(edit self, function: Name, formula: Formula) {
-  if @formulas.has(function) { fail Misuse.second_formula(function) }
+  if @formulas.has(function) { fail Refusal.second_formula(function) }
   @formulas[function] = formula
 }
 
@@ -87,7 +35,7 @@ pub fn Givens.add_constants(edit self, listed: [Name]) { @constants.extend(liste
 
 pub fn Givens.add_entries(edit self, entries: [Entry]) {
   for Entry { quantity, amount } in entries {
-    if @point.has(quantity) { fail Misuse.second_entry(quantity) }
+    if @point.has(quantity) { fail Refusal.second_entry(quantity) }
     @point[quantity] = amount
   }
 }
@@ -123,7 +71,7 @@ pub fn Givens.check_names(self, listed: [Name]) {
   if @is_empty() { return }
   var letters = Map<Text, Name>()
   for name in listed {
-    if own_words.has(name) { fail Misuse.own_word(name, @constants.has(name)) }
+    if own_words.has(name) { fail Refusal.own_word(name, @constants.has(name)) }
     if name.subscript.is_empty() and name.base.char_count() == 1 {
       for spelling in name.spellings() { letters[spelling] = name }
     }
@@ -134,7 +82,7 @@ pub fn Givens.check_names(self, listed: [Name]) {
       if name.subscript.is_empty()
           and parts_of(name.base, letters) is some(parts)
           and parts.size > 1 {
-        fail Misuse.joined(name, parts)
+        fail Refusal.joined(name, parts)
       }
     }
   }
@@ -150,13 +98,13 @@ pub fn Givens.check_words(self, introduced: Set<Name>) {
 
   for _, formula in @formulas {
     for name in formula.names {
-      if name.is_word() and not introduced.has(name) { fail Misuse.stray_word(name) }
+      if name.is_word() and not introduced.has(name) { fail Refusal.stray_word(name) }
     }
   }
 }
 
 pub fn Givens.check_variable(self, name: Name, role: Role) {
-  if @constants.has(name) { fail Misuse.not_a_variable(name, role) }
+  if @constants.has(name) { fail Refusal.not_a_variable(name, role) }
 }
 
 pub fn Givens.check_constants(self) {
@@ -164,18 +112,18 @@ pub fn Givens.check_constants(self) {
   var unused = @constants
   for function, formula in @formulas {
     @check_variable(function, :defined)
-    if formula.names.all(name => @constants.has(name)) { fail Misuse.only_constants(function) }
+    if formula.names.all(name => @constants.has(name)) { fail Refusal.only_constants(function) }
     for name in formula.names { unused.swap_remove(name) }
   }
 
   for name in @constants {
-    if unused.has(name) { fail Misuse.unused_constant(name) }
+    if unused.has(name) { fail Refusal.unused_constant(name) }
   }
 }
 
 pub fn Givens.check_defined(self) {
   for function, formula in @formulas {
-    if undefined.find(formula.expression()) is some(flaw) { fail Misuse.undefined(function, flaw) }
+    if undefined.find(formula.expression()) is some(flaw) { fail Refusal.undefined(function, flaw) }
   }
 }
 

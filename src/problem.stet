@@ -2,8 +2,9 @@
 // derivative that's wanted. A variable is known by its position in `Problem.variables`.
 import graph
 import ./givens { Givens }
-import ./look_alikes { LookAlikes }
+import ./look_alikes
 import ./names { Name }
+import ./refusals { Refusal, Role }
 import ./statements { Statement }
 
 pub type Variable {
@@ -93,41 +94,6 @@ proof fn ranks_fall(problem: Problem, stops: [Int], at: Int) {
 
 const most_dependencies = 1_000_000
 
-pub type Refusal =
-  | too_many_dependencies
-  | repeated_input(function: Name, input: Name)
-  | second_question
-  | second_title
-  | look_alike(LookAlikes)
-  | no_question
-  | unknown(Name)
-  | circle(List<Name>)
-  | by_itself(Name)
-  | unrelated(function: Name, variable: Name)
-  | held_in_question(Name)
-  | held_unrelated(function: Name, held: Name)
-
-Refusal is Shown {
-  fn text(self) -> Text {
-    match self {
-      :too_many_dependencies =>
-        "the list is too large: it has more than {most_dependencies.with_commas()} dependencies"
-      :repeated_input(function, input) => "{function} is already listed as depending on {input}"
-      :second_question => "a worksheet has one derivative, and this is a second 'find'"
-      :second_title => "the worksheet already has a title"
-      :look_alike(pair) => "{pair}"
-      :no_question => "name the derivative that you want, as in 'find dz/dt'"
-      :unknown(name) => "{name} isn't in any of the dependencies"
-      :circle(circle) => "the dependencies go in a circle: {circle.map(n => "{n}").join(" on ")}"
-      :by_itself(name) => "the derivative needs two different variables, but both are {name}"
-      :unrelated(function, variable) => "{function} doesn't depend on {variable} by any path"
-      :held_in_question(name) => "{name} is part of the derivative, so it can't be held fixed"
-      :held_unrelated(function, held) =>
-        "{function} doesn't depend on {held}, so there's no path through {held} to leave out"
-    }
-  }
-}
-
 // The statements that have been read so far. They may come in any order.
 pub type Draft {
   title: Text? = none,
@@ -203,7 +169,10 @@ fn Draft.add_input(edit self, function: Name, input: Name) {
     }
   }
 
-  if @dependency_count == most_dependencies { fail Refusal.too_many_dependencies }
+  if @dependency_count == most_dependencies {
+    fail Refusal.too_many_dependencies(most_dependencies)
+  }
+
   branch = Branch { function: @declare(function), input: @declare(input) }
   edit inputs = @variables[branch.function].inputs
   edit listed = @input_sets.get_or_insert_by(branch.function, () => Set.of(inputs))
@@ -293,7 +262,7 @@ pub fn Draft.add(edit self, statement: Statement) {
 }
 
 // `role` is what the name is wanted for, in case it's a constant.
-fn Draft.position(self, name: Name, role: givens.Role = :differential) -> Int {
+fn Draft.position(self, name: Name, role: Role = :differential) -> Int {
   @positions.get(name) else {
     @givens.check_variable(name, role)
     fail Refusal.unknown(name)
@@ -436,7 +405,7 @@ fn Draft.settle_inputs(edit self, function: Name, used: [Name]) {
   for done, input in used {
     invariant every x in used[..done] { @lists(function, x) }
 
-    if not known.has(@position(input)) { fail givens.Misuse.unlisted_input(function, input) }
+    if not known.has(@position(input)) { fail Refusal.unlisted_input(function, input) }
   }
 }
 
@@ -447,12 +416,12 @@ fn Draft.check_point(self) {
     if quantity is :value(name) and @givens.constants.has(name) { continue }
     (:value(function) | :rate(function, _)) = quantity
     at = @position(function)
-    if @givens.formulas.has(function) { fail givens.Misuse.has_formula(quantity, function) }
+    if @givens.formulas.has(function) { fail Refusal.has_formula(quantity, function) }
     if quantity is :rate(_, input)
         and not inputs
           .get_or_insert_by(at, () => Set.of(@variables[at].inputs))
           .has(@position(input)) {
-      fail givens.Misuse.not_a_branch(function, input)
+      fail Refusal.not_a_branch(function, input)
     }
   }
 }

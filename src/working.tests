@@ -1,7 +1,7 @@
 import random
-import ./givens
 import ./plain_text
 import ./point
+import ./refusals { Refusal }
 import ./sample_formulas
 import ./samples { problem_of, refusal_of }
 
@@ -157,7 +157,7 @@ test "a derivative with a constant has to be defined as it's shown" {
 }
 
 fn total_for(text: Str) -> Expression? {
-  problem = problem_of(text) catch givens.Misuse.undefined(_, _) { return none }
+  problem = problem_of(text) catch Refusal.undefined(_, _) { return none }
   of(problem, point.of(problem)).total catch _ { none }
 }
 
