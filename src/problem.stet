@@ -1,6 +1,7 @@
 // A question that makes sense: variables that depend on each other without a circle, and the
 // derivative that's wanted. A variable is known by its position in `Problem.variables`.
 import graph
+import ./dependencies { Dependencies }
 import ./givens { Givens }
 import ./look_alikes
 import ./names { Name }
@@ -92,48 +93,22 @@ proof fn ranks_fall(problem: Problem, stops: [Int], at: Int) {
   if at > 0 { ranks_fall(problem, stops, at - 1) }
 }
 
-const most_dependencies = 1_000_000
-
 // The statements that have been read so far. They may come in any order.
 pub type Draft {
   title: Text? = none,
-  variables: List<Variable> = [],
-  positions: Map<Name, Int> = Map(),
-  input_sets: Map<Int, Set<Int>> = Map(),
-  dependency_count: Int = 0,
+  pub readonly dependencies: Dependencies = Dependencies.new(),
   pub readonly question: (Name, Name)? = none,
   pub readonly held: List<Name> = [],
   pub readonly givens: Givens = Givens.new(),
   pub readonly words: Set<Name> = Set(),  // those that stand anywhere but on the right of a formula
 }
-  // Nothing is marked as held until `finish`, since a `hold` may come before its variable.
-  claim every variable in @variables { not variable.is_held }
-  claim every variable in @variables {
-    every input in variable.inputs { 0 <= input < @variables.size }
-  }
-  // `positions` finds each variable by its name, and finds nothing else.
-  claim every at, variable in @variables { @positions.get(variable.name) == at }
-  claim every name, at in @positions { 0 <= at < @variables.size and @variables[at].name == name }
-  claim @dependency_count == @variables.sum(variable => variable.inputs.size)
-  claim @dependency_count <= 1_000_000
-  // `input_sets` has some functions' inputs again, to find a repeat without searching them all.
-  claim every at, listed in @input_sets {
-    0 <= at < @variables.size
-      and every input: Int { listed.has(input) == @variables[at].inputs.has(input) }
-  }
 
 pub spec fn Draft.lists(self, function: Name, input: Name) -> Bool {
-  @positions.get(function) is some(from)
-    and @positions.get(input) is some(to)
-    and @variables[from].inputs.has(to)
+  @dependencies.lists(function, input)
 }
 
 pub spec fn Draft.has_inputs(self, function: Name) -> Bool {
   any input: Name { @lists(function, input) }
-}
-
-spec fn Draft.has_no_constants(self) -> Bool {
-  every variable in @variables { not @givens.constants.has(variable.name) }
 }
 
 pub fn Draft.new() -> Draft {
@@ -144,41 +119,6 @@ pub fn Draft.new() -> Draft {
   }
 
   Draft {}
-}
-
-fn Draft.declare(edit self, name: Name) -> Int {
-  if @positions.get(name) is some(position) { return position }
-  @positions[name] = @variables.size
-  @variables.push(Variable { name })
-  @variables.size - 1
-}
-
-fn Draft.add_input(edit self, function: Name, input: Name) {
-  claim if (old self).has_no_constants()
-      and not @givens.constants.has(function)
-      and not @givens.constants.has(input) {
-    @has_no_constants()
-  }
-
-  claim fails == ((old self).lists(function, input) or old @dependency_count == 1_000_000)
-  claim if succeeds {
-    every f: Name {
-      every x: Name {
-        @lists(f, x) == ((old self).lists(f, x) or (f == function and x == input))
-      }
-    }
-  }
-
-  if @dependency_count == most_dependencies {
-    fail Refusal.too_many_dependencies(most_dependencies)
-  }
-
-  branch = Branch { function: @declare(function), input: @declare(input) }
-  edit inputs = @variables[branch.function].inputs
-  edit listed = @input_sets.get_or_insert_by(branch.function, () => Set.of(inputs))
-  if not listed.add(branch.input) { fail Refusal.repeated_input(function, input) }
-  inputs.push(branch.input)
-  @dependency_count += 1
 }
 
 pub fn Draft.add(edit self, statement: Statement) {
@@ -229,27 +169,13 @@ pub fn Draft.add(edit self, statement: Statement) {
         }
       }
 
-      spec before = self
-      for column, input in inputs {
-        invariant every f: Name {
-          every x: Name {
-            @lists(f, x) == (before.lists(f, x) or (f == function and inputs[..column].has(x)))
-          }
-        }
-
-        @add_input(function, input)
-      }
-
-      // The sets would double the memory, so keep one only after its function's second statement.
-      if @positions.get(function) is some(at) and @variables[at].inputs.size == inputs.size {
-        _ = @input_sets.swap_remove(at)
-      }
+      @dependencies.add(function, inputs)
     }
     :define(function, formula) => {
       @givens.add_formula(function, formula)
 
       // Its inputs have to wait for `finish`, since `on` and `constant` statements may still come.
-      for name in [function] + formula.names { _ = @declare(name) }
+      for name in [function] + formula.names { _ = @dependencies.mention(name) }
     }
     :at(entries) => @givens.add_entries(entries)
     :find(_, _) if @question is not none => fail Refusal.second_question
@@ -261,14 +187,6 @@ pub fn Draft.add(edit self, statement: Statement) {
   }
 }
 
-// `role` is what the name is wanted for, in case it's a constant.
-fn Draft.position(self, name: Name, role: Role = :differential) -> Int {
-  @positions.get(name) else {
-    @givens.check_variable(name, role)
-    fail Refusal.unknown(name)
-  }
-}
-
 // Every name that a statement has, even if it's in none of the dependencies.
 fn Draft.names(self) -> List<Name> {
   asked: List<Name> = if @question is some((function, variable)) {
@@ -277,7 +195,7 @@ fn Draft.names(self) -> List<Name> {
     []
   }
 
-  @positions.keys() + asked + @held + @givens.names_at_point() + @givens.constants.keys()
+  @dependencies.names.keys() + asked + @held + @givens.names_at_point() + @givens.constants.keys()
 }
 
 fn graph_of(variables: [Variable]) -> graph.Graph {
@@ -317,110 +235,44 @@ fn Draft.check_names(self) {
   @givens.check_names(listed)
 }
 
-// Takes out the constants, which were declared with the formulas' other names. The variables keep
-// their order, and what's listed with `on`.
-fn Draft.drop_constants(edit self) {
-  claim if succeeds { @has_no_constants() }
-  claim if succeeds {
-    every f: Name {
-      every x: Name { @lists(f, x) == (old self).lists(f, x) }
-    }
-  }
-
-  claim @question == old @question and @held == old @held and identical(@givens, old @givens)
-
-  if @givens.constants.is_empty() { return }
-  var rest = Draft { title: @title, question: @question, held: @held, givens: @givens }
-  for variable in @variables {
-    invariant rest.has_no_constants()
-    invariant every f: Name {
-      every x: Name { not rest.lists(f, x) }
-    }
-
-    if not @givens.constants.has(variable.name) { _ = rest.declare(variable.name) }
-  }
-
-  for row, function in @variables {
-    invariant rest.has_no_constants()
-    invariant every f: Name {
-      every x: Name { rest.lists(f, x) == (@lists(f, x) and @positions[f] < row) }
-    }
-
-    for column, input in function.inputs {
-      invariant rest.has_no_constants()
-      invariant every f: Name {
-        every x: Name {
-          rest.lists(f, x)
-            == (@lists(f, x)
-              and (@positions[f] < row
-                or (f == function.name and function.inputs[..column].has(@positions[x]))))
-        }
-      }
-
-      @givens.check_variable(function.name, :function)
-      @givens.check_variable(@variables[input].name, :input)
-      rest.add_input(function.name, @variables[input].name)
-    }
-
-    rest.input_sets.clear()
-  }
-
-  self = rest
+// Only variables can be in `on` statements.
+fn check_listed(listed: Dependencies, givens: Givens) {
+  if givens.constants.is_empty() { return }
+  is_constant = listed.names.map(name => givens.constants.has(name))
+  wrong = listed.pairs.filter(pair => is_constant[pair.function] or is_constant[pair.input]).keys()
+  first = wrong.min_by(pair => pair.function) else return
+  givens.check_variable(listed.names.key_at(first.function), :function)
+  givens.check_variable(listed.names.key_at(first.input), :input)
 }
 
 // A formula's variables are its function's inputs, unless `on` statements have listed those.
-fn Draft.settle_inputs(edit self, function: Name, used: [Name]) {
-  proved require @has_no_constants() and every x in used { not @givens.constants.has(x) }
-  claim @has_no_constants()
-  claim if succeeds {
-    every f: Name {
-      every x: Name {
-        @lists(f, x) == ((old self).lists(f, x) or (f == function and used.has(x)))
-      }
+fn add_formula_inputs(edit found: Dependencies, givens: Givens) {
+  is_listed = found.mark_functions()
+  for function, formula in givens.formulas {
+    used = formula.names.filter(name => not givens.constants.has(name))
+    if not is_listed[found.names.position(function) else panic("it has been mentioned")] {
+      found.add(function, used)
+    } else if used.first_where(input => not found.lists(function, input)) is some(input) {
+      fail Refusal.unlisted_input(function, input)
     }
-  }
-
-  claim if succeeds and (old self).has_inputs(function) {
-    every x in used { (old self).lists(function, x) }
-  }
-
-  listed = @variables[@position(function)].inputs
-  if listed.is_empty() {
-    for done, input in used {
-      invariant @has_no_constants()
-      invariant every f: Name {
-        every x: Name {
-          @lists(f, x) == ((old self).lists(f, x) or (f == function and used[..done].has(x)))
-        }
-      }
-
-      @add_input(function, input)
-    }
-
-    _ = @input_sets.swap_remove(@position(function))
-    return
-  }
-
-  known = Set.of(listed)
-  for done, input in used {
-    invariant every x in used[..done] { @lists(function, x) }
-
-    if not known.has(@position(input)) { fail Refusal.unlisted_input(function, input) }
   }
 }
 
+// Returns a variable's number. `role` is what it's wanted for, in case it's a constant.
+fn number_of(name: Name, role: Role, found: Dependencies, givens: Givens) -> Int {
+  givens.check_variable(name, role)
+  found.names.position(name) else fail Refusal.unknown(name)
+}
+
 // A point may give only what no formula does.
-fn Draft.check_point(self) {
-  var inputs = Map<Int, Set<Int>>()
-  for quantity, _ in @givens.point {
-    if quantity is :value(name) and @givens.constants.has(name) { continue }
+fn check_point(found: Dependencies, givens: Givens) {
+  for quantity, _ in givens.point {
+    if quantity is :value(name) and givens.constants.has(name) { continue }
     (:value(function) | :rate(function, _)) = quantity
-    at = @position(function)
-    if @givens.formulas.has(function) { fail Refusal.has_formula(quantity, function) }
-    if quantity is :rate(_, input)
-        and not inputs
-          .get_or_insert_by(at, () => Set.of(@variables[at].inputs))
-          .has(@position(input)) {
+    _ = number_of(function, :differential, found, givens)
+    if givens.formulas.has(function) { fail Refusal.has_formula(quantity, function) }
+    if quantity is :rate(_, input) and not found.lists(function, input) {
+      _ = number_of(input, :differential, found, givens)
       fail Refusal.not_a_branch(function, input)
     }
   }
@@ -465,74 +317,43 @@ pub fn Draft.finish(take self) -> Problem {
   @check_names()
   @givens.check_words(@words)
   @givens.check_constants()
-  @drop_constants()
-
-  functions = @givens.formulas.keys()
-  for done, function in functions {
-    invariant @has_no_constants()
-    invariant every f: Name {
-      every x: Name {
-        @lists(f, x)
-          == ((old self).lists(f, x) or (functions[..done].has(f) and @givens.varies_with(f, x)))
-      }
-    }
-
-    invariant every f in functions[..done] {
-      every x: Name {
-        if (old self).has_inputs(f) and @givens.varies_with(f, x) { (old self).lists(f, x) }
-      }
-    }
-
-    used = @givens.formulas[function].names.filter(name => not @givens.constants.has(name))
-    @settle_inputs(function, used)
-  }
-
-  @check_point()
+  check_listed(@dependencies, @givens)
+  add_formula_inputs(edit @dependencies, @givens)
+  check_point(@dependencies, @givens)
   @givens.check_defined()
   @to_problem()
 }
 
-fn Draft.to_problem(self) -> Problem {
-  proved require @has_no_constants()
-
-  // The problem has just the draft's dependencies, held variables and question.
-  claim if succeeds {
-    every f: Name {
-      every x: Name { result.lists(f, x) == @lists(f, x) }
-    }
+// Makes a variable of each name that isn't a constant. Also returns each one's position, by its
+// name's number.
+fn variables_of(found: Dependencies, constants: Set<Name>) -> (List<Variable>, List<Int>) {
+  var variables = List<Variable>(), positions = List<Int>()
+  for name in found.names {
+    positions.push(variables.size)
+    if not constants.has(name) { variables.push(Variable { name }) }
   }
 
-  claim if succeeds {
-    every name: Name { result.holds(name) == @held.has(name) }
+  for pair in found.pairs {
+    variables[positions[pair.function]].inputs.push(positions[pair.input])
   }
 
-  claim if succeeds {
-    @question == result.question() and identical(result.givens, @givens)
-  }
+  (variables, positions)
+}
 
-  inputs_first = sort_inputs_first(@variables)
+fn Draft.to_problem(take self) -> Problem {
+  var (variables, positions) = variables_of(@dependencies, @givens.constants)
+  inputs_first = sort_inputs_first(variables)
   (function, variable) = @question else fail Refusal.no_question
-  top = @position(function)
-  wanted = @position(variable)
+  top = positions[number_of(function, :differential, @dependencies, @givens)]
+  wanted = positions[number_of(variable, :differential, @dependencies, @givens)]
 
   // allow(slow-guard): the list has one item.
-  is_below_top = graph_of(@variables).reached([top])
+  is_below_top = graph_of(variables).reached([top])
   if top == wanted { fail Refusal.by_itself(function) }
   if not is_below_top[wanted] { fail Refusal.unrelated(function, variable) }
 
-  var variables = @variables
-  for done, name in @held {
-    invariant variables.size == @variables.size
-    invariant every at, each in variables {
-      each.name == @variables[at].name
-        and each.inputs == @variables[at].inputs
-        and each.is_held == @held[..done].has(each.name)
-    }
-
-    invariant every earlier in @held[..done] { @positions.has(earlier) }
-    invariant not variables[top].is_held and not variables[wanted].is_held
-
-    held = @position(name, :held)
+  for name in @held {
+    held = positions[number_of(name, :held, @dependencies, @givens)]
     if held == top or held == wanted { fail Refusal.held_in_question(name) }
     if not is_below_top[held] { fail Refusal.held_unrelated(function, name) }
     variables[held].is_held = true
