@@ -1,7 +1,8 @@
 // Reads all that the tutor wrote as one problem.
 import unicode
+import ./draft { Draft }
 import ./names { Name }
-import ./problem { Draft, Problem }
+import ./problem { Problem }
 import ./statements
 
 // The characters at which Unicode has to start a new line.
@@ -148,5 +149,5 @@ pub fn read(lines: [Line]) -> Problem {
     }
   }
 
-  draft.finish() catch e { fail Mistake { message: "{e}" } }
+  Problem.of(draft) catch e { fail Mistake { message: "{e}" } }
 }

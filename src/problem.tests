@@ -69,7 +69,7 @@ fn Tangle.problem(self, holds_c: Bool) -> Problem {
 
   draft.add(:find(four_names[0], four_names[1]))
   if holds_c { draft.add(:hold([four_names[2]])) }
-  draft.finish()
+  Problem.of(draft)
 }
 
 fn Tangle.expect_fair_verdict(self, holds_c: Bool) {

@@ -1,5 +1,6 @@
 // Problems for the other modules' tests.
-import ./problem { Draft, Problem }
+import ./draft { Draft }
+import ./problem { Problem }
 import ./statements
 
 // Takes statements that are separated by semicolons.
@@ -9,7 +10,7 @@ pub fn problem_of(text: Str) -> Problem {
     if statements.parse(line) is some(statement) { draft.add(statement) }
   }
 
-  draft.finish()
+  Problem.of(draft)
 }
 
 // Returns the message with which `stage` refuses the text, or else "accepted".
