@@ -23,7 +23,7 @@ pub fn Problem.of(take draft: Draft) -> Problem {
   claim if succeeds {
     every f: Name {
       every x: Name {
-        if (old draft).has_inputs(f) and (old draft).givens.varies_with(f, x) {
+        if (old draft).dependencies.has_inputs(f) and (old draft).givens.varies_with(f, x) {
           (old draft).lists(f, x)
         }
       }
@@ -134,6 +134,10 @@ fn check_variable(name: Name, role: Role, givens: Givens) {
 }
 
 fn check_constants(givens: Givens) {
+  claim if succeeds {
+    every function, _ in givens.formulas { not givens.constants.has(function) }
+  }
+
   if givens.constants.is_empty() { return }
   var unused = givens.constants
   for function, formula in givens.formulas {
@@ -153,6 +157,8 @@ fn check_constants(givens: Givens) {
 // Only variables can be in `on` statements. The mistake that's reported is the first one of the
 // function that was mentioned first.
 fn check_listed(listed: Dependencies, givens: Givens) {
+  claim if succeeds { listed.avoids(givens.constants) }
+
   if givens.constants.is_empty() { return }
   is_constant = listed.names.map(name => givens.constants.has(name))
   wrong = listed.pairs.filter(pair => is_constant[pair.function] or is_constant[pair.input]).keys()
@@ -163,12 +169,47 @@ fn check_listed(listed: Dependencies, givens: Givens) {
 
 // A formula's variables are its function's inputs, unless `on` statements have listed those.
 fn add_formula_inputs(edit found: Dependencies, givens: Givens) {
+  claim if succeeds {
+    every f: Name {
+      every x: Name {
+        found.lists(f, x) == ((old found).lists(f, x) or givens.varies_with(f, x))
+      }
+    }
+  }
+
+  claim if succeeds {
+    every f: Name {
+      every x: Name {
+        if (old found).has_inputs(f) and givens.varies_with(f, x) { (old found).lists(f, x) }
+      }
+    }
+  }
+
   is_listed = found.mark_functions()
   for function, formula in givens.formulas {
+    invariant every f: Name {
+      if (old found).names.has(f) { found.names.position(f) == (old found).names.position(f) }
+    }
+
+    invariant every f: Name {
+      every x: Name {
+        found.lists(f, x)
+          == ((old found).lists(f, x) or (not _rest.has(f) and givens.varies_with(f, x)))
+      }
+    }
+
+    invariant every f: Name {
+      every x: Name {
+        if not _rest.has(f) and (old found).has_inputs(f) and givens.varies_with(f, x) {
+          (old found).lists(f, x)
+        }
+      }
+    }
+
     used = formula.names.filter(name => not givens.constants.has(name))
     if not is_listed[found.names.position(function) else panic("it has been mentioned")] {
       found.add(function, used)
-    } else if used.first_where(input => not found.lists(function, input)) is some(input) {
+    } else if used.first_where(input => not found.has(function, input)) is some(input) {
       fail Refusal.unlisted_input(function, input)
     }
   }
@@ -188,7 +229,7 @@ fn check_point(draft: Draft) {
     (:value(function) | :rate(function, _)) = quantity
     _ = number_of(function, :differential, draft)
     if givens.formulas.has(function) { fail Refusal.has_formula(quantity, function) }
-    if quantity is :rate(_, input) and not draft.dependencies.lists(function, input) {
+    if quantity is :rate(_, input) and not draft.dependencies.has(function, input) {
       _ = number_of(input, :differential, draft)
       fail Refusal.not_a_branch(function, input)
     }
@@ -203,6 +244,23 @@ fn check_defined(givens: Givens) {
 
 // Checks what's left: that there's no circle, and that the question and the held variables fit.
 fn assembled(take draft: Draft) -> Problem {
+  proved require draft.dependencies.avoids(draft.givens.constants)
+
+  // The problem has just the draft's dependencies, held variables and question.
+  claim if succeeds {
+    every f: Name {
+      every x: Name { result.lists(f, x) == (old draft).lists(f, x) }
+    }
+  }
+
+  claim if succeeds {
+    every name: Name { result.holds(name) == (old draft).held.has(name) }
+  }
+
+  claim if succeeds {
+    (old draft).question == result.question() and identical(result.givens, (old draft).givens)
+  }
+
   var (variables, positions) = variables_of(draft.dependencies, draft.givens.constants)
   inputs_first = sort_inputs_first(variables)
   (function, variable) = draft.question else fail Refusal.no_question
@@ -214,7 +272,21 @@ fn assembled(take draft: Draft) -> Problem {
   if top == wanted { fail Refusal.by_itself(function) }
   if not is_below_top[wanted] { fail Refusal.unrelated(function, variable) }
 
-  for name in draft.held {
+  spec unheld = variables
+  for done, name in draft.held {
+    invariant variables.size == unheld.size
+    invariant every at, each in variables {
+      each.name == unheld[at].name
+        and each.inputs == unheld[at].inputs
+        and each.is_held == draft.held[..done].has(each.name)
+    }
+
+    invariant every earlier in draft.held[..done] {
+      any each in unheld { each.name == earlier }
+    }
+
+    invariant not variables[top].is_held and not variables[wanted].is_held
+
     held = positions[number_of(name, :held, draft)]
     if held == top or held == wanted { fail Refusal.held_in_question(name) }
     if not is_below_top[held] { fail Refusal.held_unrelated(function, name) }
@@ -222,22 +294,6 @@ fn assembled(take draft: Draft) -> Problem {
   }
 
   Problem { title: draft.title, variables, top, wanted, inputs_first, givens: draft.givens }
-}
-
-// Makes a variable of each name that isn't a constant. Also returns each one's position, by its
-// name's number.
-fn variables_of(found: Dependencies, constants: Set<Name>) -> (List<Variable>, List<Int>) {
-  var variables = List<Variable>(), positions = List<Int>()
-  for name in found.names {
-    positions.push(variables.size)
-    if not constants.has(name) { variables.push(Variable { name }) }
-  }
-
-  for pair in found.pairs {
-    variables[positions[pair.function]].inputs.push(positions[pair.input])
-  }
-
-  (variables, positions)
 }
 
 fn sort_inputs_first(variables: [Variable]) -> List<Int> {

@@ -19,10 +19,6 @@ pub spec fn Draft.lists(self, function: Name, input: Name) -> Bool {
   @dependencies.lists(function, input)
 }
 
-pub spec fn Draft.has_inputs(self, function: Name) -> Bool {
-  any input: Name { @lists(function, input) }
-}
-
 pub fn Draft.new() -> Draft {
   claim result.givens.constants.is_empty() and result.words.is_empty()
   claim result.question is none and result.held.is_empty() and result.givens.formulas.is_empty()

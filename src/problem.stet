@@ -4,7 +4,7 @@ import graph
 import ./givens { Givens }
 import ./names { Name }
 
-part checks
+part checks, variables
 
 pub type Variable {
   pub readonly name: Name,
