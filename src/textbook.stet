@@ -1,26 +1,8 @@
 // Sets an expression as a textbook would: with raised powers, stacked fractions, and no *.
 import ./drawing { Color, Drawing, Pen, Point }
 import ./expressions { Expression }
+import ./pieces { Piece, beside, level }
 import ./typeset
-
-// `axis` is how far down its plus signs and main fraction bars are.
-pub data Piece { picture: Drawing, axis: Int }
-
-// For what `typeset` draws, whose axis is its middle.
-pub fn level(take picture: Drawing) -> Piece { Piece { axis: picture.height / 2, picture } }
-
-// Sets pieces side by side, on one axis.
-pub fn beside(take pieces: List<Piece>, gap: Int) -> Piece {
-  var whole = Piece { picture: Drawing {}, axis: pieces.map(piece => piece.axis).max() else 0 }
-  var x = 0
-  for piece in take pieces {
-    y = whole.axis - piece.axis
-    whole.picture.place(take piece.picture, x, y)
-    x = whole.picture.width + gap
-  }
-
-  whole
-}
 
 // The color and size of type.
 pub data Face { color: Color, size: Int = typeset.math_size }
@@ -29,7 +11,7 @@ const smallest_size = 11
 
 fn Face.word(self, text: Str) -> Piece { level(typeset.words(text, @size, @color)) }
 
-pub fn Face.operator(self, operator: typeset.Operator) -> Piece {
+fn Face.operator(self, operator: typeset.Operator) -> Piece {
   level(typeset.operator(operator, @size, @color))
 }
 

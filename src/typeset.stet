@@ -8,7 +8,7 @@ import ./palette
 
 pub const math_size = 20
 const script_size = 14
-pub const fraction_height = 56
+const fraction_height = 56
 
 fn fitted(text: Str, width: Int, size: Int, color: Color, slant: Slant) -> Drawing {
   height = size * 14 / 10
@@ -37,7 +37,7 @@ pub fn operator(which: Operator, size: Int, color: Color) -> Drawing {
   fitted(which.text, (which.width * size + 50) / 100, size, color, :upright)
 }
 
-// An operator, a digit or the like.
+// A digit, a comma or a word among the mathematics.
 pub fn symbol(text: Str, color: Color) -> Drawing { words(text, math_size, color) }
 
 pub fn name_at_size(name: Name, size: Int, color: Color) -> Drawing {

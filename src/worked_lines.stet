@@ -1,65 +1,30 @@
 // Draws what the tutor gave, and each line of the working.
 import ./drawing { Color, Drawing, Plate }
-import ./equations { line_width }
+import ./equations { Spacing, gap, line_width }
 import ./expressions { Expression }
 import ./names { Name }
-import ./notation
 import ./palette
 import ./paths { Term }
+import ./pieces { Piece, level, one_below_another, wrapped }
 import ./problem { Branch, Problem }
-import ./textbook { Face, Piece, beside, level }
+import ./textbook { Face }
 import ./typeset
 import ./working { BranchLine, Factor }
 
-const gap = 7
-const plain = Face { color: palette.ink }
-
-// Sets pieces on one axis, and goes on to another line before passing `room`.
-fn wrapped(take pieces: List<Piece>, room: Int, gap_between: Int) -> List<Piece> {
-  var lines = List<Piece>(), line = List<Piece>(), width = 0
-  for piece in take pieces {
-    if not line.is_empty() and width + piece.picture.width > room {
-      lines.push(beside(replace(edit line, []), gap_between))
-      width = 0
-    }
-
-    width += piece.picture.width + gap_between
-    line.push(piece)
-  }
-
-  lines.push(beside(line, gap_between))
-  lines
-}
-
-fn one_below_another(take lines: List<Piece>) -> Piece {
-  Piece { axis: lines[0].axis, picture: drawing.column(lines.map(line => line.picture), gap: 10) }
-}
-
-// The right side may break before any of its pieces.
-fn equation(take left: Drawing, take right: List<Piece>) -> Piece {
-  lines = wrapped(right, line_width - left.width - gap, gap)
-  beside([level(left), one_below_another(lines)], gap)
-}
+const spacing = Spacing.working
 
 fn step(expression: Expression, color: Color) -> List<Piece> {
-  face = Face { color }
-  var pieces = face.terms(expression)
-  pieces.insert(0, beside([face.operator(:equals), pieces.remove(0)], gap))
-  pieces
+  var terms = Face { color }.terms(expression)
+  terms.insert(0, spacing.after_sign(:equals, terms.remove(0), color))
+  terms
 }
 
 fn named(name: Name, expression: Expression) -> Piece {
-  equation(typeset.name(name, palette.ink), step(expression, palette.ink))
-}
-
-fn symbol(problem: Problem, branch: Branch, color: Color) -> Drawing {
-  typeset.derivative(notation.of_branch(problem, branch), color)
+  spacing.equation(typeset.name(name, palette.ink), step(expression, palette.ink))
 }
 
 // Short equations share a line.
-fn spaced(take all: List<Piece>) -> Drawing {
-  one_below_another(wrapped(all, line_width, gap_between: 44)).picture
-}
+fn spaced(take all: List<Piece>) -> Drawing { wrapped(all, line_width, gap: 44).picture }
 
 pub fn formulas(problem: Problem) -> Drawing {
   spaced(problem.givens.formulas.map((name, formula) => named(name, formula.expression())))
@@ -67,17 +32,17 @@ pub fn formulas(problem: Problem) -> Drawing {
 
 // Such as "Constants: n, R".
 pub fn constants(listed: [Name]) -> Drawing {
-  var pieces: List<Piece> = [
+  var entries: List<Piece> = [
     level(typeset.symbol(if listed.size == 1 { "Constant:" } else { "Constants:" }, palette.ink)),
   ]
 
   for at, name in listed {
     var parts: List<Drawing> = [typeset.name(name, palette.ink)]
     if at < listed.size - 1 { parts.push(typeset.symbol(",", palette.ink)) }
-    pieces.push(level(drawing.row(parts, gap: 1)))
+    entries.push(level(drawing.row(parts, gap: 1)))
   }
 
-  one_below_another(wrapped(pieces, line_width, gap)).picture
+  wrapped(entries, line_width, gap).picture
 }
 
 fn position(problem: Problem, name: Name) -> Int {
@@ -89,7 +54,10 @@ pub fn point(problem: Problem) -> Drawing {
     :value(name) => named(name, amount.expression())
     :rate(function, input) => {
       branch = Branch { function: position(problem, function), input: position(problem, input) }
-      equation(symbol(problem, branch, palette.ink), step(amount.expression(), palette.ink))
+      spacing.equation(
+        equations.derivative(problem, branch, palette.ink),
+        step(amount.expression(), palette.ink),
+      )
     }
   }))
 }
@@ -112,50 +80,31 @@ pub fn branches(problem: Problem, terms: [Term], lines: [BranchLine]) -> Drawing
 
     // The only branch is the only term too, which may not be written again.
     if terms is [[_]] { right.push(level(typeset.badge(0))) }
-    equation(symbol(problem, line.branch, color), right)
+    spacing.equation(equations.derivative(problem, line.branch, color), right)
   })).picture
 }
 
-fn product(problem: Problem, products: [List<Factor>], path: Int) -> Piece {
+fn term_piece(problem: Problem, products: [List<Factor>], path: Int) -> Piece {
   face = Face { color: palette.of_path(path) }
-  var pieces = List<Piece>()
-  for factor in products[path] {
-    if not pieces.is_empty() { pieces.push(face.operator(:dot)) }
-    pieces.push(match factor {
-      :symbol(branch) => level(symbol(problem, branch, face.color))
-      :worked(known) if working.needs_parentheses(known, products) => face.enclosed(face.set(known))
-      :worked(known) => face.set(known)
-    })
-  }
+  factors = products[path].map(factor => match factor {
+    :symbol(branch) => level(equations.derivative(problem, branch, face.color))
+    :worked(known) if working.needs_parentheses(known, products) => face.enclosed(face.set(known))
+    :worked(known) => face.set(known)
+  })
 
-  beside(pieces, gap)
+  spacing.product(factors, face.color)
 }
 
-// Each term follows its = or +, and is above its path's number. The numbers are level.
-fn numbered_terms(problem: Problem, products: [List<Factor>]) -> List<Piece> {
-  terms = List.filled_by(products.size, path => product(problem, products, path))
-  depth = terms.map(term => term.picture.height - term.axis).max() else 0
-  var pieces = List<Piece>()
-  for path, term in take terms {
-    Piece { picture, axis } = take term
-    parts = [Drawing { ..picture, height: axis + depth }, typeset.badge(path)]
-    numbered = Piece { picture: drawing.column(parts, gap: 2, alignment: :center), axis }
-    pieces.push(beside([plain.operator(if path == 0 { :equals } else { :plus }), numbered], gap))
-  }
-
-  pieces
-}
-
-fn answer(problem: Problem, take right: List<Piece>) -> Drawing {
-  equation(typeset.derivative(notation.of_question(problem), palette.ink), right).picture
+fn right_side(problem: Problem, products: [List<Factor>]) -> List<Piece> {
+  spacing.numbered_terms(List.filled_by(products.size, path => term_piece(problem, products, path)))
 }
 
 pub fn substituted(problem: Problem, products: [List<Factor>]) -> Drawing {
-  answer(problem, numbered_terms(problem, products))
+  spacing.equation(equations.question(problem), right_side(problem, products)).picture
 }
 
 fn highlighted(total: Expression) -> Piece {
-  Piece { picture, axis } = Face { color: palette.ink, size: 26 }.set(total)
+  Piece { picture, axis, .. } = Face { color: palette.ink, size: 26 }.set(total)
   plate = Plate {
     width: picture.width + 24,
     height: picture.height + 8,
@@ -169,7 +118,7 @@ fn highlighted(total: Expression) -> Piece {
 
 // `numbers` is empty if the total stands alone.
 pub fn totaled(problem: Problem, numbers: [List<Factor>], total: Expression) -> Drawing {
-  var right = numbered_terms(problem, numbers)
-  right.push(beside([plain.operator(:equals), highlighted(total)], gap))
-  answer(problem, right)
+  var right = right_side(problem, numbers)
+  right.push(spacing.after_sign(:equals, highlighted(total)))
+  spacing.equation(equations.question(problem), right).picture
 }

@@ -1,7 +1,6 @@
 // Puts the page together.
 import ./diagram
 import ./drawing { Drawing, Plate }
-import ./equations
 import ./factoring
 import ./legend
 import ./network
@@ -9,6 +8,7 @@ import ./notation
 import ./palette
 import ./paths { Term }
 import ./problem { Problem }
+import ./rule_lines
 import ./svg
 import ./tree
 import ./typeset
@@ -38,7 +38,7 @@ fn steps(problem: Problem, terms: [Term]) -> Drawing {
 
   if terms.is_empty() {
     note = "Each one goes through a variable that is held fixed, so there is nothing to add."
-    return section("No path is left", note, equations.expanded(problem, terms))
+    return section("No path is left", note, rule_lines.expanded(problem, terms))
   }
 
   is_any_held = problem.variables.any(variable => variable.is_held)
@@ -50,7 +50,7 @@ fn steps(problem: Problem, terms: [Term]) -> Drawing {
     "There are {counted(terms)}."
   }
 
-  multiply = section("1. Multiply along each path", found, equations.path_list(problem, terms))
+  multiply = section("1. Multiply along each path", found, rule_lines.path_list(problem, terms))
   add = section(
     "2. Add the paths",
     if notation.of_question(problem).kept_still.is_empty() {
@@ -58,14 +58,14 @@ fn steps(problem: Problem, terms: [Term]) -> Drawing {
     } else {
       "Each path gives exactly one term. A subscript names what stays constant."
     },
-    equations.expanded(problem, terms),
+    rule_lines.expanded(problem, terms),
   )
   heading = "3. Pull out common factors"
   shorten = if factoring.shorter_form(terms) is some(form) {
     section(
       heading,
       "Multiply this out, and you get the same {terms.size} terms.",
-      equations.factored(problem, form),
+      rule_lines.factored(problem, form),
     )
   } else {
     section(

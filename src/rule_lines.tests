@@ -21,13 +21,6 @@ test "a sum that's a factor is drawn in parentheses" {
     == ["dz/dt=(∂z/∂x_1dx_1/du+∂z/∂ydy/du)(∂u/∂pdp/dt+∂u/∂t)"]
 }
 
-test "a line breaks outside parentheses if it can, and always makes progress" {
-  stretches = [0, 1, 0, 1, 1].map(depth => Stretch { picture: Drawing { width: 93 }, depth })
-  expect line_length(stretches, room: 500) == 5
-  expect line_length(stretches, room: 400) == 2
-  expect line_length(stretches, room: 10) == 1
-}
-
 test "the drawn equations say what the printed ones do, within the line's width" (sample: Sample) {
   problem = sample.problem() else return
   terms = paths.terms(problem)
@@ -35,11 +28,11 @@ test "the drawn equations say what the printed ones do, within the line's width"
   printed = text.lines().map(line => without(line, ` ·/()_{}`))
   long = expanded(problem, terms)
   expect without(reading(long), "0123456789") == without(printed[0], "0")
-  expect long.width <= line_width
+  expect long.width <= equations.line_width
   if factoring.shorter_form(terms) is some(form) {
     short = factored(problem, form)
     expect reading(short) == printed[1]
-    expect short.width <= line_width
+    expect short.width <= equations.line_width
   }
 }
 
