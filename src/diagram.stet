@@ -4,6 +4,7 @@
 import ./drawing { Color, Drawing, Mark, Pen, Point }
 import ./notation
 import ./palette
+import ./paths { Term }
 import ./problem { Branch, Problem }
 import ./rows { Area, Slot }
 import ./typeset
@@ -14,6 +15,16 @@ pub type Role =
   | in_several_terms
   | blocked  // It's on the way to the wanted variable, but only on paths through a held one.
   | aside
+
+// Returns the positions of the terms that each branch is in.
+pub fn paths_by_branch(terms: [Term]) -> Map<Branch, List<Int>> {
+  var found = Map<Branch, List<Int>>()
+  for path, term in terms {
+    for branch in term { found.get_or_insert(branch, []).push(path) }
+  }
+
+  found
+}
 
 // `paths` are the positions of the terms that the branch is in.
 pub fn role(paths: [Int], is_on_the_way: Bool) -> Role {
@@ -33,9 +44,12 @@ pub fn Role.pen(self) -> Pen {
   }
 }
 
+pub fn Role.label_color(self) -> Color {
+  if self == :aside { palette.muted } else { @pen().color }
+}
+
 pub fn label(problem: Problem, branch: Branch, its_role: Role) -> Drawing {
-  color: Color = if its_role == :aside { palette.muted } else { its_role.pen().color }
-  typeset.centered_derivative(notation.of_branch(problem, branch), color)
+  typeset.centered_derivative(notation.of_branch(problem, branch), its_role.label_color())
 }
 
 const node_size = 38

@@ -28,16 +28,6 @@ fn variable_rows(problem: Problem) -> List<Int> {
   row_of
 }
 
-// Returns the positions of the terms that each branch is in.
-fn paths_by_branch(terms: [Term]) -> Map<Branch, List<Int>> {
-  var found = Map<Branch, List<Int>>()
-  for path, term in terms {
-    for branch in term { found.get_or_insert(branch, []).push(path) }
-  }
-
-  found
-}
-
 // Adds a cell below the one that `link` comes from, and returns the link that goes on from it.
 fn extend_line(edit row: List<Cell>, link: Link, take cell: Cell) -> Link {
   row.push(Cell { ..cell, links: [link] })
@@ -46,7 +36,7 @@ fn extend_line(edit row: List<Cell>, link: Link, take cell: Cell) -> Link {
 
 pub fn layout(problem: Problem, terms: [Term]) -> Diagram {
   row_of = variable_rows(problem)
-  paths_on = paths_by_branch(terms)
+  paths_on = diagram.paths_by_branch(terms)
   on_terms = Set.of(paths_on.keys().flat_map(branch => [branch.function, branch.input]))
   var cells = List.filled((row_of.max() else panic("a problem has variables")) + 1, List<Cell>())
   var position_of = List<Int>()

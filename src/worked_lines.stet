@@ -1,4 +1,5 @@
 // Draws what the tutor gave, and each line of the working.
+import ./diagram
 import ./drawing { Color, Drawing, Plate }
 import ./equations { Spacing, gap, line_width }
 import ./expressions { Expression }
@@ -66,15 +67,11 @@ pub fn values(listed: [(Name, Expression)]) -> Drawing {
   spaced(listed.map(((name, value)) => named(name, value)))
 }
 
-// As in the network, a branch has its path's color if it's on just one.
-fn color_of(branch: Branch, terms: [Term]) -> Color {
-  if terms.count(term => term.has(branch)) > 1 { return palette.ink }
-  palette.of_path(terms.find_where(term => term.has(branch)) else panic("it's in a term"))
-}
-
+// A branch has the color of its label in the network.
 pub fn branches(problem: Problem, terms: [Term], lines: [BranchLine]) -> Drawing {
+  paths_on = diagram.paths_by_branch(terms)
   one_below_another(lines.map(line => {
-    color = color_of(line.branch, terms)
+    color = diagram.role(paths_on[line.branch], is_on_the_way: true).label_color()
     var right = step(line.derivative, color)
     if line.value is some(value) { right.append(step(value, color)) }
 

@@ -33,13 +33,12 @@ fn section(heading: Str, note: Str, take body: Drawing) -> Drawing {
 
 fn counted(terms: [Term]) -> Text { terms.size.with_noun("path", "paths") }
 
-fn steps(problem: Problem, terms: [Term]) -> Drawing {
-  proved require paths.is_bundle(terms)
+// A section that gets a number.
+data Step { heading: Text, note: Text, body: Drawing }
 
-  if terms.is_empty() {
-    note = "Each one goes through a variable that is held fixed, so there is nothing to add."
-    return section("No path is left", note, rule_lines.expanded(problem, terms))
-  }
+// There have to be some terms.
+fn rule_steps(problem: Problem, terms: [Term]) -> List<Step> {
+  proved require paths.is_bundle(terms)
 
   is_any_held = problem.variables.any(variable => variable.is_held)
   found = if is_any_held {
@@ -50,32 +49,32 @@ fn steps(problem: Problem, terms: [Term]) -> Drawing {
     "There are {counted(terms)}."
   }
 
-  multiply = section("1. Multiply along each path", found, rule_lines.path_list(problem, terms))
-  add = section(
-    "2. Add the paths",
-    if notation.of_question(problem).kept_still.is_empty() {
+  multiply = Step {
+    heading: "Multiply along each path",
+    note: found,
+    body: rule_lines.path_list(problem, terms),
+  }
+
+  add = Step {
+    heading: "Add the paths",
+    note: if notation.of_question(problem).kept_still.is_empty() {
       "Each path gives exactly one term."
     } else {
       "Each path gives exactly one term. A subscript names what stays constant."
     },
-    rule_lines.expanded(problem, terms),
-  )
-  heading = "3. Pull out common factors"
-  shorten = if factoring.shorter_form(terms) is some(form) {
-    section(
-      heading,
-      "Multiply this out, and you get the same {terms.size} terms.",
-      rule_lines.factored(problem, form),
-    )
-  } else {
-    section(
-      heading,
-      "No two terms share a factor, so the sum above is already the short form.",
-      Drawing {},
-    )
+    body: rule_lines.expanded(problem, terms),
   }
 
-  drawing.column([multiply, add, shorten], gap: 30)
+  heading = "Pull out common factors"
+  shorten = if factoring.shorter_form(terms) is some(form) {
+    note = "Multiply this out, and you get the same {terms.size} terms."
+    Step { heading, note, body: rule_lines.factored(problem, form) }
+  } else {
+    note = "No two terms share a factor, so the sum above is already the short form."
+    Step { heading, note, body: Drawing {} }
+  }
+
+  [multiply, add, shorten]
 }
 
 fn given(problem: Problem) -> List<Drawing> {
@@ -100,35 +99,61 @@ fn given(problem: Problem) -> List<Drawing> {
   sections
 }
 
-// These are numbered on from the `done` steps before them.
-fn worked_steps(problem: Problem, terms: [Term], worked: Working, done: Int) -> List<Drawing> {
-  var parts = List<(Text, Text, Drawing)>()
+fn worked_steps(problem: Problem, terms: [Term], worked: Working) -> List<Step> {
+  var steps = List<Step>()
   if not worked.values.is_empty() {
-    note = "Values are shown to six significant digits."
-    parts.push(("Work out each formula at the point", note, worked_lines.values(worked.values)))
+    steps.push(Step {
+      heading: "Work out each formula at the point",
+      note: "Values are shown to six significant digits.",
+      body: worked_lines.values(worked.values),
+    })
   }
 
   if not worked.branches.is_empty() {
-    lines = worked_lines.branches(problem, terms, worked.branches)
-    parts.push(("Differentiate each branch", "Keep the function's other inputs still.", lines))
+    steps.push(Step {
+      heading: "Differentiate each branch",
+      note: "Keep the function's other inputs still.",
+      body: worked_lines.branches(problem, terms, worked.branches),
+    })
   }
 
   if worked.substituted is some(products) {
-    note = "Each term keeps its path's number."
-    parts.push(("Put the derivatives in", note, worked_lines.substituted(problem, products)))
+    steps.push(Step {
+      heading: "Put the derivatives in",
+      note: "Each term keeps its path's number.",
+      body: worked_lines.substituted(problem, products),
+    })
   }
 
   if worked.total is some(total) {
-    line = worked_lines.totaled(problem, worked.numbers else [], total)
-    parts.push(("Find the total", "It comes from the values before they are rounded.", line))
+    steps.push(Step {
+      heading: "Find the total",
+      note: "It comes from the values before they are rounded.",
+      body: worked_lines.totaled(problem, worked.numbers else [], total),
+    })
   }
 
-  var sections = List<Drawing>()
-  for at, (heading, note, body) in take parts {
-    sections.push(section("{done + at + 1}. {heading}", note, body))
+  steps
+}
+
+// All that's to the right of the pictures.
+fn explanation(problem: Problem, terms: [Term], worked: Working?) -> Drawing {
+  proved require paths.is_bundle(terms)
+
+  var sections = given(problem), steps = List<Step>()
+  if terms.is_empty() {
+    note = "Each one goes through a variable that is held fixed, so there is nothing to add."
+    sections.push(section("No path is left", note, rule_lines.expanded(problem, terms)))
+  } else {
+    steps = rule_steps(problem, terms)
   }
 
-  sections
+  if worked is some(lines) { steps.append(worked_steps(problem, terms, lines)) }
+  for at, Step { heading, note, body } in take steps {
+    sections.push(section("{at + 1}. {heading}", note, body))
+  }
+
+  drawing.column(sections, gap: 30)
 }
 
 // Sets a picture below its heading, on a panel that has at least this much room for it.
@@ -172,13 +197,7 @@ fn pictures(problem: Problem, terms: [Term]) -> Drawing {
 fn page(problem: Problem, worked: Working? = none) -> Drawing {
   terms = paths.terms(problem)
   var body = pictures(problem, terms)
-  var sections = given(problem)
-  sections.push(steps(problem, terms))
-  if worked is some(lines) {
-    sections.append(worked_steps(problem, terms, lines, done: if terms.is_empty() { 0 } else { 3 }))
-  }
-
-  body.place(drawing.column(sections, gap: 30), body.width + margin, padding)
+  body.place(explanation(problem, terms, worked), body.width + margin, padding)
   content = drawing.column([typeset.words(title(problem), 28, palette.ink), body], gap: 20)
   var whole = Drawing { width: content.width + 2 * margin, height: content.height + 2 * margin }
   whole.place(content, margin, margin)
