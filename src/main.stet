@@ -99,27 +99,29 @@ fn write(options: Options, source: Source, output: Str) {
   }
 }
 
-// Returns none for a list with no formula or point.
-fn work_out(asked: Problem) -> Working? {
-  if asked.givens.is_empty() { return none }
+// Returns none for a list with no formula or point. A mistake at the point is reported before the
+// size is, except that nothing is differentiated if the long form is too large.
+fn work_within_limits(asked: Problem, with_pictures: Bool) -> Working? {
   {
     known = point.of(asked)
-
-    // A formula that's too large is left for the caller to refuse.
-    if size.refusal(asked, with_pictures: false) is none { working.of(asked, known) } else { none }
-  } catch gap {
+    excess = size.refusal(asked, with_pictures)
+    if excess is some(reason) and reason != :picture { fail too_large(asked, reason) }
+    worked = if asked.givens.is_empty() { none } else { working.of(asked, known) }
+    if excess is some(reason) { fail too_large(asked, reason) }
+    worked
+  } catch point.Gap(gap) {
     fail Failure { exit_code: refused, message: "{gap}" }
   }
+}
+
+fn too_large(asked: Problem, reason: size.TooLarge) -> Failure {
+  Failure { exit_code: refused, message: reason.message(asked) }
 }
 
 fn run(options: Options) {
   source = if options.file is some(file) { read_source(file) } else { Source {} }
   asked = read_problem(source, options.statements)
-  worked = work_out(asked)
-  if size.refusal(asked, with_pictures: not options.text) is some(reason) {
-    fail Failure { exit_code: refused, message: reason.message(asked) }
-  }
-
+  worked = work_within_limits(asked, with_pictures: not options.text)
   output = if options.text {
     plain_text.sheet(asked, worked)
   } else {

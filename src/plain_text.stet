@@ -68,8 +68,8 @@ fn worked_lines(problem: Problem, worked: Working) -> Text {
   var text = ""
   for (name, value) in worked.values { text.add("{name} = {value}\n") }
   for line in worked.branches {
-    text.add("{notation.of_branch(problem, line.branch)} = {line.derivative}")
-    if line.value is some(value) { text.add(" = {value}") }
+    text.add("{notation.of_branch(problem, line.branch)}")
+    for step in line.steps { text.add(" = {step}") }
     text.add("\n")
   }
 
@@ -77,10 +77,10 @@ fn worked_lines(problem: Problem, worked: Working) -> Text {
     text.add("{question} = {products_text(problem, products)}\n")
   }
 
-  if worked.is_total_new and worked.total is some(total) {
+  if worked.total is some(total) and not total.is_repeat {
     text.add("{question}")
-    if worked.numbers is some(products) { text.add(" = {products_text(problem, products)}") }
-    text.add(" = {total}\n")
+    if total.numbers is some(products) { text.add(" = {products_text(problem, products)}") }
+    text.add(" = {total.value}\n")
   }
 
   text

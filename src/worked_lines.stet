@@ -10,7 +10,7 @@ import ./pieces { Piece, level, one_below_another, wrapped }
 import ./problem { Branch, Problem }
 import ./textbook { Face }
 import ./typeset
-import ./working { BranchLine, Factor }
+import ./working { BranchLine, Factor, Total }
 
 const spacing = Spacing.working
 
@@ -72,8 +72,7 @@ pub fn branches(problem: Problem, terms: [Term], lines: [BranchLine]) -> Drawing
   paths_on = diagram.paths_by_branch(terms)
   one_below_another(lines.map(line => {
     color = diagram.role(paths_on[line.branch], is_on_the_way: true).label_color()
-    var right = step(line.derivative, color)
-    if line.value is some(value) { right.append(step(value, color)) }
+    var right = line.steps.flat_map(expression => step(expression, color))
 
     // The only branch is the only term too, which may not be written again.
     if terms is [[_]] { right.push(level(typeset.badge(0))) }
@@ -113,9 +112,8 @@ fn highlighted(total: Expression) -> Piece {
   Piece { picture: drawing.on_plate(picture, plate), axis: axis + 4 }
 }
 
-// `numbers` is empty if the total stands alone.
-pub fn totaled(problem: Problem, numbers: [List<Factor>], total: Expression) -> Drawing {
-  var right = right_side(problem, numbers)
-  right.push(spacing.after_sign(:equals, highlighted(total)))
+pub fn totaled(problem: Problem, total: Total) -> Drawing {
+  var right = right_side(problem, total.numbers else [])
+  right.push(spacing.after_sign(:equals, highlighted(total.value)))
   spacing.equation(equations.question(problem), right).picture
 }

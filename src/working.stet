@@ -15,18 +15,22 @@ pub type Factor = symbol(Branch) | worked(Expression)
 // The long formula's right side, with a product for each path.
 pub type Products = List<List<Factor>>
 
-pub data BranchLine { branch: Branch, derivative: Expression, value: Expression? }
+// `steps` has the branch's derivative, and then its value at the point, if that's new.
+pub data BranchLine { branch: Branch, steps: List<Expression> }
 
-// Values are as they're shown. One that would only repeat an earlier step is none, and so is such
-// a form of the long formula. The total is there whenever a point is, for the worksheet to end
-// with.
+// The last line. `--text` leaves it out if it's a repeat, but a worksheet always ends with it.
+pub data Total {
+  numbers: Products?,  // none if they'd be a repeat, or are just the total
+  value: Expression,
+  is_repeat: Bool,
+}
+
+// Values are as they're shown. A step is left out if its left side has been given it already.
 pub data Working {
   values: List<(Name, Expression)> = [],
   branches: List<BranchLine> = [],
-  substituted: Products? = none,
-  numbers: Products? = none,
-  total: Expression? = none,
-  is_total_new: Bool = false,
+  substituted: Products? = none,  // none if it would be a repeat
+  total: Total? = none,           // none if there's no point
 }
 
 // `whole` has the factor in it. If it has nothing else, there's nothing to set the factor off from.
@@ -39,22 +43,35 @@ fn is_one_branch(problem: Problem, terms: [Term]) -> Bool {
   terms is [[only]] and notation.of_branch(problem, only) == notation.of_question(problem)
 }
 
+fn alone(take expression: Expression) -> Products { [[:worked(expression)]] }
+
 fn put_in(terms: [Term], known: Map<Branch, Expression>) -> Products {
+  if terms.is_empty() { return alone(:number("0")) }
   terms.map(term => term.map(branch => {
     if known.get(branch) is some(expression) { Factor.worked(expression) } else { :symbol(branch) }
   }))
 }
 
+// Whether the wanted derivative has been given as `step` already: by the chain rule, by putting the
+// derivatives in, or on the line of a branch that's the whole answer.
+fn Working.has_given(self, step: Products, problem: Problem, terms: [Term]) -> Bool {
+  step == put_in(terms, Map())
+    or step == @substituted
+    or (step is [[:worked(only)]]
+      and @branches is [line]
+      and line.steps.has(only)
+      and is_one_branch(problem, terms))
+}
+
 // Numbers in a formula are combined exactly, and values at a point aren't. So that a letter never
 // changes the total, a formula with constants is differentiated again with their values typed in.
-fn slope_of(problem: Problem, point: Point, line: BranchLine) -> Value {
-  what = "{notation.of_branch(problem, line.branch)}"
+fn slope_of(problem: Problem, point: Point, branch: Branch, derivative: Expression) -> Value {
+  what = "{notation.of_branch(problem, branch)}"
 
   // Either way, the derivative that's shown has to be defined.
-  as_shown = point.value_of(line.derivative, what, :any_size)
-  typed =
-    problem.givens.with_constants_typed(problem.name(line.branch.function)) else return as_shown
-  point.value_of(calculus.derivative(typed, problem.name(line.branch.input)), what, :any_size)
+  as_shown = point.value_of(derivative, what, :any_size)
+  typed = problem.givens.with_constants_typed(problem.name(branch.function)) else return as_shown
+  point.value_of(calculus.derivative(typed, problem.name(branch.input)), what, :any_size)
 }
 
 // The total comes from the branches' full values, and not from the rounded ones that are shown.
@@ -69,31 +86,41 @@ fn total_of(terms: [Term], slopes: Map<Branch, Value>) -> Value {
   total
 }
 
-fn Working.add_numbers(edit self, problem: Problem, terms: [Term], point: Point) {
+// Adds each formula's value and each branch's, and returns the slope of every branch in a term.
+fn Working.add_values(
+  edit self,
+  problem: Problem,
+  terms: [Term],
+  point: Point,
+) -> Map<Branch, Value> {
   @values = problem.givens.formulas.map((name, _) => (name, point.values[name].shown()))
 
   var slopes = Map<Branch, Value>()
   for edit line in @branches {
-    slope = slope_of(problem, point, line)
+    slope = slope_of(problem, point, line.branch, derivative: line.steps[0])
     slopes[line.branch] = slope
-    if slope.shown() != line.derivative { line.value = slope.shown() }
+    line.steps.push_unique(slope.shown())
   }
 
   for branch in terms.flat_map(term => term) {
     if not slopes.has(branch) { slopes[branch] = point.rate(problem, branch) }
   }
 
-  total = total_of(terms, slopes).checked().shown() catch cause {
+  slopes
+}
+
+fn Working.add_total(edit self, problem: Problem, terms: [Term], slopes: Map<Branch, Value>) {
+  value = total_of(terms, slopes).checked().shown() catch cause {
     fail Gap.no_value("{notation.of_question(problem)}", cause)
   }
 
   numbers = put_in(terms, Map.of_pairs(slopes.map((branch, slope) => (branch, slope.shown()))))
-  is_repeat = terms.is_empty() or (is_one_branch(problem, terms) and not @branches.is_empty())
-  are_numbers_new = not is_repeat and @substituted != numbers
-  is_total_alone = numbers is [[_]]
-  if are_numbers_new and not is_total_alone { @numbers = numbers }
-  @is_total_new = if is_total_alone { are_numbers_new } else { not is_repeat }
-  @total = total
+  is_needless = numbers == alone(value) or @has_given(numbers, problem, terms)
+  @total = Total {
+    numbers: if is_needless { none } else { numbers },
+    value,
+    is_repeat: @has_given(alone(value), problem, terms),
+  }
 }
 
 pub fn of(problem: Problem, point: Point?) -> Working {
@@ -106,17 +133,15 @@ pub fn of(problem: Problem, point: Point?) -> Working {
   }
 
   var working = Working {
-    branches: derivatives.map((branch, derivative) => BranchLine {
-      branch,
-      derivative,
-      value: none,
-    }),
+    branches: derivatives.map((branch, derivative) => BranchLine { branch, steps: [derivative] }),
   }
 
-  if not derivatives.is_empty() and not is_one_branch(problem, terms) {
-    working.substituted = put_in(terms, derivatives)
+  substituted = put_in(terms, derivatives)
+  if not working.has_given(substituted, problem, terms) { working.substituted = substituted }
+  if point is some(known) {
+    slopes = working.add_values(problem, terms, known)
+    working.add_total(problem, terms, slopes)
   }
 
-  if point is some(known) { working.add_numbers(problem, terms, known) }
   working
 }

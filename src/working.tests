@@ -158,7 +158,7 @@ test "a derivative with a constant has to be defined as it's shown" {
 
 fn total_for(text: Str) -> Expression? {
   problem = problem_of(text) catch Refusal.undefined(_, _) { return none }
-  of(problem, point.of(problem)).total catch _ { none }
+  of(problem, point.of(problem)).total?.value catch _ { none }
 }
 
 test "a total is the same as with the constant's value typed in" (seed: u64) {

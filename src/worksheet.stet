@@ -129,7 +129,7 @@ fn worked_steps(problem: Problem, terms: [Term], worked: Working) -> List<Step> 
     steps.push(Step {
       heading: "Find the total",
       note: "It comes from the values before they are rounded.",
-      body: worked_lines.totaled(problem, worked.numbers else [], total),
+      body: worked_lines.totaled(problem, total),
     })
   }
 
