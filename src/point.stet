@@ -1,12 +1,14 @@
 // The value of every variable, constant and rate at the tutor's point. It follows no paths, so that
 // its mistakes can be reported before the problem's size is.
+import ./evaluation { Parts }
 import ./expressions { Expression }
 import ./names { Name }
 import ./notation
 import ./paths
 import ./problem { Branch, Problem }
+import ./rounding
 import ./statements { Quantity }
-import ./values { NoValue, Parts, Value }
+import ./values { NoValue, Value }
 
 // Each `what` is a name or a derivative, as it's printed.
 pub type Gap = missing(what: List<Text>) | no_value(what: Text, NoValue)
@@ -27,7 +29,9 @@ pub type Point {
 
 // `what` names the expression, in case it has no value.
 pub fn Point.value_of(self, expression: Expression, what: Str, parts: Parts) -> Value {
-  values.of(expression, @values, parts).checked() catch cause { fail Gap.no_value(what, cause) }
+  rounding.checked(evaluation.value_of(expression, @values, parts)) catch cause {
+    fail Gap.no_value(what, cause)
+  }
 }
 
 fn rate_of(problem: Problem, branch: Branch) -> Quantity {

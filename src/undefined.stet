@@ -1,9 +1,9 @@
 // Finds a part of a formula that makes it undefined at every point. It looks only at numeric
 // parts, which have no variable or constant.
 import ./algebra
+import ./evaluation
 import ./expressions { Expression, Function }
 import ./tidying { Style }
-import ./values
 
 pub type Flaw = no_value(part: Expression) | zero_divisor(Expression)
 
@@ -24,7 +24,7 @@ fn combined(part: Expression) -> Expression { Style.fractions.sum(algebra.of(par
 
 // A part that's too large or too inexact to work out may well be defined.
 fn is_undefined(step: Expression) -> Bool {
-  _ = values.of(step, Map(), :any_size) catch cause { return cause == :undefined }
+  _ = evaluation.value_of(step, Map(), :any_size) catch cause { return cause == :undefined }
   false
 }
 

@@ -47,9 +47,13 @@ pub fn Wide.is_at_ceiling(self) -> Bool { @exponent == most_exponent }
 // The true size may be any smaller one.
 pub fn Wide.is_at_floor(self) -> Bool { @exponent == -most_exponent }
 
+// Two exponents within this differ by less than 800. Past about 1,000, `plus` would shift digits of
+// the smaller number out of a float's range, and a sum that had lost them would pass for exact.
+const most_short_exponent = 400
+
 // Whether it's just a float of moderate size. Arithmetic that takes two of those to a third is
 // exact.
-pub fn Wide.is_short(self) -> Bool { @low == 0.0 and @exponent.abs() < 400 }
+pub fn Wide.is_short(self) -> Bool { @low == 0.0 and @exponent.abs() < most_short_exponent }
 
 // Adds a share of itself, which has to be too small for a float to notice.
 pub fn Wide.nudged(self, share: F64) -> Wide { joined(@high, @low + @high * share, @exponent) }

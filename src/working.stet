@@ -7,6 +7,7 @@ import ./notation
 import ./paths { Term }
 import ./point { Gap, Point }
 import ./problem { Branch, Problem }
+import ./rounding { shown }
 import ./values { Value }
 
 // What stands for a branch in a term.
@@ -93,13 +94,13 @@ fn Working.add_values(
   terms: [Term],
   point: Point,
 ) -> Map<Branch, Value> {
-  @values = problem.givens.formulas.map((name, _) => (name, point.values[name].shown()))
+  @values = problem.givens.formulas.map((name, _) => (name, shown(point.values[name])))
 
   var slopes = Map<Branch, Value>()
   for edit line in @branches {
     slope = slope_of(problem, point, line.branch, derivative: line.steps[0])
     slopes[line.branch] = slope
-    line.steps.push_unique(slope.shown())
+    line.steps.push_unique(shown(slope))
   }
 
   for branch in terms.flat_map(term => term) {
@@ -110,11 +111,11 @@ fn Working.add_values(
 }
 
 fn Working.add_total(edit self, problem: Problem, terms: [Term], slopes: Map<Branch, Value>) {
-  value = total_of(terms, slopes).checked().shown() catch cause {
+  value = shown(rounding.checked(total_of(terms, slopes))) catch cause {
     fail Gap.no_value("{notation.of_question(problem)}", cause)
   }
 
-  numbers = put_in(terms, Map.of_pairs(slopes.map((branch, slope) => (branch, slope.shown()))))
+  numbers = put_in(terms, Map.of_pairs(slopes.map((branch, slope) => (branch, shown(slope)))))
   is_needless = numbers == alone(value) or @has_given(numbers, problem, terms)
   @total = Total {
     numbers: if is_needless { none } else { numbers },

@@ -1,17 +1,19 @@
+// These follow a value from its digits, through the arithmetic, to how it's shown.
 import random
 import ./formulas
+import ./rounding
 import ./sample_formulas
 
 type HasNames {}
 
 // Like the program, this refuses a value with a name in it.
-fn value_of(text: Str) -> Value {
+fn worked_out(text: Str) -> Value {
   formula = formulas.parse(text)
   if not formula.names.is_empty() { fail HasNames {} }
-  of(formula.expression(), Map(), :limited).checked()
+  rounding.checked(value_of(formula.expression(), Map(), :limited))
 }
 
-fn shown(text: Str) -> Text { "{value_of(text).shown()}" }
+fn shown(text: Str) -> Text { "{rounding.shown(worked_out(text))}" }
 
 test "a value has six significant digits, and a power of ten if it's very large or small" {
   for (text, expected) in [
@@ -74,38 +76,38 @@ test "a tiny part keeps its digits, or at least a bound on its size" {
   expect shown(each("10^-400*10^200*10^200", "exp(-10^6)/exp(-10^6)", "10^200*sqrt(10^-400)"))
     == "1"
   expect shown("ln(exp(-1000))") == "-1000"
-  expect value_of(each("sqrt(-10^-400)", "(-2)^10^-400")) fails :undefined
-  expect value_of(each("1/10^-400", "10^400/10^399")) fails :too_large
+  expect worked_out(each("sqrt(-10^-400)", "(-2)^10^-400")) fails :undefined
+  expect worked_out(each("1/10^-400", "10^400/10^399")) fails :too_large
 
   faint = "exp(-10^20)"
   expect shown(each(faint, "sqrt({faint})", "10^300*sin({faint})", "{faint} - {faint}^2")) == "0"
   expect shown(each("1 - {faint}", "2^{faint}")) == "1"
-  expect value_of(each("{faint}/{faint}^2", "ln({faint})", "{faint}^10^-20")) fails :too_inexact
+  expect worked_out(each("{faint}/{faint}^2", "ln({faint})", "{faint}^10^-20")) fails :too_inexact
 }
 
 test "values have the limits on noise, size and digits that README.md gives" {
   expect shown(each("1 + 10^-16 - 1", "exp(-1000)")) == "0"
   expect shown("1 + pi/10^12 - 1") == "3.14159*10^-12"
   expect shown("(1 + 10^-17)^10^17") == "2.71828"
-  expect value_of(each("exp(1000)", "9^9^9", "10^308 + 10^308")) fails :too_large
-  expect value_of(each("sin(10^20)", "(1 + 10^-27)^10^27", "(-1)^3^40")) fails :too_inexact
+  expect worked_out(each("exp(1000)", "9^9^9", "10^308 + 10^308")) fails :too_large
+  expect worked_out(each("sin(10^20)", "(1 + 10^-27)^10^27", "(-1)^3^40")) fails :too_inexact
 }
 
 test "a difference is noise only if its terms are known well enough" {
   expect shown(each("1 + 10^-12 - 1 - 10^-12", "sin(10^12*pi)")) == "0"
-  expect value_of("(1 + 10^-25)^10^25 - 2.718281828") fails :too_inexact
-  expect value_of("(1 + 10^-40)^10^40 - 1") fails :too_inexact
+  expect worked_out("(1 + 10^-25)^10^25 - 2.718281828") fails :too_inexact
+  expect worked_out("(1 + 10^-40)^10^40 - 1") fails :too_inexact
 }
 
 test "a power never magnifies noise into 0, or into a size that's too large" {
   count = each(2..40)
-  expect value_of("(sqrt({count})^2/{count})^10^40") fails :too_inexact
+  expect worked_out("(sqrt({count})^2/{count})^10^40") fails :too_inexact
 }
 
 test "a part that has lost its digits matters only if it's large enough to" {
   lost = "(exp(10^-14) - 1 - 10^-14)"
   expect shown(each("1 + {lost}", "1 - {lost}^2", "cos({lost})", "2^{lost}")) == "1"
-  expect value_of(
+  expect worked_out(
     each(lost, "1 + 10^28*{lost}", "1/{lost}", "ln({lost})", "{lost}^-1", "0^{lost}", "(-1)^{lost}")
   ) fails :too_inexact
 }
@@ -124,17 +126,17 @@ test "what's undefined has no value, even by noise" {
     "(-8)^(1/3)",
     "atan(1/(0.1 + 0.2 - 0.3))",
   )
-  expect value_of(text) fails :undefined
+  expect worked_out(text) fails :undefined
 }
 
 test "a long chain of formulas doesn't lose a value that's accurate" {
   step = formulas.parse("2.5*x*(1 - x)").expression()
-  var x = value_of("0.1")
+  var x = worked_out("0.1")
   for _ in 0..200 {
-    x = of(step, Map.of_pairs([(Name { base: "x" }, x)]), :limited)
+    x = value_of(step, Map.of_pairs([(Name { base: "x" }, x)]), :limited)
   }
 
-  expect "{x.shown()}" == "0.6"
+  expect "{rounding.shown(x)}" == "0.6"
 }
 
 test "what's shown is what the model finds, to six digits" (seed: u64) {
@@ -144,14 +146,14 @@ test "what's shown is what the model finds, to six digits" (seed: u64) {
     for (x, y) in sample_formulas.points {
       model = sample_formulas.slope_at(expression, x, y) else continue
       known =
-        Map.of([("x", x), ("y", y)], ((base, amount)) => (Name { base }, value_of("{amount}")))
-      found = of(expression, known, :limited) catch reason {
+        Map.of([("x", x), ("y", y)], ((base, amount)) => (Name { base }, worked_out("{amount}")))
+      found = value_of(expression, known, :limited) catch reason {
         // The model takes 0^0 to be 1.
         expect reason == :undefined and "{expression}".has('^')
         continue
       }
 
-      read_back = value_of("{found.shown()}").amount.to_float()
+      read_back = worked_out("{rounding.shown(found)}").to_float()
       expect read_back.is_near(model.value, model.value.abs() * 0.000005)
     }
   }
