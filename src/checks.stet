@@ -208,7 +208,7 @@ fn add_formula_inputs(edit found: Dependencies, givens: Givens) {
 
     used = formula.names.filter(name => not givens.constants.has(name))
     if not is_listed[found.names.position(function) else panic("it has been mentioned")] {
-      found.add(function, used)
+      found.add([function], used)
     } else if used.first_where(input => not found.has(function, input)) is some(input) {
       fail Refusal.unlisted_input(function, input)
     }

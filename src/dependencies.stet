@@ -49,42 +49,75 @@ pub fn Dependencies.has(self, function: Name, input: Name) -> Bool {
 }
 
 // Returns the name's number.
-pub fn Dependencies.mention(edit self, name: Name) -> Int {
+fn Dependencies.mention(edit self, name: Name) -> Int {
   if @names.position(name) is some(number) { return number }
   @names.add(name)
   @names.size - 1
 }
 
-pub fn Dependencies.add(edit self, function: Name, inputs: [Name]) {
-  // No name's number changes.
-  claim every name: Name {
-    if (old @names).has(name) { @names.position(name) == (old @names).position(name) }
+// No name's number changes.
+spec fn keeps_numbers(before: Set<Name>, after: Set<Name>) -> Bool {
+  every name: Name {
+    if before.has(name) { after.position(name) == before.position(name) }
+  }
+}
+
+// Returns their numbers.
+pub fn Dependencies.mention_all(edit self, listed: [Name]) -> List<Int> {
+  claim keeps_numbers(old @names, @names) and identical(@pairs, old @pairs)
+  claim result.size == listed.size
+  claim every at, name in listed { @names.position(name) == result[at] }
+
+  var numbers = List<Int>()
+  for done, name in listed {
+    invariant keeps_numbers(old @names, @names) and numbers.size == done
+    invariant every at in 0..done { @names.position(listed[at]) == numbers[at] }
+
+    numbers.push(@mention(name))
   }
 
+  numbers
+}
+
+// Makes each of the functions depend on each of the inputs.
+pub fn Dependencies.add(edit self, functions: [Name], inputs: [Name]) {
+  claim keeps_numbers(old @names, @names)
   claim if succeeds {
     every f: Name {
       every x: Name {
-        @lists(f, x) == ((old self).lists(f, x) or (f == function and inputs.has(x)))
+        @lists(f, x) == ((old self).lists(f, x) or (functions.has(f) and inputs.has(x)))
       }
     }
   }
 
-  from = @mention(function)
-  for done, input in inputs {
-    invariant @names.position(function) == from
-    invariant every name: Name {
-      if (old @names).has(name) { @names.position(name) == (old @names).position(name) }
-    }
-
+  var numbers = List<Int>()
+  for row, function in functions {
+    invariant keeps_numbers(old @names, @names)
+    invariant row == 0
+      or (numbers.size == inputs.size
+        and every at, input in inputs { @names.position(input) == numbers[at] })
     invariant every f: Name {
       every x: Name {
-        @lists(f, x) == ((old self).lists(f, x) or (f == function and inputs[..done].has(x)))
+        @lists(f, x) == ((old self).lists(f, x) or (functions[..row].has(f) and inputs.has(x)))
       }
     }
 
-    if @pairs.size == most_dependencies { fail Refusal.too_many_dependencies(most_dependencies) }
-    pair = Pair { function: from, input: @mention(input) }
-    if not @pairs.add(pair) { fail Refusal.repeated_input(function, input) }
+    // The inputs are looked up just once, and count as mentioned after the first function.
+    from = @mention(function)
+    if row == 0 { numbers = @mention_all(inputs) }
+    spec before = self
+    for column, to in numbers {
+      invariant every f: Name {
+        every x: Name {
+          @lists(f, x) == (before.lists(f, x) or (f == function and inputs[..column].has(x)))
+        }
+      }
+
+      if @pairs.size == most_dependencies { fail Refusal.too_many_dependencies(most_dependencies) }
+      if not @pairs.add(Pair { function: from, input: to }) {
+        fail Refusal.repeated_input(function, inputs[column])
+      }
+    }
   }
 }
 

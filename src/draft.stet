@@ -70,20 +70,12 @@ pub fn Draft.add(edit self, statement: Statement) {
 
   @words.extend(statement.introduced().filter(name => name.is_word()))
   match statement {
-    :depend(functions, inputs) => for row, function in functions {
-      invariant every f: Name {
-        every x: Name {
-          @lists(f, x) == ((old self).lists(f, x) or (functions[..row].has(f) and inputs.has(x)))
-        }
-      }
-
-      @dependencies.add(function, inputs)
-    }
+    :depend(functions, inputs) => @dependencies.add(functions, inputs)
     :define(function, formula) => {
       @givens.add_formula(function, formula)
 
       // Its inputs have to wait, since `on` and `constant` statements may still come.
-      for name in [function] + formula.names { _ = @dependencies.mention(name) }
+      _ = @dependencies.mention_all([function] + formula.names)
     }
     :at(entries) => @givens.add_entries(entries)
     :find(_, _) if @question is not none => fail Refusal.second_question
