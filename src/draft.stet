@@ -68,7 +68,7 @@ pub fn Draft.add(edit self, statement: Statement) {
     }
   }
 
-  @words.extend(statement.introduced().filter(name => name.is_word()))
+  @words.extend(statement.introduced_words())
   match statement {
     :depend(functions, inputs) => @dependencies.add(functions, inputs)
     :define(function, formula) => {

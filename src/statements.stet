@@ -66,15 +66,17 @@ pub spec fn Statement.introduces(self, name: Name) -> Bool {
   }
 }
 
-pub fn Statement.introduced(self) -> List<Name> {
-  claim every name: Name { result.has(name) == @introduces(name) }
+fn words_among(listed: [Name]) -> List<Name> { listed.filter(name => name.is_word()) }
+
+pub fn Statement.introduced_words(self) -> List<Name> {
+  claim every name: Name { result.has(name) == (@introduces(name) and name.is_word()) }
 
   match self {
-    :depend(functions, inputs) => functions + inputs
-    :define(function, _) => [function]
-    :at(entries) => entries.flat_map(entry => entry.quantity.names())
-    :find(function, variable) => [function, variable]
-    :hold(listed) | :constants(listed) => listed
+    :depend(functions, inputs) => words_among(functions) + words_among(inputs)
+    :define(function, _) => words_among([function])
+    :at(entries) => words_among(entries.flat_map(entry => entry.quantity.names()))
+    :find(function, variable) => words_among([function, variable])
+    :hold(listed) | :constants(listed) => words_among(listed)
     :title(_) => []
   }
 }
