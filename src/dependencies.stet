@@ -1,4 +1,4 @@
-// Which names depend on which. It's kept while the statements are read, when nobody knows yet
+// Which names depend on which. While the statements are being read, it isn't yet known
 // whether a name is a variable or a constant.
 import ./names { Name }
 import ./refusals { Refusal }
@@ -79,6 +79,18 @@ pub fn Dependencies.mention_all(edit self, listed: [Name]) -> List<Int> {
   numbers
 }
 
+fn Dependencies.add_pair(edit self, pair: Pair) {
+  proved require 0 <= pair.function < @names.size and 0 <= pair.input < @names.size
+
+  // A dependency is refused just if it's a repeat, or there are a million already.
+  claim fails == ((old @pairs).has(pair) or old @pairs.size == 1_000_000)
+
+  if @pairs.size == most_dependencies { fail Refusal.too_many_dependencies(most_dependencies) }
+  if not @pairs.add(pair) {
+    fail Refusal.repeated_input(@names.key_at(pair.function), @names.key_at(pair.input))
+  }
+}
+
 // Makes each of the functions depend on each of the inputs.
 pub fn Dependencies.add(edit self, functions: [Name], inputs: [Name]) {
   claim keeps_numbers(old @names, @names)
@@ -113,10 +125,7 @@ pub fn Dependencies.add(edit self, functions: [Name], inputs: [Name]) {
         }
       }
 
-      if @pairs.size == most_dependencies { fail Refusal.too_many_dependencies(most_dependencies) }
-      if not @pairs.add(Pair { function: from, input: to }) {
-        fail Refusal.repeated_input(function, inputs[column])
-      }
+      @add_pair(Pair { function: from, input: to })
     }
   }
 }
