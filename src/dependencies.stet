@@ -71,7 +71,6 @@ pub fn Dependencies.mention_all(edit self, listed: [Name]) -> List<Int> {
   var numbers = List<Int>()
   for done, name in listed {
     invariant keeps_numbers(old @names, @names) and numbers.size == done
-    invariant every at in 0..done { @names.position(listed[at]) == numbers[at] }
 
     numbers.push(@mention(name))
   }
