@@ -2,7 +2,7 @@
 // part of `problem`, so that passing them is the only way to make a Problem.
 part of problem
 
-import ./dependencies { Dependencies }
+import ./dependencies { Dependencies, keeps_numbers }
 import ./draft { Draft }
 import ./expressions { Function, NamedNumber }
 import ./look_alikes
@@ -78,7 +78,7 @@ fn check_look_alikes(listed: [Name]) {
 
 const longest_spelling = "epsilon".size
 
-// Returns the variables that `word` strings together, if it's nothing but their spellings.
+// Returns the names that `word` strings together, if it's nothing but their spellings.
 fn parts_of(word: Str, by_spelling: Map<Text, Name>) -> List<Name>? {
   var parts_up_to = Map<Int, List<Name>>()
   parts_up_to[0] = []
@@ -187,10 +187,7 @@ fn add_formula_inputs(edit found: Dependencies, givens: Givens) {
 
   is_listed = found.mark_functions()
   for function, formula in givens.formulas {
-    invariant every f: Name {
-      if (old found).names.has(f) { found.names.position(f) == (old found).names.position(f) }
-    }
-
+    invariant keeps_numbers((old found).names, found.names)
     invariant every f: Name {
       every x: Name {
         found.lists(f, x)

@@ -56,7 +56,7 @@ fn Dependencies.mention(edit self, name: Name) -> Int {
 }
 
 // No name's number changes.
-spec fn keeps_numbers(before: Set<Name>, after: Set<Name>) -> Bool {
+pub spec fn keeps_numbers(before: Set<Name>, after: Set<Name>) -> Bool {
   every name: Name {
     if before.has(name) { after.position(name) == before.position(name) }
   }

@@ -55,7 +55,7 @@ fn put_in(terms: [Term], known: Map<Branch, Expression>) -> Products {
 
 // Whether the wanted derivative has been given as `step` already: by the chain rule, by putting the
 // derivatives in, or on the line of a branch that's the whole answer.
-fn Working.has_given(self, step: Products, problem: Problem, terms: [Term]) -> Bool {
+fn Working.would_repeat(self, step: Products, problem: Problem, terms: [Term]) -> Bool {
   step == put_in(terms, Map())
     or step == @substituted
     or (step is [[:worked(only)]]
@@ -116,11 +116,11 @@ fn Working.add_total(edit self, problem: Problem, terms: [Term], slopes: Map<Bra
   }
 
   numbers = put_in(terms, Map.of_pairs(slopes.map((branch, slope) => (branch, shown(slope)))))
-  is_needless = numbers == alone(value) or @has_given(numbers, problem, terms)
+  is_needless = numbers == alone(value) or @would_repeat(numbers, problem, terms)
   @total = Total {
     numbers: if is_needless { none } else { numbers },
     value,
-    is_repeat: @has_given(alone(value), problem, terms),
+    is_repeat: @would_repeat(alone(value), problem, terms),
   }
 }
 
@@ -138,7 +138,7 @@ pub fn of(problem: Problem, point: Point?) -> Working {
   }
 
   substituted = put_in(terms, derivatives)
-  if not working.has_given(substituted, problem, terms) { working.substituted = substituted }
+  if not working.would_repeat(substituted, problem, terms) { working.substituted = substituted }
   if point is some(known) {
     slopes = working.add_values(problem, terms, known)
     working.add_total(problem, terms, slopes)
