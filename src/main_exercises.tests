@@ -242,3 +242,13 @@ test "a rate is one branch's, even when it's typed with d" with scenarios {
   point = "at T = 300, dT/dt = -1, dT/dh = -0.5, dh/dt = 2"
   expect_text("'P = 2*T' 'T on h, t' 'h on t' 'find dP/dt' '{point}'", printed)
 }
+
+test "holding a computed variable only leaves out its paths" with scenarios {
+  printed = """
+    (∂z/∂r)_\{y,s} = ∂z/∂x · ∂x/∂r
+    ∂z/∂x = 1
+    ∂x/∂r = 1
+    (∂z/∂r)_\{y,s} = 1 · 1\n
+    """
+  expect_text("'z = x + y' 'x = r + s' 'y = r - s' 'hold y' 'find dz/dr'", printed)
+}
