@@ -65,6 +65,10 @@ pub spec fn keeps_numbers(before: Set<Name>, after: Set<Name>) -> Bool {
 // Returns their numbers.
 pub fn Dependencies.mention_all(edit self, listed: [Name]) -> List<Int> {
   claim keeps_numbers(old @names, @names) and identical(@pairs, old @pairs)
+  claim every f: Name {
+    every x: Name { @lists(f, x) == (old self).lists(f, x) }
+  }
+
   claim result.size == listed.size
   claim every at, name in listed { @names.position(name) == result[at] }
 
