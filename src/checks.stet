@@ -2,7 +2,7 @@
 // part of `problem`, so that passing them is the only way to make a Problem.
 part of problem
 
-import ./dependencies { Dependencies, keeps_numbers }
+import ./dependencies { Dependencies }
 import ./draft { Draft }
 import ./expressions { Function, NamedNumber }
 import ./look_alikes
@@ -154,17 +154,24 @@ fn check_constants(givens: Givens) {
   }
 }
 
-// Only variables can be in `on` statements. The mistake that's reported is the first one of the
-// function that was mentioned first.
+// Only variables can be in `on` statements.
 fn check_listed(listed: Dependencies, givens: Givens) {
   claim if succeeds { listed.avoids(givens.constants) }
 
   if givens.constants.is_empty() { return }
-  is_constant = listed.names.map(name => givens.constants.has(name))
-  wrong = listed.pairs.filter(pair => is_constant[pair.function] or is_constant[pair.input]).keys()
-  first = wrong.min_by(pair => pair.function) else return
-  check_variable(listed.names.key_at(first.function), :function, givens)
-  check_variable(listed.names.key_at(first.input), :input, givens)
+  for function, inputs in listed.inputs {
+    invariant every earlier in 0..function {
+      every input in listed.inputs[earlier] {
+        not givens.constants.has(listed.names.key_at(earlier))
+          and not givens.constants.has(listed.names.key_at(input))
+      }
+    }
+
+    for input in inputs {
+      check_variable(listed.names.key_at(function), :function, givens)
+      check_variable(listed.names.key_at(input), :input, givens)
+    }
+  }
 }
 
 // A formula's variables are its function's inputs, unless `on` statements have listed those.
@@ -185,9 +192,7 @@ fn add_formula_inputs(edit found: Dependencies, givens: Givens) {
     }
   }
 
-  is_listed = found.mark_functions()
   for function, formula in givens.formulas {
-    invariant keeps_numbers((old found).names, found.names)
     invariant every f: Name {
       every x: Name {
         found.lists(f, x)
@@ -204,7 +209,7 @@ fn add_formula_inputs(edit found: Dependencies, givens: Givens) {
     }
 
     used = formula.names.filter(name => not givens.constants.has(name))
-    if not is_listed[found.names.position(function) else panic("it has been mentioned")] {
+    if not found.is_function(function) {
       found.add([function], used)
     } else if used.first_where(input => not found.has(function, input)) is some(input) {
       fail Refusal.unlisted_input(function, input)

@@ -5,26 +5,25 @@ import ./refusals { Refusal }
 
 const most_dependencies = 1_000_000
 
-// A function and one of its inputs, by their numbers.
-pub data Pair { function: Int, input: Int }
-
-// A name's number is its position in `names`. Both sets are in order of first mention, which
-// decides the order of terms, subscripts and mistakes.
+// A name's number is its position in `names`. The names, and each one's inputs, are in order of
+// first mention, which decides the order of terms, subscripts and mistakes.
 pub type Dependencies {
   pub readonly names: Set<Name> = Set(),
-  pub readonly pairs: Set<Pair> = Set(),
+  pub readonly inputs: List<Set<Int>> = [],  // all by number
+  count: Int = 0,
 }
-  claim every pair in @pairs {
-    0 <= pair.function < @names.size and 0 <= pair.input < @names.size
+  claim @inputs.size == @names.size
+  claim every listed in @inputs {
+    every input in listed { 0 <= input < @names.size }
   }
-  claim @pairs.size <= 1_000_000
+  claim @count == @inputs.sum(listed => listed.size) and @count <= 1_000_000
 
 pub fn Dependencies.new() -> Dependencies { Dependencies {} }
 
 pub spec fn Dependencies.lists(self, function: Name, input: Name) -> Bool {
   @names.position(function) is some(from)
     and @names.position(input) is some(to)
-    and @pairs.has(Pair { function: from, input: to })
+    and @inputs[from].has(to)
 }
 
 pub spec fn Dependencies.has_inputs(self, function: Name) -> Bool {
@@ -45,18 +44,25 @@ pub fn Dependencies.has(self, function: Name, input: Name) -> Bool {
 
   from = @names.position(function) else return false
   to = @names.position(input) else return false
-  @pairs.has(Pair { function: from, input: to })
+  @inputs[from].has(to)
+}
+
+pub fn Dependencies.is_function(self, name: Name) -> Bool {
+  claim if @has_inputs(name) { result }
+
+  @names.position(name) is some(number) and not @inputs[number].is_empty()
 }
 
 // Returns the name's number.
 fn Dependencies.mention(edit self, name: Name) -> Int {
   if @names.position(name) is some(number) { return number }
   @names.add(name)
+  @inputs.push(Set())
   @names.size - 1
 }
 
 // No name's number changes.
-pub spec fn keeps_numbers(before: Set<Name>, after: Set<Name>) -> Bool {
+spec fn keeps_numbers(before: Set<Name>, after: Set<Name>) -> Bool {
   every name: Name {
     if before.has(name) { after.position(name) == before.position(name) }
   }
@@ -64,7 +70,7 @@ pub spec fn keeps_numbers(before: Set<Name>, after: Set<Name>) -> Bool {
 
 // Returns their numbers.
 pub fn Dependencies.mention_all(edit self, listed: [Name]) -> List<Int> {
-  claim keeps_numbers(old @names, @names) and identical(@pairs, old @pairs)
+  claim keeps_numbers(old @names, @names)
   claim every f: Name {
     every x: Name { @lists(f, x) == (old self).lists(f, x) }
   }
@@ -82,16 +88,18 @@ pub fn Dependencies.mention_all(edit self, listed: [Name]) -> List<Int> {
   numbers
 }
 
-fn Dependencies.add_pair(edit self, pair: Pair) {
-  proved require 0 <= pair.function < @names.size and 0 <= pair.input < @names.size
+fn Dependencies.add_input(edit self, function: Int, input: Int) {
+  proved require 0 <= function < @names.size and 0 <= input < @names.size
 
   // A dependency is refused just if it's a repeat, or there are a million already.
-  claim fails == ((old @pairs).has(pair) or old @pairs.size == 1_000_000)
+  claim fails == ((old @inputs)[function].has(input) or old @count == 1_000_000)
 
-  if @pairs.size == most_dependencies { fail Refusal.too_many_dependencies(most_dependencies) }
-  if not @pairs.add(pair) {
-    fail Refusal.repeated_input(@names.key_at(pair.function), @names.key_at(pair.input))
+  if @count == most_dependencies { fail Refusal.too_many_dependencies(most_dependencies) }
+  if not @inputs[function].add(input) {
+    fail Refusal.repeated_input(@names.key_at(function), @names.key_at(input))
   }
+
+  @count += 1
 }
 
 // Makes each of the functions depend on each of the inputs.
@@ -128,17 +136,7 @@ pub fn Dependencies.add(edit self, functions: [Name], inputs: [Name]) {
         }
       }
 
-      @add_pair(Pair { function: from, input: to })
+      @add_input(from, to)
     }
   }
-}
-
-// Says of each name, by its number, whether it has any inputs.
-pub fn Dependencies.mark_functions(self) -> List<Bool> {
-  claim result.size == @names.size
-  claim every pair in @pairs { result[pair.function] }
-
-  var is_function = List.filled(@names.size, false)
-  for pair in @pairs { is_function[pair.function] = true }
-  is_function
 }

@@ -1,8 +1,6 @@
 // Turns a draft's names into a problem's variables, once it's known which of them are constants.
 part of problem
 
-import ./dependencies { Pair }
-
 // Whether each of the first `count` names is a constant, or else is the variable at its position,
 // and there are no other variables.
 spec fn are_placed(
@@ -33,7 +31,7 @@ spec fn are_placed(
 fn variables_of(found: Dependencies, constants: Set<Name>) -> (List<Variable>, List<Int>) {
   proved require found.avoids(constants)
   claim are_placed(found.names, found.names.size, constants, result.0, result.1)
-  claim result.0.sum(variable => variable.inputs.size) == found.pairs.size
+  claim result.0.sum(variable => variable.inputs.size) <= 1_000_000
   claim every variable in result.0 {
     every input in variable.inputs { 0 <= input < result.0.size }
   }
@@ -54,26 +52,37 @@ fn variables_of(found: Dependencies, constants: Set<Name>) -> (List<Variable>, L
     if not constants.has(name) { variables.push(Variable { name }) }
   }
 
-  for done in 0..found.pairs.size {
+  for number, inputs in found.inputs {
     invariant are_placed(found.names, found.names.size, constants, variables, positions)
-    invariant variables.sum(variable => variable.inputs.size) == done
+    invariant variables.sum(variable => variable.inputs.size)
+      == found.inputs[..number].sum(each => each.size)
     invariant every variable in variables {
       every input in variable.inputs { 0 <= input < variables.size }
     }
 
     invariant every function in variables {
-      every at, input in variables {
-        function.inputs.has(at)
-          == (found.names.position(function.name) is some(from)
-            and found.names.position(input.name) is some(to)
-            and found.pairs.position(Pair { function: from, input: to }) is some(earlier)
-            and earlier < done)
+      if found.names.position(function.name) is some(from) and from < number {
+        every at, input in variables {
+          function.inputs.has(at) == found.lists(function.name, input.name)
+        }
+      } else {
+        function.inputs.is_empty()
       }
     }
 
-    pair = found.pairs.key_at(done)
-    prove found.lists(found.names.key_at(pair.function), found.names.key_at(pair.input))
-    variables[positions[pair.function]].inputs.push(positions[pair.input])
+    if inputs.is_empty() { continue }
+    spec function = found.names.key_at(number)
+    prove every input in inputs { found.lists(function, found.names.key_at(input)) }
+    prove inputs.has(inputs.key_at(0)) and not constants.has(function)
+    prove every input in inputs {
+      0 <= positions[input] < variables.size
+        and variables[positions[input]].name == found.names.key_at(input)
+    }
+
+    prove variables[positions[number]].inputs.is_empty()
+    placed = inputs.map(input => positions[input])
+    prove every at, input in variables { placed.has(at) == found.lists(function, input.name) }
+    variables[positions[number]].inputs = placed
   }
 
   (variables, positions)
