@@ -1,15 +1,15 @@
-// Which names depend on which. While the statements are being read, it isn't yet known
-// whether a name is a variable or a constant.
+// Which names depend on which. While the statements are being read, it isn't yet known whether a
+// name is a variable or a constant.
 import ./names { Name }
 import ./refusals { Refusal }
 
 const most_dependencies = 1_000_000
 
-// A name's number is its position in `names`. The names, and each one's inputs, are in order of
-// first mention, which decides the order of terms, subscripts and mistakes.
+// A name's number is its position in `names`. The names are in order of first mention, and each
+// one's inputs are as they were listed. That decides the order of subscripts, terms and mistakes.
 pub type Dependencies {
   pub readonly names: Set<Name> = Set(),
-  pub readonly inputs: List<Set<Int>> = [],  // all by number
+  pub readonly inputs: List<Set<Int>> = [],  // for each name, its inputs' numbers
   count: Int = 0,
 }
   claim @inputs.size == @names.size
